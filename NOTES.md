@@ -1,0 +1,15 @@
+# Notes
+
+## Open questions about the spec
+- **What is one violation?** We count a triple once if its outer pair is more alike than either inner pair, even if it beats both. Ties are no violation.
+- **Is there an order when the precedences form a cycle?** We give none. The call fails and names one cycle, since any order would silently drop one of the user's facts.
+- **How freely can a run's items trade places?** We promise that any one swap of two neighbors in it is permitted and keeps the count. Other shuffles of the run may not.
+
+## Rules that must always hold
+1. Every item is in my order exactly once.
+2. The order obeys every precedence that I gave. If they can't all be obeyed, I'm shown a real cycle among them.
+3. The violation count is exact, and the triples that I'm shown are just the violating ones.
+4. No swap of two neighbors that my precedences permit lowers the count.
+5. I'm told that two neighbors could trade places exactly when that's permitted and leaves the count as it is.
+6. If I gave no precedence, the direction is reported as unknown.
+7. If my table has an order with no violations, and I gave no precedence, I get such an order.

@@ -1,0 +1,2 @@
+# seriation
+A Stet package that recovers a hidden linear order from pairwise similarities, as SPEC.md describes.
