@@ -1,0 +1,127 @@
+// The triples of an order in which likeness doesn't fade with separation.
+
+import ./similarities { Item, Similarities }
+
+// Three items, as they stand in the order, whose outer two are more alike than the middle one is to
+// one of them.
+pub data Violation { first: Item, middle: Item, last: Item }
+
+// The rule, given the similarities of a triple's outer pair and of its two inner pairs.
+pub fn breaks_pattern(outer: F64, inner: F64, other_inner: F64) -> Bool {
+  (outer > inner) | (outer > other_inner)
+}
+
+pub fn count(similarities: Similarities, order: [Item]) -> Int {
+  claim result == total(similarities, order)
+
+  var found = 0
+  for end, last in order {
+    invariant found == total(similarities, order[..end])
+
+    for at, middle in order[..end] {
+      invariant found
+        == total(similarities, order[..end]) + total_ending_in(similarities, order[..at], last)
+
+      found += count_firsts(similarities, order[..at], middle, last)
+    }
+  }
+
+  found
+}
+
+fn count_firsts(similarities: Similarities, firsts: [Item], middle: Item, last: Item) -> Int {
+  claim result == firsts.count(first => violates(similarities, first, middle, last))
+
+  var found = 0
+  for at, first in firsts {
+    invariant found == firsts[..at].count(item => violates(similarities, item, middle, last))
+
+    found += Int(is_violation(similarities, first, middle, last))
+  }
+
+  found
+}
+
+inline fn is_violation(similarities: Similarities, first: Item, middle: Item, last: Item) -> Bool {
+  breaks_pattern(
+    similarities.between(last, first),
+    similarities.between(middle, first),
+    similarities.between(last, middle),
+  )
+}
+
+// Lists the violations whose last item is at this position in the order.
+pub fn ending_at(similarities: Similarities, order: [Item], end: Size) -> List<Violation> {
+  require end < order.size
+
+  claim result.size == total_ending_in(similarities, order[..end], order[end])
+  claim every found in result {
+    violates(similarities, found.first, found.middle, found.last)
+  }
+
+  last = order[end]
+  var found = List<Violation>()
+  for at, middle in order[..end] {
+    invariant found.size == total_ending_in(similarities, order[..at], last)
+    invariant every j in 0..at {
+      every i in 0..j { is_covered(similarities, found, order[i], order[j], last) }
+    }
+
+    for start, first in order[..at] {
+      invariant found.size
+        == total_ending_in(similarities, order[..at], last)
+          + order[..start].count(item => violates(similarities, item, middle, last))
+      invariant every j in 0..at {
+        every i in 0..j { is_covered(similarities, found, order[i], order[j], last) }
+      }
+
+      invariant every i in 0..start { is_covered(similarities, found, order[i], middle, last) }
+
+      if is_violation(similarities, first, middle, last) {
+        found.push(Violation { first, middle, last })
+      }
+    }
+  }
+
+  found
+}
+
+// What the claims mean by a violation, and by an order's number of them.
+
+pub spec fn violates(similarities: Similarities, first: Item, middle: Item, last: Item) -> Bool {
+  outer = similarities.value(last, first)
+  outer > similarities.value(middle, first) or outer > similarities.value(last, middle)
+}
+
+pub spec fn total(similarities: Similarities, order: [Item]) -> Int {
+  claim result >= 0
+
+  last = order.last() else return 0
+  earlier = order[..order.size - 1]
+  total(similarities, earlier) + total_ending_in(similarities, earlier, last)
+}
+
+// The number of violations that are made of two of the earlier items and then `last`.
+pub spec fn total_ending_in(similarities: Similarities, earlier: [Item], last: Item) -> Int {
+  claim result >= 0
+
+  middle = earlier.last() else return 0
+  firsts = earlier[..earlier.size - 1]
+  total_ending_in(similarities, firsts, last)
+    + firsts.count(first => violates(similarities, first, middle, last))
+}
+
+// If this triple is a violation, then it's listed.
+pub spec fn is_covered(
+  similarities: Similarities,
+  listed: [Violation],
+  first: Item,
+  middle: Item,
+  last: Item,
+) -> Bool {
+  if violates(similarities, first, middle, last) {
+    any found in listed {
+      found.first == first and found.middle == middle and found.last == last
+    }
+  }
+}

@@ -1,0 +1,29 @@
+// Makes inputs for the tests.
+
+import random { Rng }
+import ./model { Rows }
+
+pub type SmallSize = Int where 0 <= it <= 12
+
+pub fn shuffled(edit rng: Rng, size: Size) -> List<Int> {
+  var order = List.filled_by(size, item => item)
+  rng.shuffle(edit order)
+  order
+}
+
+// A table with no order behind it. It has few different values, so there are many ties.
+pub fn arbitrary_rows(edit rng: Rng, size: Size) -> Rows {
+  levels = 1 + rng.below(6)
+  var rows = List.filled(size, List.filled(size, 0.0))
+  for b in 0..size {
+    for a in 0..=b {
+      rows[a][b] = F64(rng.below(levels) - 2)
+      rows[b][a] = rows[a][b]
+    }
+  }
+
+  rows
+}
+
+// The table of items that stand at these points on a line.
+pub fn rows_on_line(points: [Int]) -> Rows { points.map(a => points.map(b => -F64((a - b).abs()))) }
