@@ -18,3 +18,19 @@ pub fn violations(rows: Rows, order: [Int]) -> List<(Int, Int, Int)> {
 }
 
 pub fn count(rows: Rows, order: [Int]) -> Int { violations(rows, order).size }
+
+// In each pair, the first item comes before the second.
+pub type Pairs = List<(Int, Int)>
+
+pub fn has_each_once(order: [Int], size: Size) -> Bool {
+  order.sorted() == List.filled_by(size, item => item)
+}
+
+pub fn obeys(order: [Int], pairs: Pairs) -> Bool {
+  pairs.all(((a, b)) => order.find(a) is some(i) and order.find(b) is some(j) and i < j)
+}
+
+pub fn is_cycle(items: [Int], pairs: Pairs) -> Bool {
+  steps = List.filled_by(items.size, at => (items[at], items[(at + 1) % items.size]))
+  items.size > 0 and Set.of(items).size == items.size and steps.all(step => pairs.has(step))
+}

@@ -1,7 +1,8 @@
 // Makes inputs for the tests.
 
 import random { Rng }
-import ./model { Rows }
+import ./model { Pairs, Rows }
+import /src/precedences { Precedence }
 
 pub type SmallSize = Int where 0 <= it <= 12
 
@@ -27,3 +28,18 @@ pub fn arbitrary_rows(edit rng: Rng, size: Size) -> Rows {
 
 // The table of items that stand at these points on a line.
 pub fn rows_on_line(points: [Int]) -> Rows { points.map(a => points.map(b => -F64((a - b).abs()))) }
+
+// Some facts that are true of this order. They may repeat.
+pub fn true_pairs(edit rng: Rng, order: [Int]) -> Pairs {
+  var pairs: Pairs = []
+  for _ in 0..rng.below(order.size + 1) {
+    (i, j) = (rng.below(order.size), rng.below(order.size))
+    if i != j { pairs.push((order[min(i, j)], order[max(i, j)])) }
+  }
+
+  pairs
+}
+
+pub fn facts(pairs: Pairs) -> List<Precedence> {
+  pairs.map(((earlier, later)) => Precedence { earlier, later })
+}

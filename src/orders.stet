@@ -1,0 +1,30 @@
+// An order is a list that holds each item once.
+
+import ./similarities { Item }
+
+// The items in the order of the table's rows.
+pub fn as_given(size: Size) -> List<Item> {
+  claim result.size == size and every at, item in result { item == at }
+
+  List.filled_by(size, item => item)
+}
+
+// For each item, where it is in the order.
+pub fn positions(order: [Item]) -> List<Size> {
+  var position = List.filled(order.size, Size(0))
+  for at, item in order { position[item] = at }
+  position
+}
+
+pub spec fn has_each_once(order: [Item], size: Int) -> Bool {
+  order.size == size
+    and (every item in order { 0 <= item < size })
+    and (every item in 0..size { order.has(item) })
+    and order.all_distinct(item => item)
+}
+
+pub spec fn comes_before(order: [Item], earlier: Item, later: Item) -> Bool {
+  any j in 0..order.size {
+    order[j] == later and any i in 0..j { order[i] == earlier }
+  }
+}

@@ -1,0 +1,133 @@
+// Known before-and-after facts, and how to make an order obey them.
+
+import ./orders
+import ./similarities { Item }
+
+// One item is known to come somewhere before another.
+pub data Precedence { earlier: Item, later: Item }
+
+// A precedence names an item that the table doesn't have.
+pub data UnknownItem { item: Item }
+
+// Each of these items has to come before the next, and the last before the first.
+pub data Cycle { items: List<Item> }
+
+pub UnknownItem is Shown {
+  fn text(self) -> Text { "a precedence names item {@item}, which isn't in the table" }
+}
+
+pub Cycle is Shown {
+  fn text(self) -> Text {
+    steps = (@items + @items.first_items(1)).map(item => "{item}")
+    "the precedences form a cycle: {steps.join(" before ")}"
+  }
+}
+
+// The precedences, indexed for lookup.
+pub type Precedences = Set<Precedence>
+
+pub fn checked(facts: [Precedence], size: Size) -> Precedences fails UnknownItem {
+  claim succeeds == every fact in facts { 0 <= fact.earlier < size and 0 <= fact.later < size }
+  claim if succeeds {
+    every fact: Precedence { result.has(fact) == facts.has(fact) }
+  }
+
+  for fact in facts {
+    if not (0 <= fact.earlier < size) { fail UnknownItem { item: fact.earlier } }
+    if not (0 <= fact.later < size) { fail UnknownItem { item: fact.later } }
+  }
+
+  Set.of(facts)
+}
+
+pub fn must_precede(known: Precedences, earlier: Item, later: Item) -> Bool {
+  known.has(Precedence { earlier, later })
+}
+
+// Returns the preferred order, with each item that comes too late pulled forward to just before the
+// first one that waits for it.
+pub fn enforce(known: Precedences, preferred: [Item]) -> List<Item> fails Cycle {
+  claim if succeeds {
+    orders.has_each_once(result, preferred.size) and none_broken(known, result)
+  }
+
+  claim if fails cycle { is_cycle(known, cycle.items) }
+
+  size = preferred.size
+  position = orders.positions(preferred)
+  var order = List<Item>(), is_placed = List.filled(size, false)
+
+  // Each of these items has to come before the next one, which is waiting for it.
+  var chain = List<Item>()
+  loop {
+    invariant is_placed.size == size
+    invariant every item in order { 0 <= item < size and is_placed[item] }
+    invariant every item in 0..size {
+      if is_placed[item] { order.has(item) }
+    }
+
+    invariant order.all_distinct(item => item) and none_broken(known, order)
+    invariant every later in order {
+      every earlier in 0..size {
+        if must_precede(known, earlier, later) { is_placed[earlier] }
+      }
+    }
+
+    invariant every item in chain { 0 <= item < size and not is_placed[item] }
+    invariant chain.all_distinct(item => item) and is_chain(known, chain)
+
+    if next_needed(known, chain.first(), is_placed, position) is some(item) {
+      if chain.find(item) is some(at) { fail Cycle { items: chain[..at + 1] } }
+      chain.insert(0, item)
+    } else if chain.is_empty() {
+      proof pigeonhole_in_range(order, item => item, 0, size)
+      proof pigeonhole(range_list(0, size), item => item, order)
+      return order
+    } else {
+      item = chain.remove(0)
+      is_placed[item] = true
+      order.push(item)
+    }
+  }
+}
+
+// The first unplaced item that has to come before the waiting one, or if nothing is waiting, the
+// first unplaced item of all.
+fn next_needed(known: Precedences, waiting: Item?, is_placed: [Bool], position: [Size]) -> Item? {
+  claim if result is some(item) {
+    0 <= item < is_placed.size and is_needed(known, waiting, is_placed, item)
+  }
+
+  claim if result is none {
+    every item in 0..is_placed.size { not is_needed(known, waiting, is_placed, item) }
+  }
+
+  var first: Item? = none
+  for item in 0..is_placed.size {
+    if first is some(other) and position[other] < position[item] { continue }
+    if is_needed(known, waiting, is_placed, item) { first = item }
+  }
+
+  first
+}
+
+fn is_needed(known: Precedences, waiting: Item?, is_placed: [Bool], item: Item) -> Bool {
+  if is_placed[item] { return false }
+  later = waiting else return true
+  must_precede(known, item, later)
+}
+
+// No item has to come before itself, or before one that's ahead of it.
+pub spec fn none_broken(known: Precedences, order: [Item]) -> Bool {
+  every j in 0..order.size {
+    every i in 0..j + 1 { not must_precede(known, order[j], order[i]) }
+  }
+}
+
+pub spec fn is_chain(known: Precedences, items: [Item]) -> Bool {
+  every at in 1..items.size { must_precede(known, items[at - 1], items[at]) }
+}
+
+pub spec fn is_cycle(known: Precedences, items: [Item]) -> Bool {
+  items.size > 0 and is_chain(known, items) and must_precede(known, items[items.size - 1], items[0])
+}

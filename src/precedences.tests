@@ -1,0 +1,42 @@
+import random
+import /tests/model { Pairs }
+import /tests/samples
+
+fn enforced(pairs: Pairs, preferred: [Item]) -> List<Item> {
+  enforce(checked(samples.facts(pairs), preferred.size), preferred)
+}
+
+expect enforced([], []) == []
+expect enforced([(3, 1)], [0, 1, 2, 3]) == [0, 3, 1, 2]
+expect enforced([(1, 0), (2, 0)], [0, 2, 1]) == [2, 1, 0]
+expect enforced([(0, 2)], [0, 1]) fails UnknownItem { item: 2 }
+expect enforced([(-1, 0)], [0, 1]) fails UnknownItem { item: -1 }
+expect enforced([(1, 1)], [0, 1]) fails Cycle { items: [1] }
+expect "{Cycle { items: [1, 2] }}" == "the precedences form a cycle: 1 before 2 before 1"
+expect "{UnknownItem { item: 7 }}" == "a precedence names item 7, which isn't in the table"
+
+test "a cycle leaves out the items that only wait for it" {
+  expect enforced([(1, 0), (1, 2), (2, 3), (3, 1)], [0, 1, 2, 3]) fails Cycle { items: [2, 3, 1] }
+}
+
+test "an order that obeys the precedences is kept" (size: samples.SmallSize, seed: u32) {
+  var rng = random.new(seed)
+  order = samples.shuffled(edit rng, size)
+  expect enforced(samples.true_pairs(edit rng, order), order) == order
+}
+
+type OneOfEight = Int where 0 <= it < 8
+
+test "any precedences are obeyed or have a cycle" (
+  drawn: List<(OneOfEight, OneOfEight)>,
+  seed: u32,
+) {
+  var rng = random.new(seed)
+  pairs = drawn.map(((a, b)) => (Int(a), Int(b)))
+  order = enforced(pairs, samples.shuffled(edit rng, 8)) catch Cycle(cycle) {
+    expect model.is_cycle(cycle.items, pairs)
+    return
+  }
+
+  expect model.has_each_once(order, 8) and model.obeys(order, pairs)
+}
