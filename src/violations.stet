@@ -42,7 +42,12 @@ fn count_firsts(similarities: Similarities, firsts: [Item], middle: Item, last: 
   found
 }
 
-inline fn is_violation(similarities: Similarities, first: Item, middle: Item, last: Item) -> Bool {
+pub inline fn is_violation(
+  similarities: Similarities,
+  first: Item,
+  middle: Item,
+  last: Item,
+) -> Bool {
   breaks_pattern(
     similarities.between(last, first),
     similarities.between(middle, first),

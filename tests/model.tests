@@ -34,3 +34,15 @@ pub fn is_cycle(items: [Int], pairs: Pairs) -> Bool {
   steps = List.filled_by(items.size, at => (items[at], items[(at + 1) % items.size]))
   items.size > 0 and Set.of(items).size == items.size and steps.all(step => pairs.has(step))
 }
+
+// The order with the items from `start` up to but not including `end` turned round.
+pub fn turned(order: [Int], start: Int, end: Int) -> List<Int> {
+  order[..start] + order[start..end].reversed() + order[end..]
+}
+
+pub fn has_better_swap(rows: Rows, order: [Int], pairs: Pairs) -> Bool {
+  any at in 0..order.size - 1 {
+    swapped = turned(order, at, at + 2)
+    obeys(swapped, pairs) and count(rows, swapped) < count(rows, order)
+  }
+}

@@ -1,0 +1,78 @@
+// Swaps of neighbors. The swap at a position exchanges the item there with the next one.
+
+part proofs/swaps
+
+import ./orders { has_each_once }
+import ./precedences { Precedences, must_precede, none_broken }
+import ./similarities { Item, Similarities }
+import ./violations { is_violation, total, total_ending_in, violates }
+
+// Makes permitted swaps for as long as one lowers the count.
+pub fn settle(similarities: Similarities, known: Precedences, edit order: List<Item>) {
+  proved require has_each_once(order, similarities.size()) and none_broken(known, order)
+
+  claim has_each_once(order, similarities.size()) and none_broken(known, order)
+  claim is_settled(similarities, known, order)
+  claim terminates
+
+  while first_improvement(similarities, known, order) is some(at) {
+    invariant has_each_once(order, similarities.size()) and none_broken(known, order)
+    decreases total(similarities, order)
+
+    order.swap(at, at + 1)
+  }
+}
+
+fn first_improvement(similarities: Similarities, known: Precedences, order: [Item]) -> Int? {
+  claim if result is none { is_settled(similarities, known, order) }
+  claim if result is some(at) {
+    0 <= at < order.size - 1
+      and is_permitted(known, order, at)
+      and effect(similarities, order, at) < 0
+  }
+
+  for at in 0..order.size - 1 {
+    invariant every i in 0..at {
+      if is_permitted(known, order, i) { effect(similarities, order, i) >= 0 }
+    }
+
+    if is_permitted(known, order, at) and change(similarities, order, at) < 0 { return at }
+  }
+
+  none
+}
+
+pub fn is_permitted(known: Precedences, order: [Item], at: Int) -> Bool {
+  not must_precede(known, order[at], order[at + 1])
+}
+
+// What a swap adds to the count. Only the triples that hold both of its items can change.
+fn change(similarities: Similarities, order: [Item], at: Int) -> Int {
+  require 0 <= at < order.size - 1
+
+  claim result == effect(similarities, order, at)
+
+  (left, right) = (order[at], order[at + 1])
+  (ahead, behind) = (order[..at], order[at + 2..])
+  prove order == ahead + [left, right] + behind
+  prove order.swapped(at, at + 1) == ahead + [right, left] + behind
+  proof total_after_swap(similarities, ahead, left, right, behind)
+
+  ahead.count(other => is_violation(similarities, other, right, left))
+    - ahead.count(other => is_violation(similarities, other, left, right))
+    + behind.count(other => is_violation(similarities, right, left, other))
+    - behind.count(other => is_violation(similarities, left, right, other))
+}
+
+// What a swap adds to the count, by counting the whole order again.
+pub spec fn effect(similarities: Similarities, order: [Item], at: Int) -> Int {
+  require 0 <= at < order.size - 1
+
+  total(similarities, order.swapped(at, at + 1)) - total(similarities, order)
+}
+
+pub spec fn is_settled(similarities: Similarities, known: Precedences, order: [Item]) -> Bool {
+  every at in 0..order.size - 1 {
+    must_precede(known, order[at], order[at + 1]) or effect(similarities, order, at) >= 0
+  }
+}

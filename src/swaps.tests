@@ -1,0 +1,23 @@
+import random
+import /tests/model
+import /tests/samples
+
+test "a swap that would help isn't made against a precedence" {
+  similarities = Similarities.from_rows(samples.rows_on_line([0, 1, 2, 3, 4, 5]))
+  var order: List<Item> = [0, 1, 3, 2, 4, 5]
+  settle(similarities, Set.of(samples.facts([(3, 2)])), edit order)
+  expect order == [0, 1, 3, 2, 4, 5]
+  settle(similarities, Set(), edit order)
+  expect order == [0, 1, 2, 3, 4, 5]
+}
+
+test "settling leaves no permitted swap that helps" (size: samples.SmallSize, seed: u32) {
+  var rng = random.new(seed)
+  rows = samples.arbitrary_rows(edit rng, size)
+  var order = samples.shuffled(edit rng, size)
+  pairs = samples.true_pairs(edit rng, order)
+
+  settle(Similarities.from_rows(rows), Set.of(samples.facts(pairs)), edit order)
+  expect model.has_each_once(order, size) and model.obeys(order, pairs)
+  expect not model.has_better_swap(rows, order, pairs)
+}
