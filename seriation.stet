@@ -3,8 +3,106 @@
 
 pub module
 
+import ./src/orders
+import ./src/precedences
 import ./src/similarities as tables
+import ./src/swaps
+import ./src/violations
 
 pub type Item = tables.Item
 pub type Similarities = tables.Similarities
 pub type TableError = tables.TableError
+pub type Precedence = precedences.Precedence
+pub type UnknownItem = precedences.UnknownItem
+pub type Cycle = precedences.Cycle
+pub type Violation = violations.Violation
+
+// Whether the order runs the right way. Similarities can't tell, so only precedences make it known.
+pub type Direction = unknown | known
+
+// An order, and how well it fits its table.
+pub type Seriation {
+  pub readonly order: List<Item>,
+  pub readonly direction: Direction,
+  pub readonly violation_count: Int,
+  similarities: Similarities,
+}
+  claim @violation_count == violations.total(@similarities, @order)
+
+// Looks for an order that obeys the facts, and in which likeness fades with separation.
+pub fn seriate(similarities: Similarities, facts: [Precedence] = []) -> Seriation
+    fails UnknownItem | Cycle {
+  // Every item is in the order once.
+  claim if succeeds { orders.has_each_once(result.order, similarities.size()) }
+
+  // The order obeys every fact, unless one names an unknown item or they really form a cycle.
+  claim if succeeds {
+    every fact in facts { orders.comes_before(result.order, fact.earlier, fact.later) }
+  }
+
+  claim if fails Cycle(cycle) { precedences.is_cycle_among(facts, cycle.items) }
+  claim (fails UnknownItem) == not precedences.are_in_range(facts, similarities.size())
+
+  // The count is exact.
+  claim if succeeds {
+    result.violation_count == violations.total(similarities, result.order)
+  }
+
+  claim if succeeds { identical(result.similarities, similarities) }
+
+  // No swap of neighbors lowers the count, unless a fact forbids it.
+  claim if succeeds {
+    every at in 0..result.order.size - 1 {
+      is_pinned(facts, result.order, at) or swaps.effect(similarities, result.order, at) >= 0
+    }
+  }
+
+  // The direction is unknown just when there are no facts.
+  claim if succeeds { (result.direction is :unknown) == facts.is_empty() }
+
+  known = precedences.checked(facts, similarities.size())
+  var order = precedences.enforce(known, orders.as_given(similarities.size()))
+  swaps.settle(similarities, known, edit order)
+
+  Seriation {
+    order,
+    direction: if facts.is_empty() { :unknown } else { :known },
+    violation_count: violations.count(similarities, order),
+    similarities,
+  }
+}
+
+// Lists every violation. A noisy table of n items may have n³/10 or so, which is why they aren't
+// stored. If `violation_count` is too many to hold, use `violations_ending_at`.
+pub fn Seriation.violations(self) -> List<Violation> {
+  claim result.size == @violation_count
+  claim every found in result {
+    violations.violates(@similarities, found.first, found.middle, found.last)
+  }
+
+  claim every end in 0..@order.size { violations.covers(@similarities, result, @order, end) }
+
+  var found = List<Violation>()
+  for end in 0..@order.size {
+    invariant found.size == violations.total(@similarities, @order[..end])
+    invariant every done in 0..end { violations.covers(@similarities, found, @order, done) }
+
+    found.append(@violations_ending_at(end))
+  }
+
+  found
+}
+
+// Lists the violations whose last item is `order[position]`.
+pub fn Seriation.violations_ending_at(self, position: Size) -> List<Violation> {
+  require position < @order.size
+
+  violations.ending_at(@similarities, @order, position)
+}
+
+// A fact says that the item at this position comes before the next one.
+spec fn is_pinned(facts: [Precedence], order: [Item], at: Int) -> Bool {
+  require 0 <= at < order.size - 1
+
+  facts.has(Precedence { earlier: order[at], later: order[at + 1] })
+}

@@ -23,8 +23,11 @@ pub spec fn has_each_once(order: [Item], size: Int) -> Bool {
     and order.all_distinct(item => item)
 }
 
+// This is meant for an order that has both items.
 pub spec fn comes_before(order: [Item], earlier: Item, later: Item) -> Bool {
-  any j in 0..order.size {
-    order[j] == later and any i in 0..j { order[i] == earlier }
+  every i in 0..order.size {
+    every j in 0..order.size {
+      if order[i] == earlier and order[j] == later { i < j }
+    }
   }
 }

@@ -27,7 +27,7 @@ pub Cycle is Shown {
 pub type Precedences = Set<Precedence>
 
 pub fn checked(facts: [Precedence], size: Size) -> Precedences fails UnknownItem {
-  claim succeeds == every fact in facts { 0 <= fact.earlier < size and 0 <= fact.later < size }
+  claim succeeds == are_in_range(facts, size)
   claim if succeeds {
     every fact: Precedence { result.has(fact) == facts.has(fact) }
   }
@@ -117,6 +117,10 @@ fn is_needed(known: Precedences, waiting: Item?, is_placed: [Bool], item: Item) 
   must_precede(known, item, later)
 }
 
+pub spec fn are_in_range(facts: [Precedence], size: Int) -> Bool {
+  every fact in facts { 0 <= fact.earlier < size and 0 <= fact.later < size }
+}
+
 // No item has to come before itself, or before one that's ahead of it.
 pub spec fn none_broken(known: Precedences, order: [Item]) -> Bool {
   every j in 0..order.size {
@@ -130,4 +134,13 @@ pub spec fn is_chain(known: Precedences, items: [Item]) -> Bool {
 
 pub spec fn is_cycle(known: Precedences, items: [Item]) -> Bool {
   items.size > 0 and is_chain(known, items) and must_precede(known, items[items.size - 1], items[0])
+}
+
+// `is_cycle`, in terms of the facts as the caller gave them.
+pub spec fn is_cycle_among(facts: [Precedence], items: [Item]) -> Bool {
+  items.size > 0
+    and facts.has(Precedence { earlier: items[items.size - 1], later: items[0] })
+    and every at in 1..items.size {
+      facts.has(Precedence { earlier: items[at - 1], later: items[at] })
+    }
 }

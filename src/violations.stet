@@ -64,6 +64,8 @@ pub fn ending_at(similarities: Similarities, order: [Item], end: Size) -> List<V
     violates(similarities, found.first, found.middle, found.last)
   }
 
+  claim covers(similarities, result, order, end)
+
   last = order[end]
   var found = List<Violation>()
   for at, middle in order[..end] {
@@ -116,8 +118,24 @@ pub spec fn total_ending_in(similarities: Similarities, earlier: [Item], last: I
     + firsts.count(first => violates(similarities, first, middle, last))
 }
 
+// Every violation whose last item is at this position is listed.
+pub spec fn covers(
+  similarities: Similarities,
+  listed: [Violation],
+  order: [Item],
+  end: Int,
+) -> Bool {
+  require 0 <= end < order.size
+
+  every at in 0..end {
+    every start in 0..at {
+      is_covered(similarities, listed, order[start], order[at], order[end])
+    }
+  }
+}
+
 // If this triple is a violation, then it's listed.
-pub spec fn is_covered(
+spec fn is_covered(
   similarities: Similarities,
   listed: [Violation],
   first: Item,

@@ -1,0 +1,24 @@
+// Small cases, worked out by hand, that use the package as a caller would.
+
+import seriation { Cycle, Seriation, Similarities, UnknownItem, Violation, seriate }
+import ./model { Pairs }
+import ./samples
+
+fn on_line(points: [Int], pairs: Pairs = []) -> Seriation {
+  seriate(Similarities.from_rows(samples.rows_on_line(points)), samples.facts(pairs))
+}
+
+expect on_line([]).order == []
+expect on_line([7]).order == [0]
+expect on_line([7, 9]).direction == :unknown
+expect on_line([7, 9], [(1, 0)]).order == [1, 0]
+expect on_line([7, 9], [(1, 0)]).direction == :known
+expect on_line([7, 9], [(1, 2)]) fails UnknownItem { item: 2 }
+expect on_line([1, 2, 3], [(0, 1), (1, 2), (2, 0)]) fails Cycle { items: [1, 2, 0] }
+
+test "precedences win over the table, and the triples show what that costs" {
+  found = on_line([0, 1, 2], [(0, 2), (2, 1)])
+  expect found.order == [0, 2, 1] and found.violation_count == 1
+  expect found.violations() == [Violation { first: 0, middle: 2, last: 1 }]
+  expect found.violations_ending_at(1) == [] and found.violations_ending_at(2) == found.violations()
+}
