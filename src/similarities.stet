@@ -68,6 +68,9 @@ pub fn Similarities.between(self, a: Item, b: Item) -> F64 {
   @rows[a][b]
 }
 
+// How alike one item is to each of the items.
+pub fn Similarities.row(self, item: Item) -> [F64] { @rows[item] }
+
 // `between` for claims, which need a value for any two numbers.
 pub spec fn Similarities.value(self, a: Item, b: Item) -> F64 {
   if 0 <= a < @rows.size and 0 <= b < @rows[a].size { @rows[a][b] } else { 0.0 }

@@ -10,6 +10,7 @@ fn on_line(points: [Int], pairs: Pairs = []) -> Seriation {
 
 expect on_line([]).order == []
 expect on_line([7]).order == [0]
+expect on_line([30, 0, 50, 10, 20, 40]).order == [1, 3, 4, 0, 5, 2]
 expect on_line([7, 9]).direction == :unknown
 expect on_line([7, 9], [(1, 0)]).order == [1, 0]
 expect on_line([7, 9], [(1, 0)]).direction == :known

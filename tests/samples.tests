@@ -5,6 +5,7 @@ import ./model { Pairs, Rows }
 import /src/precedences { Precedence }
 
 pub type SmallSize = Int where 0 <= it <= 12
+pub type MediumSize = Int where 0 <= it <= 30
 
 pub fn shuffled(edit rng: Rng, size: Size) -> List<Int> {
   var order = List.filled_by(size, item => item)
@@ -42,4 +43,21 @@ pub fn true_pairs(edit rng: Rng, order: [Int]) -> Pairs {
 
 pub fn facts(pairs: Pairs) -> List<Precedence> {
   pairs.map(((earlier, later)) => Precedence { earlier, later })
+}
+
+// A table in which the hidden order has no violations. Each of some styles is in fashion for one
+// stretch of that order, and two items are as alike as the number of styles that they share. With
+// few styles there are many ties, and groups that have nothing in common.
+pub fn perfect_rows(edit rng: Rng, hidden: [Int]) -> Rows {
+  size = hidden.size
+  longest = 2 + rng.below(size + 1)
+  var rows = List.filled(size, List.filled(size, 0.0))
+  for _ in 0..rng.below(2 * size + 1) {
+    sharers = hidden[rng.below(size)..].first_items(1 + rng.below(longest))
+    for a in sharers {
+      for b in sharers { rows[a][b] += 1.0 }
+    }
+  }
+
+  rows
 }

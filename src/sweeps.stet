@@ -1,0 +1,59 @@
+// Nearest-first sweeps, which are the similarity-first search of Laurent and Seminaroti (2017).
+//
+// They showed that if a table has an order with no violations, then n - 1 sweeps reach one,
+// provided that each breaks its ties in favor of the item that the one before visited last.
+
+import ./orders
+import ./similarities { Item, Similarities }
+
+// Returns an order with no violations if there is one, and otherwise a rough one.
+pub fn repeat(similarities: Similarities) -> List<Item> {
+  var order = orders.as_given(similarities.size()), seen = Set<List<Item>>()
+  for _ in 0..similarities.size() {
+    // After an order has come up twice, the sweeps would only go round the same ones again.
+    if is_perfect(similarities, order) or seen.has(order) { break }
+    seen.add(order)
+    order = sweep(similarities, order.reversed())
+  }
+
+  order
+}
+
+// Visits the first item, and then always the one that's most like the first. A tie goes to the one
+// that's most like the second, and so on, and finally to the one that's earlier in the queue.
+fn sweep(similarities: Similarities, take queue: List<Item>) -> List<Item> {
+  // The queue is cut into groups, whose items are tied so far.
+  var starts_group = List.filled(queue.size, false)
+  for at in 0..queue.size {
+    likeness = similarities.row(queue[at])
+    var start = at + 1
+    while start < queue.size {
+      var end = start + 1
+      while end < queue.size and not starts_group[end] { end += 1 }
+
+      if end - start > 1 {
+        queue[start..end].sort_with((a, b) => likeness[a] > likeness[b])
+      }
+
+      for next in start + 1..end {
+        starts_group[next] = likeness[queue[next]] < likeness[queue[next - 1]]
+      }
+
+      start = end
+    }
+  }
+
+  queue
+}
+
+// Whether the order has no violations. It's enough to compare each value with the two that are next
+// to it on the diagonal's side.
+pub fn is_perfect(similarities: Similarities, order: [Item]) -> Bool {
+  every end in 2..order.size {
+    every start in 0..end - 1 {
+      outer = similarities.between(order[end], order[start])
+      outer <= similarities.between(order[end - 1], order[start])
+        and outer <= similarities.between(order[end], order[start + 1])
+    }
+  }
+}
