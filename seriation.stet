@@ -5,9 +5,9 @@ pub module
 
 import ./src/orders
 import ./src/precedences
+import ./src/search
 import ./src/similarities as tables
 import ./src/swaps
-import ./src/sweeps
 import ./src/violations
 
 pub type Item = tables.Item
@@ -62,7 +62,7 @@ pub fn seriate(similarities: Similarities, facts: [Precedence] = []) -> Seriatio
   claim if succeeds { (result.direction is :unknown) == facts.is_empty() }
 
   known = precedences.checked(facts, similarities.size())
-  var order = precedences.enforce(known, sweeps.repeat(similarities))
+  var order = precedences.enforce(known, search.propose(similarities, known))
   swaps.settle(similarities, known, edit order)
 
   Seriation {

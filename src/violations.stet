@@ -7,8 +7,15 @@ import ./similarities { Item, Similarities }
 pub data Violation { first: Item, middle: Item, last: Item }
 
 // The rule, given the similarities of a triple's outer pair and of its two inner pairs.
-pub fn breaks_pattern(outer: F64, inner: F64, other_inner: F64) -> Bool {
+fn breaks_pattern(outer: F64, inner: F64, other_inner: F64) -> Bool {
   (outer > inner) | (outer > other_inner)
+}
+
+// What it adds to the count when the middle item of a triple trades places with one end. The first
+// two similarities are those of the other end to the old middle and to the new one, and `mutual` is
+// that of the two that trade.
+pub fn middle_change(to_old: F64, to_new: F64, mutual: F64) -> Int {
+  Int(breaks_pattern(to_old, to_new, mutual)) - Int(breaks_pattern(to_new, to_old, mutual))
 }
 
 pub fn count(similarities: Similarities, order: [Item]) -> Int {

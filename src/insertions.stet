@@ -1,0 +1,93 @@
+// The local move that takes one item out of the order and puts it back somewhere better.
+
+import ./precedences { Precedences, must_precede }
+import ./similarities { Item, Similarities }
+import ./violations { middle_change }
+
+// A position that an item could go to, and what going there would add to the count.
+data Move { to: Int, change: Int }
+
+// Where an item is, as seen from one that's moving: 1 if it's behind, -1 if it's still to come, and
+// 0 if it's the moving item or the one that's being passed.
+type Side = Int where -1 <= it <= 1
+
+table Heading | step: Int {
+  earlier     | -1
+  later       | 1
+}
+
+// Moves each item in turn to its best permitted position, at most `reach` places away. Returns what
+// that added to the count, which is 0 if nothing moved, and otherwise negative.
+pub fn improve(
+  similarities: Similarities,
+  known: Precedences,
+  edit order: List<Item>,
+  reach: Size,
+) -> Int {
+  var change = 0
+  for item in copy order {
+    from = order.find(item) else panic("a move only rearranges the items")
+    back = best_move(similarities, known, order, from, :earlier, reach)
+    forward = best_move(similarities, known, order, from, :later, reach)
+    best = if forward.change < back.change { forward } else { back }
+    order.remove(from)
+    order.insert(best.to, item)
+    change += best.change
+  }
+
+  change
+}
+
+// Walks an item past one neighbor after another, until a precedence stops it. If no step helps, the
+// best move is to stay.
+fn best_move(
+  similarities: Similarities,
+  known: Precedences,
+  order: [Item],
+  from: Int,
+  heading: Heading,
+  reach: Size,
+) -> Move {
+  item = order[from]
+  var sides = List.filled(order.size, Side(0))
+  for at, other in order { sides[other] = (from - at).sign() * heading.step }
+
+  var best = Move { to: from, change: 0 }, change = 0
+  for distance in 1..=reach {
+    to = from + distance * heading.step
+    passed = order.get(to) else break
+    is_blocked = match heading {
+      :earlier => must_precede(known, passed, item)
+      :later => must_precede(known, item, passed)
+    }
+
+    if is_blocked { break }
+    sides[passed] = 0
+    change += passing_change(
+      similarities.row(item),
+      similarities.row(passed),
+      similarities.between(item, passed),
+      sides,
+    )
+    sides[passed] = 1
+    if change < best.change { best = Move { to, change } }
+  }
+
+  best
+}
+
+// What it adds to the count when one item passes another, given their rows of the table and their
+// similarity. Most of the search's time is spent here, so it reads the rows straight through and
+// not in the order's sequence.
+simd fn passing_change(moving: [F64], passed: [F64], mutual: F64, sides: [Side]) -> Int {
+  require moving.size == sides.size, passed.size == sides.size
+
+  var change = 0
+  for other in 0..sides.size {
+    // Each term is -1, 0 or 1, so nothing wraps. An overflow guard would stop this being
+    // vectorized.
+    change = change +% sides[other] *% middle_change(moving[other], passed[other], mutual)
+  }
+
+  change
+}

@@ -1,0 +1,33 @@
+import random
+import /tests/model
+import /tests/samples
+
+test "a stray item goes all the way home" {
+  similarities = Similarities.from_rows(samples.rows_on_line([0, 1, 2, 3, 4, 5]))
+  var order: List<Item> = [4, 0, 1, 2, 3, 5]
+  _ = improve(similarities, Set(), edit order, 6)
+  expect order == [0, 1, 2, 3, 4, 5]
+}
+
+test "insertions gain what they report, until none helps" (size: samples.SmallSize, seed: u32) {
+  var rng = random.new(seed)
+  rows = samples.arbitrary_rows(edit rng, size)
+  var order = samples.shuffled(edit rng, size)
+  pairs = samples.true_pairs(edit rng, order)
+  loop {
+    before = model.count(rows, order)
+    change = improve(Similarities.from_rows(rows), Set.of(samples.facts(pairs)), edit order, size)
+    expect change <= 0 and model.count(rows, order) == before + change
+    expect model.has_each_once(order, size) and model.obeys(order, pairs)
+    if change == 0 { break }
+  }
+
+  least = model.count(rows, order)
+  for from in 0..size {
+    for to in 0..size {
+      rest = order[..from] + order[from + 1..]
+      moved = rest[..to] + [order[from]] + rest[to..]
+      if model.obeys(moved, pairs) { expect model.count(rows, moved) >= least }
+    }
+  }
+}
