@@ -3,6 +3,7 @@
 
 import ./insertions
 import ./precedences { Cycle, Precedences }
+import ./reversals
 import ./similarities { Item, Similarities }
 import ./sweeps
 
@@ -17,7 +18,8 @@ pub fn propose(similarities: Similarities, known: Precedences) -> List<Item> fai
 fn improved(similarities: Similarities, known: Precedences, take order: List<Item>) -> List<Item> {
   while not sweeps.is_perfect(similarities, order) {
     if insertions.improve(similarities, known, edit order, short_reach) < 0 { continue }
-    if insertions.improve(similarities, known, edit order, order.size) == 0 { break }
+    if insertions.improve(similarities, known, edit order, order.size) < 0 { continue }
+    if reversals.improve(similarities, known, edit order) == 0 { break }
   }
 
   order
