@@ -12,4 +12,4 @@
 4. No swap of two neighbors that my precedences permit lowers the count.
 5. I'm told that two neighbors could trade places exactly when that's permitted and leaves the count as it is.
 6. If I gave no precedence, the direction is reported as unknown.
-7. If my table has an order with no violations, and I gave no precedence, I get such an order.
+7. If some order obeys my precedences and has no violations, I get such an order.

@@ -91,6 +91,16 @@ pub fn enforce(known: Precedences, preferred: [Item]) -> List<Item> fails Cycle 
   }
 }
 
+// As `enforce`, but it mends a broken precedence by holding back its later item.
+pub fn enforce_by_delay(known: Precedences, preferred: [Item]) -> List<Item> fails Cycle {
+  opposite = Set.of(known.map(fact => Precedence { earlier: fact.later, later: fact.earlier }))
+  backward = enforce(opposite, preferred.reversed()) catch cycle {
+    fail Cycle { items: cycle.items.reversed() }
+  }
+
+  backward.reversed()
+}
+
 // The first unplaced item that has to come before the waiting one, or if nothing is waiting, the
 // first unplaced item of all.
 fn next_needed(known: Precedences, waiting: Item?, is_placed: [Bool], position: [Size]) -> Item? {

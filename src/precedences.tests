@@ -8,6 +8,7 @@ fn enforced(pairs: Pairs, preferred: [Item]) -> List<Item> {
 
 expect enforced([], []) == []
 expect enforced([(3, 1)], [0, 1, 2, 3]) == [0, 3, 1, 2]
+expect enforce_by_delay(Set.of(samples.facts([(3, 1)])), [0, 1, 2, 3]) == [0, 2, 3, 1]
 expect enforced([(1, 0), (2, 0)], [0, 2, 1]) == [2, 1, 0]
 expect enforced([(0, 2)], [0, 1]) fails UnknownItem { item: 2 }
 expect enforced([(-1, 0)], [0, 1]) fails UnknownItem { item: -1 }

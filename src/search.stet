@@ -1,17 +1,52 @@
 // The search for a good order. It only proposes one. What `seriate` guarantees doesn't depend on
 // it.
 
+import ./blocks
 import ./insertions
+import ./orders
 import ./precedences { Cycle, Precedences }
 import ./reversals
 import ./similarities { Item, Similarities }
 import ./sweeps
+import ./violations
 
 // Most insertions are short, and a pass that looks only this far costs much less than a full one.
 const short_reach = 16
 
 pub fn propose(similarities: Similarities, known: Precedences) -> List<Item> fails Cycle {
-  improved(similarities, known, precedences.enforce(known, sweeps.repeat(similarities)))
+  // This reports a cycle before any of the slow work.
+  _ = precedences.enforce(known, orders.as_given(similarities.size()))
+
+  // The table goes first, since a rough order that's tied down by precedences tends to get stuck.
+  unguided = lower_end_first(improved(similarities, Set(), sweeps.repeat(similarities)))
+  if known.is_empty() { unguided } else { guided(similarities, known, unguided) }
+}
+
+// Either direction fits the table as well, so this picks the one that a caller can predict.
+fn lower_end_first(take order: List<Item>) -> List<Item> {
+  if order.size > 1 and order[0] > order[order.size - 1] { order.reverse() }
+  order
+}
+
+fn guided(similarities: Similarities, known: Precedences, unguided: [Item]) -> List<Item>
+    fails Cycle {
+  aligned = blocks.align(similarities, known, unguided)
+  pulled_forward = precedences.enforce(known, aligned)
+  if pulled_forward == aligned { return improved(similarities, known, aligned) }
+
+  // The precedences disagree with the table. Either item of a broken one may be the misplaced one,
+  // and the direction that most of them favor may be the wrong one.
+  mirrored = aligned.reversed()
+  starts = Set.of([
+    pulled_forward,
+    precedences.enforce_by_delay(known, aligned),
+    precedences.enforce(known, mirrored),
+    precedences.enforce_by_delay(known, mirrored),
+  ])
+
+  results = starts.map(start => improved(similarities, known, start))
+  results.min_by(order => violations.count(similarities, order))
+    else panic("there's always a start")
 }
 
 // Makes permitted local moves until none lowers the count, trying the cheaper kinds first.

@@ -23,3 +23,12 @@ test "precedences win over the table, and the triples show what that costs" {
   expect found.violations() == [Violation { first: 0, middle: 2, last: 1 }]
   expect found.violations_ending_at(1) == [] and found.violations_ending_at(2) == found.violations()
 }
+
+test "one precedence turns the whole order round" {
+  expect on_line([30, 0, 50, 10, 20, 40], [(0, 4)]).order == [2, 5, 0, 4, 3, 1]
+}
+
+test "a fact about far items outweighs two about neighbors" {
+  found = on_line([0, 1, 2, 3, 4, 5, 6, 7], [(0, 7), (3, 2), (5, 4)])
+  expect found.order == [0, 1, 3, 2, 5, 4, 6, 7]
+}

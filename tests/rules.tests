@@ -3,7 +3,7 @@
 import random
 import seriation { Similarities, seriate }
 import ./model
-import ./samples { SmallSize }
+import ./samples { MediumSize, SmallSize }
 
 test "the result agrees with the model on any table" (size: SmallSize, seed: u32) {
   var rng = random.new(seed)
@@ -18,4 +18,16 @@ test "the result agrees with the model on any table" (size: SmallSize, seed: u32
     == model.violations(rows, found.order)
   expect not model.has_better_swap(rows, found.order, pairs)
   expect (found.direction is :unknown) == pairs.is_empty()
+}
+
+test "a perfect order is found if the precedences allow one" (size: MediumSize, seed: u32) {
+  var rng = random.new(seed)
+  hidden = samples.shuffled(edit rng, size)
+  rows = samples.perfect_rows(edit rng, hidden)
+  pairs = samples.true_pairs(edit rng, hidden)
+
+  similarities = Similarities.from_rows(rows)
+  expect model.count(rows, seriate(similarities).order) == 0
+  guided = seriate(similarities, samples.facts(pairs))
+  expect model.count(rows, guided.order) == 0 and model.obeys(guided.order, pairs)
 }
