@@ -1,6 +1,7 @@
 // The search for a good order. It only proposes one. What `seriate` guarantees doesn't depend on
 // it.
 
+import parallel
 import ./blocks
 import ./insertions
 import ./orders
@@ -18,8 +19,16 @@ pub fn propose(similarities: Similarities, known: Precedences) -> List<Item> fai
   _ = precedences.enforce(known, orders.as_given(similarities.size()))
 
   // The table goes first, since a rough order that's tied down by precedences tends to get stuck.
-  unguided = lower_end_first(improved(similarities, Set(), sweeps.repeat(similarities)))
+  unguided = lower_end_first(best_for_table(similarities))
   if known.is_empty() { unguided } else { guided(similarities, known, unguided) }
+}
+
+fn best_for_table(similarities: Similarities) -> List<Item> {
+  swept = sweeps.repeat(similarities)
+  if sweeps.is_perfect(similarities, swept) { return swept }
+
+  chained = sweeps.chain(similarities, swept)
+  best_from(similarities, Set(), [swept, chained, sweeps.chain(similarities, chained.reversed())])
 }
 
 // Either direction fits the table as well, so this picks the one that a caller can predict.
@@ -37,14 +46,17 @@ fn guided(similarities: Similarities, known: Precedences, unguided: [Item]) -> L
   // The precedences disagree with the table. Either item of a broken one may be the misplaced one,
   // and the direction that most of them favor may be the wrong one.
   mirrored = aligned.reversed()
-  starts = Set.of([
+  best_from(similarities, known, [
     pulled_forward,
     precedences.enforce_by_delay(known, aligned),
     precedences.enforce(known, mirrored),
     precedences.enforce_by_delay(known, mirrored),
   ])
+}
 
-  results = starts.map(start => improved(similarities, known, start))
+// Improves each starting order, and returns the result that has the fewest violations.
+fn best_from(similarities: Similarities, known: Precedences, starts: [List<Item>]) -> List<Item> {
+  results = parallel.map(Set.of(starts).keys(), start => improved(similarities, known, start))
   results.min_by(order => violations.count(similarities, order))
     else panic("there's always a start")
 }

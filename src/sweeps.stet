@@ -1,12 +1,13 @@
-// Nearest-first sweeps, which are the similarity-first search of Laurent and Seminaroti (2017).
-//
-// They showed that if a table has an order with no violations, then n - 1 sweeps reach one,
-// provided that each breaks its ties in favor of the item that the one before visited last.
+// Nearest-first sweeps, which give the local moves their starting orders.
 
 import ./orders
 import ./similarities { Item, Similarities }
 
 // Returns an order with no violations if there is one, and otherwise a rough one.
+//
+// This is the similarity-first search of Laurent and Seminaroti (2017). They showed that n - 1
+// sweeps are enough, provided that each breaks its ties in favor of the item that the one before
+// visited last.
 pub fn repeat(similarities: Similarities) -> List<Item> {
   var order = orders.as_given(similarities.size()), seen = Set<List<Item>>()
   for _ in 0..similarities.size() {
@@ -41,6 +42,18 @@ fn sweep(similarities: Similarities, take queue: List<Item>) -> List<Item> {
 
       start = end
     }
+  }
+
+  queue
+}
+
+// A sweep that always goes on to the item that's most like the latest one. It reads only the
+// strongest similarities, so it does better where the weak ones are mostly noise.
+pub fn chain(similarities: Similarities, take queue: List<Item>) -> List<Item> {
+  for at in 1..queue.size {
+    likeness = similarities.row(queue[at - 1])
+    nearest = queue[at..].find_max_by(item => likeness[item]) else panic("an item is left")
+    queue.swap(at, at + nearest)
   }
 
   queue

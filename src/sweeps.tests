@@ -21,3 +21,8 @@ test "an order is perfect just when it has no violations" (size: samples.SmallSi
   order = samples.shuffled(edit rng, size)
   expect is_perfect(Similarities.from_rows(rows), order) == (model.count(rows, order) == 0)
 }
+
+test "a chain goes on from the latest item" {
+  similarities = Similarities.from_rows(samples.rows_on_line([0, -3, 2, 4]))
+  expect chain(similarities, [0, 1, 2, 3]) == [0, 2, 3, 1]
+}

@@ -1,5 +1,6 @@
 // Small cases, worked out by hand, that use the package as a caller would.
 
+import random
 import seriation { Cycle, Seriation, Similarities, UnknownItem, Violation, seriate }
 import ./model { Pairs }
 import ./samples
@@ -31,4 +32,23 @@ test "one precedence turns the whole order round" {
 test "a fact about far items outweighs two about neighbors" {
   found = on_line([0, 1, 2, 3, 4, 5, 6, 7], [(0, 7), (3, 2), (5, 4)])
   expect found.order == [0, 1, 3, 2, 5, 4, 6, 7]
+}
+
+// The search doesn't guarantee this, so the seeds are fixed. It's here to notice a weaker search.
+test "noisy tables get an order that fits as well as the true one" {
+  var rng = random.new(each(0..20))
+  points = samples.shuffled(edit rng, 40)
+  var rows = samples.rows_on_line(points)
+  for b in 0..40 {
+    for a in 0..b {
+      // Beyond ten places apart there's only noise.
+      rows[a][b] = max(rows[a][b], -10.0) + 3.0 * rng.float()
+      rows[b][a] = rows[a][b]
+    }
+  }
+
+  hidden = points.sorted_indexes((a, b) => a < b)
+  pairs: Pairs = [(hidden[5], hidden[30]), (hidden[11], hidden[12])]
+  found = seriate(Similarities.from_rows(rows), samples.facts(pairs[..each(0, 2)]))
+  expect found.violation_count <= model.count(rows, hidden)
 }
