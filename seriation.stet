@@ -5,6 +5,7 @@ pub module
 
 import ./src/orders
 import ./src/precedences
+import ./src/reversals
 import ./src/search
 import ./src/similarities as tables
 import ./src/swaps
@@ -16,6 +17,7 @@ pub type TableError = tables.TableError
 pub type Precedence = precedences.Precedence
 pub type UnknownItem = precedences.UnknownItem
 pub type Cycle = precedences.Cycle
+pub type Stretch = orders.Stretch
 pub type Violation = violations.Violation
 
 // Whether the order runs the right way. Similarities can't tell, so only precedences make it known.
@@ -26,6 +28,14 @@ pub type Seriation {
   pub readonly order: List<Item>,
   pub readonly direction: Direction,
   pub readonly violation_count: Int,
+
+  // In each of these, any two neighbors could trade places without changing the count or breaking a
+  // precedence. That's true of one trade at a time.
+  pub readonly runs: List<Stretch>,
+
+  // Any one of these could be reversed without changing the count or breaking a precedence. They
+  // may nest or overlap. The whole order is left out, and so is whatever lies within one run.
+  pub readonly reversible: List<Stretch>,
   similarities: Similarities,
 }
   claim @violation_count == violations.total(@similarities, @order)
@@ -58,19 +68,44 @@ pub fn seriate(similarities: Similarities, facts: [Precedence] = []) -> Seriatio
     }
   }
 
+  // Two neighbors share a run just when no fact forbids their swap, and it keeps the count.
+  claim if succeeds {
+    every at in 0..result.order.size - 1 {
+      swaps.is_in_run(result.runs, at)
+        == (not is_pinned(facts, result.order, at)
+          and swaps.effect(similarities, result.order, at) == 0)
+    }
+  }
+
   // The direction is unknown just when there are no facts.
   claim if succeeds { (result.direction is :unknown) == facts.is_empty() }
 
   known = precedences.checked(facts, similarities.size())
-  var order = precedences.enforce(known, search.propose(similarities, known))
+  var order = precedences.arrange(known, similarities.size(), search.propose(similarities, known))
   swaps.settle(similarities, known, edit order)
+  runs = swaps.free_runs(similarities, known, order)
 
   Seriation {
     order,
     direction: if facts.is_empty() { :unknown } else { :known },
     violation_count: violations.count(similarities, order),
+    runs,
+    reversible: reversible_stretches(similarities, known, order, runs),
     similarities,
   }
+}
+
+// Leaves out the reversals that the direction or a run already reports.
+fn reversible_stretches(
+  similarities: Similarities,
+  known: precedences.Precedences,
+  order: [Item],
+  runs: [Stretch],
+) -> List<Stretch> {
+  reversals.neutral(similarities, known, order).filter(stretch => {
+    is_whole = stretch.spans(0, order.size - 1)
+    not is_whole and not runs.any(run => run.spans(stretch.start, stretch.end - 1))
+  })
 }
 
 // Lists every violation. A noisy table of n items may have n³/10 or so, which is why they aren't

@@ -25,7 +25,7 @@ fn align_block(
   start: Int,
   end: Int,
 ) -> List<Item> {
-  if end - start < 2 { return order[start..end] }
+  if end - start < 2 { return copy order[start..end] }
 
   Division { bounds, is_free } = divide(reversals, start, end)
   parts = List.filled_by(bounds.size - 1, at => {

@@ -2,6 +2,12 @@
 
 import ./similarities { Item }
 
+// The part `order[start..end]` of an order. These are positions, and not items.
+pub data Stretch { start: Size, end: Size }
+
+// Whether the positions from `first` to `last` are all in this stretch.
+pub fn Stretch.spans(self, first: Int, last: Int) -> Bool { @start <= first and last < @end }
+
 // The items in the order of the table's rows.
 pub fn as_given(size: Size) -> List<Item> {
   claim result.size == size and every at, item in result { item == at }

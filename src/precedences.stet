@@ -47,13 +47,18 @@ pub fn must_precede(known: Precedences, earlier: Item, later: Item) -> Bool {
 // Returns the preferred order, with each item that comes too late pulled forward to just before the
 // first one that waits for it.
 pub fn enforce(known: Precedences, preferred: [Item]) -> List<Item> fails Cycle {
+  arrange(known, preferred.size, preferred)
+}
+
+// `enforce`, for a given number of items. It builds the order anew, and only asks `preferred` which
+// item to take next, so its claims need no proof about where that came from.
+pub fn arrange(known: Precedences, size: Size, preferred: [Item]) -> List<Item> fails Cycle {
   claim if succeeds {
-    orders.has_each_once(result, preferred.size) and none_broken(known, result)
+    orders.has_each_once(result, size) and none_broken(known, result)
   }
 
   claim if fails cycle { is_cycle(known, cycle.items) }
 
-  size = preferred.size
   position = orders.positions(preferred)
   var order = List<Item>(), is_placed = List.filled(size, false)
 
@@ -93,6 +98,8 @@ pub fn enforce(known: Precedences, preferred: [Item]) -> List<Item> fails Cycle 
 
 // As `enforce`, but it mends a broken precedence by holding back its later item.
 pub fn enforce_by_delay(known: Precedences, preferred: [Item]) -> List<Item> fails Cycle {
+  claim if fails cycle { is_cycle(known, cycle.items) }
+
   opposite = Set.of(known.map(fact => Precedence { earlier: fact.later, later: fact.earlier }))
   backward = enforce(opposite, preferred.reversed()) catch cycle {
     fail Cycle { items: cycle.items.reversed() }

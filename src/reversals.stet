@@ -1,12 +1,10 @@
 // The local move that turns a stretch of the order round. It mends an order that has doubled back
 // on itself, which moving one item at a time can't.
 
+import ./orders { Stretch }
 import ./precedences { Precedences }
 import ./similarities { Item, Similarities }
 import ./violations { middle_change }
-
-// The part `order[start..end]` of an order. These are positions, and not items.
-pub data Stretch { start: Size, end: Size }
 
 // For each stretch of one order, what reversing it would add to the count.
 pub type Reversals { changes: List<List<Int>> }
@@ -78,6 +76,14 @@ pub fn permitted(known: Precedences, order: [Item]) -> List<Stretch> {
   }
 
   stretches
+}
+
+// The permitted stretches whose reversal leaves the count as it is, by start and then by end.
+pub fn neutral(similarities: Similarities, known: Precedences, order: [Item]) -> List<Stretch> {
+  reversals = Reversals.of(similarities, order)
+  permitted(known, order)
+    .filter(stretch => reversals.change(stretch.start, stretch.end) == 0)
+    .sorted_by(stretch => (stretch.start, stretch.end))
 }
 
 // Reverses the permitted stretches that help most. Returns what that added to the count, which is 0

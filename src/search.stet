@@ -15,6 +15,8 @@ import ./violations
 const short_reach = 16
 
 pub fn propose(similarities: Similarities, known: Precedences) -> List<Item> fails Cycle {
+  claim if fails cycle { precedences.is_cycle(known, cycle.items) }
+
   // This reports a cycle before any of the slow work.
   _ = precedences.enforce(known, orders.as_given(similarities.size()))
 

@@ -2,7 +2,7 @@
 
 part proofs/swaps
 
-import ./orders { has_each_once }
+import ./orders { Stretch, has_each_once }
 import ./precedences { Precedences, must_precede, none_broken }
 import ./similarities { Item, Similarities }
 import ./violations { is_violation, total, total_ending_in, violates }
@@ -42,7 +42,31 @@ fn first_improvement(similarities: Similarities, known: Precedences, order: [Ite
   none
 }
 
-pub fn is_permitted(known: Precedences, order: [Item], at: Int) -> Bool {
+// The longest stretches in which every swap is permitted and leaves the count as it is.
+pub fn free_runs(similarities: Similarities, known: Precedences, order: [Item]) -> List<Stretch> {
+  claim every run in result { run.start + 2 <= run.end <= order.size }
+  claim every at in 1..result.size { result[at - 1].end <= result[at].start }
+  claim every at in 0..order.size - 1 {
+    is_in_run(result, at) == is_free(similarities, known, order, at)
+  }
+
+  var runs = List<Stretch>()
+  for at in 0..order.size - 1 {
+    invariant every run in runs { run.start + 2 <= run.end <= at + 1 }
+    invariant every i in 0..at { is_in_run(runs, i) == is_free(similarities, known, order, i) }
+
+    if not is_permitted(known, order, at) or change(similarities, order, at) != 0 { continue }
+    if edit runs.last() is some(run) and run.end == at + 1 {
+      run.end = at + 2
+    } else {
+      runs.push(Stretch { start: at, end: at + 2 })
+    }
+  }
+
+  runs
+}
+
+fn is_permitted(known: Precedences, order: [Item], at: Int) -> Bool {
   not must_precede(known, order[at], order[at + 1])
 }
 
@@ -75,4 +99,15 @@ pub spec fn is_settled(similarities: Similarities, known: Precedences, order: [I
   every at in 0..order.size - 1 {
     must_precede(known, order[at], order[at + 1]) or effect(similarities, order, at) >= 0
   }
+}
+
+spec fn is_free(similarities: Similarities, known: Precedences, order: [Item], at: Int) -> Bool {
+  require 0 <= at < order.size - 1
+
+  not must_precede(known, order[at], order[at + 1]) and effect(similarities, order, at) == 0
+}
+
+// One run holds both this position and the next.
+pub spec fn is_in_run(runs: [Stretch], at: Int) -> Bool {
+  any run in runs { run.start <= at and at + 1 < run.end }
 }

@@ -1,7 +1,7 @@
 // Small cases, worked out by hand, that use the package as a caller would.
 
 import random
-import seriation { Cycle, Seriation, Similarities, UnknownItem, Violation, seriate }
+import seriation { Cycle, Seriation, Similarities, Stretch, UnknownItem, Violation, seriate }
 import ./model { Pairs }
 import ./samples
 
@@ -51,4 +51,21 @@ test "noisy tables get an order that fits as well as the true one" {
   pairs: Pairs = [(hidden[5], hidden[30]), (hidden[11], hidden[12])]
   found = seriate(Similarities.from_rows(rows), samples.facts(pairs[..each(0, 2)]))
   expect found.violation_count <= model.count(rows, hidden)
+}
+
+test "items that the table can't tell apart form a run" {
+  found = on_line([0, 5, 5, 5, 9, 12])
+  expect found.runs == [Stretch { start: 1, end: 4 }] and found.reversible == []
+  expect on_line([0, 5, 5, 5, 9, 12], [(1, 2)]).runs == [Stretch { start: 2, end: 4 }]
+}
+
+test "groups with nothing in common are reversible, until a precedence orients one" {
+  similarities =
+    Similarities.from_measure(6, (a, b) => if a / 3 == b / 3 { F64(3 - (b - a)) } else { 0.0 })
+  found = seriate(similarities)
+  expect found.runs == []
+  expect found.reversible == [Stretch { start: 0, end: 3 }, Stretch { start: 3, end: 6 }]
+
+  guided = seriate(similarities, samples.facts([(5, 3)]))
+  expect guided.order == [0, 1, 2, 5, 4, 3] and guided.reversible == [Stretch { start: 0, end: 3 }]
 }

@@ -46,3 +46,16 @@ pub fn has_better_swap(rows: Rows, order: [Int], pairs: Pairs) -> Bool {
     obeys(swapped, pairs) and count(rows, swapped) < count(rows, order)
   }
 }
+
+// Whether turning this stretch round is permitted, and leaves the count as it is.
+pub fn is_free(rows: Rows, order: [Int], pairs: Pairs, start: Int, end: Int) -> Bool {
+  other = turned(order, start, end)
+  obeys(other, pairs) and count(rows, other) == count(rows, order)
+}
+
+pub fn every_order(size: Size) -> List<List<Int>> {
+  if size == 0 { return [[]] }
+  every_order(size - 1).flat_map(order => {
+    List.filled_by(size, at => order[..at] + [size - 1] + order[at..])
+  })
+}

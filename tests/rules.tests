@@ -1,9 +1,9 @@
 // The rules of NOTES.md, on generated input.
 
 import random
-import seriation { Similarities, seriate }
+import seriation { Similarities, Stretch, seriate }
 import ./model
-import ./samples { MediumSize, SmallSize }
+import ./samples { MediumSize, SmallSize, TinySize }
 
 test "the result agrees with the model on any table" (size: SmallSize, seed: u32) {
   var rng = random.new(seed)
@@ -30,4 +30,45 @@ test "a perfect order is found if the precedences allow one" (size: MediumSize, 
   expect model.count(rows, seriate(similarities).order) == 0
   guided = seriate(similarities, samples.facts(pairs))
   expect model.count(rows, guided.order) == 0 and model.obeys(guided.order, pairs)
+}
+
+test "the undetermined stretches are the model's" (size: SmallSize, seed: u32) {
+  var rng = random.new(seed)
+  hidden = samples.shuffled(edit rng, size)
+  rows = if rng.chance(0.5) {
+    samples.perfect_rows(edit rng, hidden)
+  } else {
+    samples.arbitrary_rows(edit rng, size)
+  }
+
+  pairs = samples.true_pairs(edit rng, hidden)
+
+  found = seriate(Similarities.from_rows(rows), samples.facts(pairs))
+  var reversible = List<Stretch>()
+  for start in 0..size {
+    for end in start + 2..=size {
+      is_free = model.is_free(rows, found.order, pairs, start, end)
+      is_in_run = found.runs.any(run => run.start <= start and end <= run.end)
+      if end - start == 2 { expect is_in_run == is_free }
+      if is_free and not is_in_run and end - start < size {
+        reversible.push(Stretch { start, end })
+      }
+    }
+  }
+
+  expect found.reversible == reversible
+}
+
+test "a perfect order looks determined only if its reverse is its one rival" (
+  size: TinySize,
+  seed: u32,
+) {
+  var rng = random.new(seed)
+  hidden = samples.shuffled(edit rng, size)
+  rows = samples.perfect_rows(edit rng, hidden)
+
+  found = seriate(Similarities.from_rows(rows))
+  perfect_count = model.every_order(size).count(order => model.count(rows, order) == 0)
+  expect (found.runs.is_empty() and found.reversible.is_empty())
+    == (size < 2 or (size > 2 and perfect_count == 2))
 }

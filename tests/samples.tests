@@ -4,6 +4,7 @@ import random { Rng }
 import ./model { Pairs, Rows }
 import /src/precedences { Precedence }
 
+pub type TinySize = Int where 0 <= it <= 6
 pub type SmallSize = Int where 0 <= it <= 12
 pub type MediumSize = Int where 0 <= it <= 30
 
