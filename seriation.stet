@@ -3,6 +3,7 @@
 
 pub module
 
+import ./src/direction
 import ./src/orders
 import ./src/precedences
 import ./src/reversals
@@ -19,9 +20,7 @@ pub type UnknownItem = precedences.UnknownItem
 pub type Cycle = precedences.Cycle
 pub type Stretch = orders.Stretch
 pub type Violation = violations.Violation
-
-// Whether the order runs the right way. Similarities can't tell, so only precedences make it known.
-pub type Direction = unknown | known
+pub type Direction = direction.Direction
 
 // An order, and how well it fits its table.
 pub type Seriation {
@@ -87,7 +86,7 @@ pub fn seriate(similarities: Similarities, facts: [Precedence] = []) -> Seriatio
 
   Seriation {
     order,
-    direction: if facts.is_empty() { :unknown } else { :known },
+    direction: direction.of(similarities, known, order),
     violation_count: violations.count(similarities, order),
     runs,
     reversible: reversible_stretches(similarities, known, order, runs),

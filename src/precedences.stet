@@ -28,6 +28,7 @@ pub type Precedences = Set<Precedence>
 
 pub fn checked(facts: [Precedence], size: Size) -> Precedences fails UnknownItem {
   claim succeeds == are_in_range(facts, size)
+  claim if succeeds { result.is_empty() == facts.is_empty() }
   claim if succeeds {
     every fact: Precedence { result.has(fact) == facts.has(fact) }
   }

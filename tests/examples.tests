@@ -69,3 +69,13 @@ test "groups with nothing in common are reversible, until a precedence orients o
   guided = seriate(similarities, samples.facts([(5, 3)]))
   expect guided.order == [0, 1, 2, 5, 4, 3] and guided.reversible == [Stretch { start: 0, end: 3 }]
 }
+
+test "a precedence between twins doesn't settle the direction" {
+  expect on_line([0, 5, 5, 9, 12], [(1, 2)]).direction == :ambiguous
+  expect on_line([0, 5, 5, 9, 12], [(1, 2), (2, 3)]).direction == :known
+}
+
+test "a stray item that could go at either end doesn't unsettle the direction" {
+  similarities = Similarities.from_measure(6, (a, b) => if b == 5 { -99.0 } else { F64(a - b) })
+  expect seriate(similarities, samples.facts([(0, 4)])).direction == :known
+}
