@@ -22,18 +22,17 @@ fn time(shape: Shape, size: Size, fact_count: Size) {
     max(shape.span - (points[a] - points[b]).abs(), 0.0) + shape.noise * rng.float()
   })
 
-  var facts = List<Precedence>()
-  while facts.size < fact_count {
-    (earlier, later) = (rng.below(size), rng.below(size))
-    if points[earlier] < points[later] { facts.push(Precedence { earlier, later }) }
-  }
+  hidden = points.sorted_indexes((a, b) => a < b)
+  facts = List.filled_by(fact_count, _ => {
+    at = rng.below(size - 1)
+    Precedence { earlier: hidden[at], later: hidden[at + 1 + rng.below(size - 1 - at)] }
+  })
 
   start = Clock.monotonic()
   found = seriate(similarities, facts)
   elapsed = Clock.monotonic() - start
 
   // A chain of facts leaves only the hidden order, and so gives its count.
-  hidden = points.sorted_indexes((a, b) => a < b)
   chain = List.filled_by(size - 1, at => Precedence { earlier: hidden[at], later: hidden[at + 1] })
   counts =
     "{found.violation_count} violations, against {seriate(similarities, chain).violation_count}"

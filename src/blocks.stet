@@ -29,6 +29,7 @@ fn align_block(
 
   Division { bounds, is_free } = divide(reversals, start, end)
   parts = List.filled_by(bounds.size - 1, at => {
+    // allow(may-not-terminate): each part is shorter than its block.
     align_block(reversals, known, order, bounds[at], bounds[at + 1])
   })
 

@@ -59,6 +59,7 @@ pub fn arrange(known: Precedences, size: Size, preferred: [Item]) -> List<Item> 
   }
 
   claim if fails cycle { is_cycle(known, cycle.items) }
+  claim terminates
 
   position = orders.positions(preferred)
   var order = List<Item>(), is_placed = List.filled(size, false)
@@ -81,12 +82,14 @@ pub fn arrange(known: Precedences, size: Size, preferred: [Item]) -> List<Item> 
 
     invariant every item in chain { 0 <= item < size and not is_placed[item] }
     invariant chain.all_distinct(item => item) and is_chain(known, chain)
+    decreases (size - order.size, size - chain.size)
 
+    proof pigeonhole_in_range(order, item => item, 0, size)
+    proof pigeonhole_in_range(chain, item => item, 0, size)
     if next_needed(known, chain.first(), is_placed, position) is some(item) {
       if chain.find(item) is some(at) { fail Cycle { items: chain[..at + 1] } }
       chain.insert(0, item)
     } else if chain.is_empty() {
-      proof pigeonhole_in_range(order, item => item, 0, size)
       proof pigeonhole(range_list(0, size), item => item, order)
       return order
     } else {

@@ -65,6 +65,7 @@ fn best_from(similarities: Similarities, known: Precedences, starts: [List<Item>
 
 // Makes permitted local moves until none lowers the count, trying the cheaper kinds first.
 fn improved(similarities: Similarities, known: Precedences, take order: List<Item>) -> List<Item> {
+  // allow(may-not-terminate): every pass but the last lowers the count.
   while not sweeps.is_perfect(similarities, order) {
     if insertions.improve(similarities, known, edit order, short_reach) < 0 { continue }
     if insertions.improve(similarities, known, edit order, order.size) < 0 { continue }
