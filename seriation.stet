@@ -120,7 +120,6 @@ pub fn Seriation.violations(self) -> List<Violation> {
   var found = List<Violation>()
   for end in 0..@order.size {
     invariant found.size == violations.total(@similarities, @order[..end])
-    invariant every done in 0..end { violations.covers(@similarities, found, @order, done) }
 
     found.append(@violations_ending_at(end))
   }

@@ -67,12 +67,9 @@ pub fn arrange(known: Precedences, size: Size, preferred: [Item]) -> List<Item> 
   // Each of these items has to come before the next one, which is waiting for it.
   var chain = List<Item>()
   loop {
-    invariant is_placed.size == size
     invariant every item in order { 0 <= item < size and is_placed[item] }
-    invariant every item in 0..size {
-      if is_placed[item] { order.has(item) }
-    }
 
+    // An item is only placed after all that it waits for, so the order so far breaks nothing.
     invariant order.all_distinct(item => item) and none_broken(known, order)
     invariant every later in order {
       every earlier in 0..size {

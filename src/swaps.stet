@@ -16,7 +16,6 @@ pub fn settle(similarities: Similarities, known: Precedences, edit order: List<I
   claim terminates
 
   while first_improvement(similarities, known, order) is some(at) {
-    invariant has_each_once(order, similarities.size()) and none_broken(known, order)
     decreases total(similarities, order)
 
     order.swap(at, at + 1)
@@ -32,10 +31,6 @@ fn first_improvement(similarities: Similarities, known: Precedences, order: [Ite
   }
 
   for at in 0..order.size - 1 {
-    invariant every i in 0..at {
-      if is_permitted(known, order, i) { effect(similarities, order, i) >= 0 }
-    }
-
     if is_permitted(known, order, at) and change(similarities, order, at) < 0 { return at }
   }
 
@@ -53,7 +48,6 @@ pub fn free_runs(similarities: Similarities, known: Precedences, order: [Item]) 
   var runs = List<Stretch>()
   for at in 0..order.size - 1 {
     invariant every run in runs { run.start + 2 <= run.end <= at + 1 }
-    invariant every i in 0..at { is_in_run(runs, i) == is_free(similarities, known, order, i) }
 
     if not is_permitted(known, order, at) or change(similarities, order, at) != 0 { continue }
     if edit runs.last() is some(run) and run.end == at + 1 {

@@ -23,8 +23,6 @@ pub fn count(similarities: Similarities, order: [Item]) -> Int {
 
   var found = 0
   for end, last in order {
-    invariant found == total(similarities, order[..end])
-
     for at, middle in order[..end] {
       invariant found
         == total(similarities, order[..end]) + total_ending_in(similarities, order[..at], last)
@@ -40,9 +38,7 @@ fn count_firsts(similarities: Similarities, firsts: [Item], middle: Item, last: 
   claim result == firsts.count(first => violates(similarities, first, middle, last))
 
   var found = 0
-  for at, first in firsts {
-    invariant found == firsts[..at].count(item => violates(similarities, item, middle, last))
-
+  for first in firsts {
     found += Int(is_violation(similarities, first, middle, last))
   }
 
@@ -88,8 +84,6 @@ pub fn ending_at(similarities: Similarities, order: [Item], end: Size) -> List<V
       invariant every j in 0..at {
         every i in 0..j { is_covered(similarities, found, order[i], order[j], last) }
       }
-
-      invariant every i in 0..start { is_covered(similarities, found, order[i], middle, last) }
 
       if is_violation(similarities, first, middle, last) {
         found.push(Violation { first, middle, last })

@@ -22,8 +22,6 @@ proof fn total_after_swap(
     rest = behind[..behind.size - 1]
     total_after_swap(similarities, ahead, left, right, rest)
     ending_after_swap(similarities, ahead, left, right, rest, last)
-    prove ahead + [left, right] + behind == ahead + [left, right] + rest + [last]
-    prove ahead + [right, left] + behind == ahead + [right, left] + rest + [last]
   } else {
     total_with_pair(similarities, ahead, left, right)
     total_with_pair(similarities, ahead, right, left)
