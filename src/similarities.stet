@@ -7,6 +7,11 @@ pub type Item = Int
 pub type Similarities { rows: List<List<F64>> }
   claim every row in @rows { row.size == @rows.size }
 
+  // Each pair has one value, and it's a number.
+  claim every b in 0..@rows.size {
+    every a in 0..b { is_sound_pair(@rows[a][b], @rows[b][a]) }
+  }
+
 pub type TableError = not_square(Item) | not_a_number(Item, Item) | not_symmetric(Item, Item)
 
 pub TableError is Shown {
@@ -22,6 +27,10 @@ pub TableError is Shown {
 // Reads a square, symmetric table, in which a larger value means more alike. The diagonal is
 // ignored.
 pub fn Similarities.from_rows(rows: [List<F64>]) -> Similarities fails TableError {
+  // Just the bad tables are refused, and the error names a real fault.
+  claim succeeds == is_sound_table(rows)
+  claim if fails error { is_fault_of(rows, error) }
+
   claim if succeeds { result.size() == rows.size }
   claim if succeeds {
     every a in 0..rows.size {
@@ -46,9 +55,36 @@ pub fn Similarities.from_rows(rows: [List<F64>]) -> Similarities fails TableErro
 // Builds a table by calling `measure(a, b)` once for each pair of items with a < b.
 pub fn Similarities.from_measure(size: Size, measure: fn(Item, Item) -> F64) -> Similarities
     fails TableError {
+  // The table holds what the measure gave, both ways round. Only a NaN is refused.
+  claim if succeeds { result.size() == size }
+  claim if succeeds {
+    every b in 0..size {
+      every a in 0..b {
+        identical(result.value(a, b), measure(a, b))
+          and identical(result.value(b, a), measure(a, b))
+      }
+    }
+  }
+
+  claim if fails error {
+    error is :not_a_number(a, b) and 0 <= a < b < size and measure(a, b).is_nan()
+  }
+
   var rows = List.filled(size, List.filled(size, 0.0))
   for b in 0..size {
+    invariant rows.size == size and every row in rows { row.size == size }
+    invariant every j in 0..b {
+      every i in 0..j { holds_pair(rows, i, j, measure(i, j)) }
+    }
+
     for a in 0..b {
+      invariant rows.size == size and every row in rows { row.size == size }
+      invariant every j in 0..b {
+        every i in 0..j { holds_pair(rows, i, j, measure(i, j)) }
+      }
+
+      invariant every i in 0..a { holds_pair(rows, i, b, measure(i, b)) }
+
       similarity = measure(a, b)
       rows[a][b] = similarity
       rows[b][a] = similarity
@@ -64,6 +100,7 @@ pub fn Similarities.size(self) -> Size { @rows.size }
 // How alike two different items are.
 pub fn Similarities.between(self, a: Item, b: Item) -> F64 {
   claim identical(result, @value(a, b))
+  claim if a != b { result == @value(b, a) }
 
   @rows[a][b]
 }
@@ -74,4 +111,31 @@ pub fn Similarities.row(self, item: Item) -> [F64] { @rows[item] }
 // `between` for claims, which need a value for any two numbers.
 pub spec fn Similarities.value(self, a: Item, b: Item) -> F64 {
   if 0 <= a < @rows.size and 0 <= b < @rows[a].size { @rows[a][b] } else { 0.0 }
+}
+
+spec fn is_sound_pair(one_way: F64, other_way: F64) -> Bool {
+  not one_way.is_nan() and not other_way.is_nan() and one_way == other_way
+}
+
+spec fn is_sound_table(rows: [List<F64>]) -> Bool {
+  (every row in rows { row.size == rows.size }) and every b in 0..rows.size {
+    every a in 0..b { is_sound_pair(rows[a][b], rows[b][a]) }
+  }
+}
+
+spec fn is_fault_of(rows: [List<F64>], error: TableError) -> Bool {
+  is_square = every row in rows { row.size == rows.size }
+  match error {
+    :not_square(row) => 0 <= row < rows.size and rows[row].size != rows.size
+    :not_a_number(a, b) =>
+      is_square and 0 <= a < b < rows.size and (rows[a][b].is_nan() or rows[b][a].is_nan())
+    :not_symmetric(a, b) =>
+      is_square and 0 <= a < b < rows.size and (rows[a][b] < rows[b][a] or rows[a][b] > rows[b][a])
+  }
+}
+
+spec fn holds_pair(rows: [List<F64>], a: Item, b: Item, similarity: F64) -> Bool {
+  require 0 <= a < b < rows.size, b < rows[a].size, a < rows[b].size
+
+  identical(rows[a][b], similarity) and identical(rows[b][a], similarity)
 }

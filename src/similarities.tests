@@ -28,3 +28,18 @@ test "an error says where the table is wrong" {
   expect "{TableError.not_a_number(0, 1)}" == "the similarity of items 0 and 1 isn't a number"
   expect "{TableError.not_symmetric(0, 1)}" == "items 0 and 1 have two different similarities"
 }
+
+test "one bad value is found wherever it is" {
+  (a, b) = (each(0..4), each(0..4))
+  var rows = List.filled(4, List.filled(4, 1.0))
+  rows[a][b] = each(nan, 1.0 + F64.epsilon())
+  if a == b {
+    expect Similarities.from_rows(rows).size() == 4
+  } else if rows[a][b].is_nan() {
+    expect Similarities.from_rows(rows) fails TableError.not_a_number(min(a, b), max(a, b))
+  } else {
+    expect Similarities.from_rows(rows) fails TableError.not_symmetric(min(a, b), max(a, b))
+  }
+}
+
+expect Similarities.from_rows([[1.0, 0.0], [-0.0, 1.0]]).size() == 2
