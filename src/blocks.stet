@@ -4,70 +4,90 @@
 // an order with no violations, the blocks nest as the nodes of a PQ-tree do, and rearranging them
 // gives every other such order. With violations that's only a good guess.
 
-import ./orders
+import ./orders { Stretch }
 import ./precedences { Precedence, Precedences }
 import ./reversals { Reversals }
 import ./similarities { Item, Similarities }
 
-// How a block divides. Each part lies between two bounds. If the parts aren't free to go in any
-// order, they can only run forward or backward.
-data Division { bounds: List<Int>, is_free: Bool }
+// How a block divides. If the parts aren't free to go in any order, they can only run forward or
+// backward.
+data Division { block: Stretch, parts: List<Stretch>, is_free: Bool }
+
+// The index of the part that holds this position of the block.
+fn Division.part_at(self, at: Size) -> Size {
+  @parts[1..].partition_point(part => part.start <= at)
+}
 
 // Rearranges the order's blocks to suit the precedences. Some may still be broken afterward.
 pub fn align(similarities: Similarities, known: Precedences, order: [Item]) -> List<Item> {
-  align_block(Reversals.of(similarities, order), known, order, 0, order.size)
-}
+  position = orders.positions(order)
+  var aligned = copy order
 
-fn align_block(
-  reversals: Reversals,
-  known: Precedences,
-  order: [Item],
-  start: Int,
-  end: Int,
-) -> List<Item> {
-  if end - start < 2 { return copy order[start..end] }
-
-  Division { bounds, is_free } = divide(reversals, start, end)
-  parts = List.filled_by(bounds.size - 1, at => {
-    // allow(may-not-terminate): each part is shorter than its block.
-    align_block(reversals, known, order, bounds[at], bounds[at + 1])
-  })
-
-  sequence(between_parts(known, parts, order.size), parts.size, is_free).flat_map(at => parts[at])
-}
-
-fn divide(reversals: Reversals, start: Int, end: Int) -> Division {
-  // The parts are free if the block can be cut into two blocks.
-  var bounds: List<Int> = [start]
-  for cut in start + 1..end {
-    if reversals.change(start, cut) == 0 and reversals.change(cut, end) == 0 { bounds.push(cut) }
+  // The inner blocks go first, so that each block is still where it was when its turn comes.
+  for division in reverse divisions(Reversals.of(similarities, order), order.size) {
+    between = between_parts(known, division, position)
+    rank = orders.positions(sequence(between, division.parts.size, division.is_free))
+    aligned[division.block.start..division.block.end].sort_by(
+      item => rank[division.part_at(position[item])]
+    )
   }
 
-  if bounds.size > 1 { return Division { bounds: bounds + [end], is_free: true } }
+  aligned
+}
+
+// Divides the whole order, and then its parts, down to single items. The blocks can nest as deep as
+// the order is long, so this doesn't recurse.
+fn divisions(reversals: Reversals, size: Size) -> List<Division> {
+  var found = List<Division>()
+
+  // Where the shortest block that's been found to start at each position ends.
+  var end_of = List.filled(size, size)
+  for start in 0..size {
+    while end_of[start] - start >= 2 {
+      division = divide(reversals, Stretch { start, end: end_of[start] })
+      for part in division.parts { end_of[part.start] = part.end }
+      found.push(division)
+    }
+  }
+
+  found
+}
+
+fn divide(reversals: Reversals, block: Stretch) -> Division {
+  Stretch { start, end } = block
+
+  // The parts are free if the block can be cut into two blocks.
+  var parts = List<Stretch>(), from = start
+  for cut in start + 1..end {
+    if reversals.change(start, cut) == 0 and reversals.change(cut, end) == 0 {
+      parts.push(Stretch { start: from, end: cut })
+      from = cut
+    }
+  }
+
+  if from > start {
+    parts.push(Stretch { start: from, end })
+    return Division { block, parts, is_free: true }
+  }
 
   // Otherwise they're the longest blocks inside it. A single item is always a block.
-  var from = start
   while from < end {
     var to = if from == start { end - 1 } else { end }
-    while reversals.change(from, to) != 0 { to -= 1 }
-    bounds.push(to)
+    while to > from + 1 and reversals.change(from, to) != 0 { to -= 1 }
+    parts.push(Stretch { start: from, end: to })
     from = to
   }
 
-  Division { bounds, is_free: false }
+  Division { block, parts, is_free: false }
 }
 
 // Which parts have to come before which, by their indexes.
-fn between_parts(known: Precedences, parts: [List<Item>], item_count: Size) -> Precedences {
-  var part_of: List<Int?> = List.filled(item_count, none)
-  for at, items in parts {
-    for item in items { part_of[item] = at }
-  }
-
+fn between_parts(known: Precedences, division: Division, position: [Size]) -> Precedences {
   var between = Set<Precedence>()
   for fact in known {
-    earlier = part_of[fact.earlier] else continue
-    later = part_of[fact.later] else continue
+    (from, to) = (position[fact.earlier], position[fact.later])
+    if not division.block.spans(min(from, to), max(from, to)) { continue }
+    (earlier, later) = (division.part_at(from), division.part_at(to))
     if earlier != later { between.add(Precedence { earlier, later }) }
   }
 
