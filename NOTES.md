@@ -4,6 +4,7 @@
 - **What is one violation?** We count a triple once if its outer pair is more alike than either inner pair, even if it beats both. Ties are no violation.
 - **Is there an order when the precedences form a cycle?** We give none. The call fails and names one cycle, since any order would silently drop one of the user's facts.
 - **How freely can a run's items trade places?** We promise that any one swap of two neighbors in it is permitted and keeps the count. Other shuffles of the run may not.
+- **When do precedences settle the direction?** We say `:ambiguous` if we find a rival: an order that obeys them, has no more violations, and has more than half of the pairs the other way round. Finding one is a hard problem in general, so `:known` means that none was found. README.md says when that search is complete.
 
 ## Rules that must always hold
 1. Every item is in my order exactly once.
@@ -13,6 +14,7 @@
 5. I'm told that two neighbors could trade places exactly when that's permitted and leaves the count as it is.
 6. If I gave no precedence, the direction is reported as unknown.
 7. If some order obeys my precedences and has no violations, I get such an order.
+8. The direction is only reported as ambiguous if my order has a rival.
 
 ## Other rules
 - The same table and precedences always give the same result.

@@ -4,6 +4,7 @@
 // an order with no violations, the blocks nest as the nodes of a PQ-tree do, and rearranging them
 // gives every other such order. With violations that's only a good guess.
 
+import ./opposites
 import ./orders { Stretch }
 import ./precedences { Precedence, Precedences }
 import ./reversals { Reversals }
@@ -20,19 +21,33 @@ fn Division.part_at(self, at: Size) -> Size {
 
 // Rearranges the order's blocks to suit the precedences. Some may still be broken afterward.
 pub fn align(similarities: Similarities, known: Precedences, order: [Item]) -> List<Item> {
+  rearranged(similarities, known, order, aligned_sequence)
+}
+
+// Rearranges the blocks of an order that obeys the precedences, so that it still does, and as many
+// pairs of items as possible have changed sides.
+pub fn oppose(similarities: Similarities, known: Precedences, order: [Item]) -> List<Item> {
+  rearranged(similarities, known, order, opposed_sequence)
+}
+
+// `sequence` gives the order in which to put a block's parts, from the precedences between them.
+fn rearranged(
+  similarities: Similarities,
+  known: Precedences,
+  order: [Item],
+  sequence: fn(Precedences, Division) -> List<Int>,
+) -> List<Item> {
   position = orders.positions(order)
-  var aligned = copy order
+  var items = copy order
 
   // The inner blocks go first, so that each block is still where it was when its turn comes.
   for division in reverse divisions(Reversals.of(similarities, order), order.size) {
-    between = between_parts(known, division, position)
-    rank = orders.positions(sequence(between, division.parts.size, division.is_free))
-    aligned[division.block.start..division.block.end].sort_by(
-      item => rank[division.part_at(position[item])]
-    )
+    Stretch { start, end } = division.block
+    rank = orders.positions(sequence(between_parts(known, division, position), division))
+    items[start..end].sort_by(item => rank[division.part_at(position[item])])
   }
 
-  aligned
+  items
 }
 
 // Divides the whole order, and then its parts, down to single items. The blocks can nest as deep as
@@ -94,12 +109,19 @@ fn between_parts(known: Precedences, division: Division, position: [Size]) -> Pr
   between
 }
 
-// The order in which to put a block's parts.
-fn sequence(between: Precedences, part_count: Size, is_free: Bool) -> List<Int> {
-  var preferred = orders.as_given(part_count)
+fn aligned_sequence(between: Precedences, division: Division) -> List<Int> {
+  var preferred = orders.as_given(division.parts.size)
   if 2 * between.count(fact => fact.earlier > fact.later) > between.size { preferred.reverse() }
-  if not is_free { return preferred }
+  if not division.is_free { return preferred }
 
   // A cycle among parts needn't be one among items. It means that the parts will be broken up.
   precedences.enforce(between, preferred) catch _ { preferred }
+}
+
+fn opposed_sequence(between: Precedences, division: Division) -> List<Int> {
+  forward = orders.as_given(division.parts.size)
+  if between.is_empty() { return forward.reversed() }
+  if not division.is_free { return forward }
+
+  opposites.farthest(between, division.parts.map(part => part.end - part.start))
 }

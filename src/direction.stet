@@ -21,8 +21,7 @@ pub fn of(similarities: Similarities, known: Precedences, order: [Item]) -> Dire
   claim (result is :unknown) == known.is_empty()
 
   if known.is_empty() { return :unknown }
-  aligned = blocks.align(similarities, known, order.reversed())
-  rival = precedences.enforce(known, aligned) catch _ { panic("an order obeys the precedences") }
+  rival = blocks.oppose(similarities, known, order)
   is_ambiguous = runs_against(rival, order)
     and violations.count(similarities, rival) <= violations.count(similarities, order)
   if is_ambiguous { :ambiguous } else { :known }

@@ -75,6 +75,19 @@ test "a precedence between twins doesn't settle the direction" {
   expect on_line([0, 5, 5, 9, 12], [(1, 2), (2, 3)]).direction == :known
 }
 
+test "a precedence among items that are all alike doesn't settle the direction" {
+  similarities = Similarities.from_measure(each(6, 40), (_, _) => 1.0)
+  expect seriate(similarities, samples.facts([(1, 2)])).direction == :ambiguous
+}
+
+test "a chain of precedences settles the direction once it holds half of the pairs" {
+  // Of 21 items' 210 pairs, a chain of 14 holds 91, and one of 15 holds 105.
+  similarities = Similarities.from_measure(21, (_, _) => 1.0)
+  chain = samples.facts(List.filled_by(14, item => (item, item + 1)))
+  expect seriate(similarities, chain[..13]).direction == :ambiguous
+  expect seriate(similarities, chain).direction == :known
+}
+
 test "a stray item that could go at either end doesn't unsettle the direction" {
   similarities = Similarities.from_measure(6, (a, b) => if b == 5 { -99.0 } else { F64(a - b) })
   expect seriate(similarities, samples.facts([(0, 4)])).direction == :known

@@ -59,3 +59,22 @@ pub fn every_order(size: Size) -> List<List<Int>> {
     List.filled_by(size, at => order[..at] + [size - 1] + order[at..])
   })
 }
+
+// How many pairs of items are one way round in one order, and the other way in the other.
+pub fn opposed(order: [Int], other: [Int]) -> Int {
+  var count = 0
+  for at, later in order {
+    count += order[..at].count(earlier => obeys(other, [(later, earlier)]))
+  }
+
+  count
+}
+
+// Whether any order that runs mostly the other way obeys the pairs and fits as well.
+pub fn has_rival(rows: Rows, order: [Int], pairs: Pairs) -> Bool {
+  pair_count = opposed(order, order.reversed())
+  least = count(rows, order)
+  every_order(order.size).any(other => {
+    obeys(other, pairs) and 2 * opposed(order, other) > pair_count and count(rows, other) <= least
+  })
+}

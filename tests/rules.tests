@@ -72,3 +72,17 @@ test "a perfect order looks determined only if its reverse is its one rival" (
   expect (found.runs.is_empty() and found.reversible.is_empty())
     == (size < 2 or (size > 2 and perfect_count == 2))
 }
+
+test "a perfect order's direction is ambiguous just when it has a rival" (
+  size: TinySize,
+  seed: u32,
+) {
+  var rng = random.new(seed)
+  hidden = samples.shuffled(edit rng, size)
+  rows = samples.perfect_rows(edit rng, hidden)
+  pairs = samples.true_pairs(edit rng, hidden)
+  if pairs.is_empty() { return }
+
+  found = seriate(Similarities.from_rows(rows), samples.facts(pairs))
+  expect (found.direction is :ambiguous) == model.has_rival(rows, found.order, pairs)
+}
