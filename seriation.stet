@@ -80,13 +80,14 @@ pub fn seriate(similarities: Similarities, facts: [Precedence] = []) -> Seriatio
   claim if succeeds { (result.direction is :unknown) == facts.is_empty() }
 
   known = precedences.checked(facts, similarities.size())
-  var order = precedences.arrange(known, similarities.size(), search.propose(similarities, known))
+  proposal = search.propose(similarities, known)
+  var order = precedences.arrange(known, similarities.size(), proposal.best)
   swaps.settle(similarities, known, edit order)
   runs = swaps.free_runs(similarities, known, order)
 
   Seriation {
     order,
-    direction: direction.of(similarities, known, order),
+    direction: direction.of(similarities, known, order, proposal.others),
     violation_count: violations.count(similarities, order),
     runs,
     reversible: reversible_stretches(similarities, known, order, runs),

@@ -13,18 +13,31 @@ pub type Direction =
   // The reverse order would break the precedences, and no other way to run backward was found.
   | known
   // There are precedences, but an order that runs mostly the other way obeys them and fits as well.
-  // That happens if they're only about items that the table can't tell apart.
+  // That happens if they're only about items that the table can't tell apart, or if they disagree
+  // with each other about the direction.
   | ambiguous
 
-// Judges an order that obeys the precedences.
-pub fn of(similarities: Similarities, known: Precedences, order: [Item]) -> Direction {
+// Judges an order that obeys the precedences. The others are good orders that obey them too.
+pub fn of(
+  similarities: Similarities,
+  known: Precedences,
+  order: [Item],
+  others: [List<Item>],
+) -> Direction {
   claim (result is :unknown) == known.is_empty()
 
   if known.is_empty() { return :unknown }
-  rival = blocks.oppose(similarities, known, order)
-  is_ambiguous = runs_against(rival, order)
-    and violations.count(similarities, rival) <= violations.count(similarities, order)
+
+  // The order's own blocks give every rival of a perfect order. If the precedences disagree about
+  // the direction, a rival may be what the search made of the mirrored start.
+  is_ambiguous = others.any(other => is_rival(similarities, other, order))
+    or is_rival(similarities, blocks.oppose(similarities, known, order), order)
   if is_ambiguous { :ambiguous } else { :known }
+}
+
+fn is_rival(similarities: Similarities, other: [Item], order: [Item]) -> Bool {
+  runs_against(other, order)
+    and violations.count(similarities, other) <= violations.count(similarities, order)
 }
 
 // Whether two orders disagree about most pairs of items.

@@ -14,7 +14,10 @@ import ./violations
 // Most insertions are short, and a pass that looks only this far costs much less than a full one.
 const short_reach = 16
 
-pub fn propose(similarities: Similarities, known: Precedences) -> List<Item> fails Cycle {
+// The best order that was found, and those that other starts led to.
+pub data Proposal { best: List<Item>, others: List<List<Item>> = [] }
+
+pub fn propose(similarities: Similarities, known: Precedences) -> Proposal fails Cycle {
   claim if fails cycle { precedences.is_cycle(known, cycle.items) }
 
   // This reports a cycle before any of the slow work.
@@ -22,7 +25,7 @@ pub fn propose(similarities: Similarities, known: Precedences) -> List<Item> fai
 
   // The table goes first, since a rough order that's tied down by precedences tends to get stuck.
   unguided = lower_end_first(best_for_table(similarities))
-  if known.is_empty() { unguided } else { guided(similarities, known, unguided) }
+  if known.is_empty() { Proposal { best: unguided } } else { guided(similarities, known, unguided) }
 }
 
 fn best_for_table(similarities: Similarities) -> List<Item> {
@@ -30,7 +33,8 @@ fn best_for_table(similarities: Similarities) -> List<Item> {
   if sweeps.is_perfect(similarities, swept) { return swept }
 
   chained = sweeps.chain(similarities, swept)
-  best_from(similarities, Set(), [swept, chained, sweeps.chain(similarities, chained.reversed())])
+  starts = [swept, chained, sweeps.chain(similarities, chained.reversed())]
+  best_from(similarities, Set(), starts).best
 }
 
 // Either direction fits the table as well, so this picks the one that a caller can predict.
@@ -39,11 +43,13 @@ fn lower_end_first(take order: List<Item>) -> List<Item> {
   order
 }
 
-fn guided(similarities: Similarities, known: Precedences, unguided: [Item]) -> List<Item>
+fn guided(similarities: Similarities, known: Precedences, unguided: [Item]) -> Proposal
     fails Cycle {
   aligned = blocks.align(similarities, known, unguided)
   pulled_forward = precedences.enforce(known, aligned)
-  if pulled_forward == aligned { return improved(similarities, known, aligned) }
+  if pulled_forward == aligned {
+    return Proposal { best: improved(similarities, known, aligned) }
+  }
 
   // The precedences disagree with the table. Either item of a broken one may be the misplaced one,
   // and the direction that most of them favor may be the wrong one.
@@ -56,11 +62,13 @@ fn guided(similarities: Similarities, known: Precedences, unguided: [Item]) -> L
   ])
 }
 
-// Improves each starting order, and returns the result that has the fewest violations.
-fn best_from(similarities: Similarities, known: Precedences, starts: [List<Item>]) -> List<Item> {
-  results = parallel.map(Set.of(starts).keys(), start => improved(similarities, known, start))
-  results.min_by(order => violations.count(similarities, order))
+// Improves each starting order. The best result is the first that has the fewest violations.
+fn best_from(similarities: Similarities, known: Precedences, starts: [List<Item>]) -> Proposal {
+  var results = parallel.map(Set.of(starts).keys(), start => improved(similarities, known, start))
+  at = results.find_min_by(order => violations.count(similarities, order))
     else panic("there's always a start")
+  best = results.remove(at)
+  Proposal { best, others: results }
 }
 
 // Makes permitted local moves until none lowers the count, trying the cheaper kinds first.

@@ -88,6 +88,12 @@ test "a chain of precedences settles the direction once it holds half of the pai
   expect seriate(similarities, chain).direction == :known
 }
 
+test "precedences that disagree settle the direction only if one side costs more" {
+  // Either way round, one pair of neighbors has to be out of place.
+  expect on_line([0, 1, 2, 3, 4], [(0, 1), (4, 3)]).direction == :ambiguous
+  expect on_line([0, 1, 2, 3, 4], [(0, 2), (4, 3)]).direction == :known
+}
+
 test "a stray item that could go at either end doesn't unsettle the direction" {
   similarities = Similarities.from_measure(6, (a, b) => if b == 5 { -99.0 } else { F64(a - b) })
   expect seriate(similarities, samples.facts([(0, 4)])).direction == :known

@@ -86,3 +86,13 @@ test "a perfect order's direction is ambiguous just when it has a rival" (
   found = seriate(Similarities.from_rows(rows), samples.facts(pairs))
   expect (found.direction is :ambiguous) == model.has_rival(rows, found.order, pairs)
 }
+
+test "on any table, an ambiguous direction has a rival" (size: TinySize, seed: u32) {
+  var rng = random.new(seed)
+  rows = samples.arbitrary_rows(edit rng, size)
+  hidden = samples.shuffled(edit rng, size)
+  pairs = samples.true_pairs(edit rng, hidden)
+
+  found = seriate(Similarities.from_rows(rows), samples.facts(pairs))
+  if found.direction is :ambiguous { expect model.has_rival(rows, found.order, pairs) }
+}
