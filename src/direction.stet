@@ -3,8 +3,9 @@
 
 import ./blocks
 import ./orders
-import ./precedences { Precedences }
+import ./precedences { Cycle, Precedences }
 import ./similarities { Item, Similarities }
+import ./sweeps
 import ./violations
 
 pub type Direction =
@@ -17,27 +18,35 @@ pub type Direction =
   // with each other about the direction.
   | ambiguous
 
-// Judges an order that obeys the precedences. The others are good orders that obey them too.
+// Judges an order that obeys the precedences. The others are the search's runners-up.
 pub fn of(
   similarities: Similarities,
   known: Precedences,
   order: [Item],
   others: [List<Item>],
-) -> Direction {
-  claim (result is :unknown) == known.is_empty()
+) -> Direction fails Cycle {
+  claim if succeeds { (result is :unknown) == known.is_empty() }
+  claim if fails cycle { precedences.is_cycle(known, cycle.items) }
 
   if known.is_empty() { return :unknown }
 
-  // The order's own blocks give every rival of a perfect order. If the precedences disagree about
-  // the direction, a rival may be what the search made of the mirrored start.
-  is_ambiguous = others.any(other => is_rival(similarities, other, order))
-    or is_rival(similarities, blocks.oppose(similarities, known, order), order)
-  if is_ambiguous { :ambiguous } else { :known }
-}
+  // The order's own blocks give every rival of a perfect order. With violations, a rival may also
+  // be the reverse once it's mended, or what the search made of another start.
+  var candidates: List<List<Item>> = [blocks.oppose(similarities, known, order)]
+  if not sweeps.is_perfect(similarities, order) {
+    mirrored = order.reversed()
+    candidates += [blocks.align(similarities, known, mirrored), mirrored] + others
+  }
 
-fn is_rival(similarities: Similarities, other: [Item], order: [Item]) -> Bool {
-  runs_against(other, order)
-    and violations.count(similarities, other) <= violations.count(similarities, order)
+  for candidate in candidates {
+    rival = precedences.enforce(known, candidate)
+    if runs_against(rival, order)
+        and violations.count(similarities, rival) <= violations.count(similarities, order) {
+      return :ambiguous
+    }
+  }
+
+  :known
 }
 
 // Whether two orders disagree about most pairs of items.

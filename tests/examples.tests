@@ -94,6 +94,16 @@ test "precedences that disagree settle the direction only if one side costs more
   expect on_line([0, 1, 2, 3, 4], [(0, 2), (4, 3)]).direction == :known
 }
 
+test "on a noisy table, the mended reverse can be a rival" {
+  // The first is only found by aligning the reverse's blocks, and the second only by not doing so.
+  aligned = [[0, 0, 0, 0, 1], [0, 0, 1, 2, 2], [0, 1, 0, 3, 2], [0, 2, 3, 0, 2], [1, 2, 2, 2, 0]]
+  plain = [[0, 0, 1, 4], [0, 0, 5, 1], [1, 5, 0, 0], [4, 1, 0, 0]]
+  for_aligned = Similarities.from_measure(5, (a, b) => F64(aligned[a][b]))
+  for_plain = Similarities.from_measure(4, (a, b) => F64(plain[a][b]))
+  expect seriate(for_aligned, samples.facts([(1, 3)])).direction == :ambiguous
+  expect seriate(for_plain, samples.facts([(3, 1)])).direction == :ambiguous
+}
+
 test "a stray item that could go at either end doesn't unsettle the direction" {
   similarities = Similarities.from_measure(6, (a, b) => if b == 5 { -99.0 } else { F64(a - b) })
   expect seriate(similarities, samples.facts([(0, 4)])).direction == :known
