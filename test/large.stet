@@ -22,4 +22,6 @@ fn main() {
   recover("a narrow band", (a, b) => max(3 - (a - b).abs(), 0))
   recover("unrelated groups", (a, b) => if a / 10 == b / 10 { 10 - (a - b).abs() } else { 0 })
   recover("blocks nested as deep as they can be", (a, b) => min(a, b))
+  recover("uneven steps", (a, b) => min(a, b) * min(a, b) / 9000 - max(a, b).isqrt())
+  recover("the lesser of two slopes", (a, b) => min(min(a, b) / 7, (size - max(a, b)) / 11))
 }

@@ -23,8 +23,9 @@ test "the result agrees with the model on any table" (size: SmallSize, seed: u32
 test "a perfect order is found if the precedences allow one" (size: MediumSize, seed: u32) {
   var rng = random.new(seed)
   hidden = samples.shuffled(edit rng, size)
-  rows = samples.perfect_rows(edit rng, hidden)
+  rows = samples.relabeled(samples.rows_in_order(edit rng, each(samples.Kind.all), size), hidden)
   pairs = samples.true_pairs(edit rng, hidden)
+  expect model.count(rows, hidden) == 0
 
   similarities = Similarities.from_rows(rows)
   expect model.count(rows, seriate(similarities).order) == 0

@@ -46,17 +46,93 @@ pub fn facts(pairs: Pairs) -> List<Precedence> {
   pairs.map(((earlier, later)) => Precedence { earlier, later })
 }
 
-// A table in which the hidden order has no violations. Each of some styles is in fashion for one
-// stretch of that order, and two items are as alike as the number of styles that they share. With
-// few styles there are many ties, and groups that have nothing in common.
+// The kinds of table that have a perfect order.
+pub type Kind = styles | any_slope | steps | band | nested
+
+// A table of any kind, in which the hidden order has no violations.
 pub fn perfect_rows(edit rng: Rng, hidden: [Int]) -> Rows {
-  size = hidden.size
+  kind = Kind.all[rng.below(Kind.all.size)]
+  relabeled(rows_in_order(edit rng, kind, hidden.size), hidden)
+}
+
+// The same table, with row `at` given to the item `order[at]`.
+pub fn relabeled(rows: Rows, order: [Int]) -> Rows {
+  place = order.sorted_indexes((a, b) => a < b)
+  place.map(a => place.map(b => rows[a][b]))
+}
+
+// A table whose rows are already in a perfect order.
+pub fn rows_in_order(edit rng: Rng, kind: Kind, size: Size) -> Rows {
+  match kind {
+    :styles => shared_styles(edit rng, size)
+    :any_slope => falling(edit rng, size, 0.7, 3)
+    :steps => falling(edit rng, size, 0.2 * rng.float(), 1)
+    :band => band(edit rng, size)
+    :nested => nested(edit rng, size)
+  }
+}
+
+// Each of some styles is in fashion for one stretch, and two items are as alike as the number of
+// styles that they share. With few styles there are many ties, and groups that have nothing in
+// common.
+fn shared_styles(edit rng: Rng, size: Size) -> Rows {
   longest = 2 + rng.below(size + 1)
   var rows = List.filled(size, List.filled(size, 0.0))
   for _ in 0..rng.below(2 * size + 1) {
-    sharers = hidden[rng.below(size)..].first_items(1 + rng.below(longest))
-    for a in sharers {
-      for b in sharers { rows[a][b] += 1.0 }
+    start = rng.below(size)
+    end = min(start + 1 + rng.below(longest), size)
+    for a in start..end {
+      for b in start..end { rows[a][b] += 1.0 }
+    }
+  }
+
+  rows
+}
+
+// Works outward from the diagonal. Each value is the most that the pattern allows, or with the
+// given chance, somewhat less. Any table that has a perfect order can come up, apart from its
+// scale.
+fn falling(edit rng: Rng, size: Size, chance: F64, largest_drop: Int) -> Rows {
+  var rows = List.filled(size, List.filled(size, 0.0))
+  for distance in 1..size {
+    for a in 0..size - distance {
+      b = a + distance
+      rows[a][b] = min(rows[a][b - 1], rows[a + 1][b])
+      while rng.chance(chance) { rows[a][b] -= F64(1 + rng.below(largest_drop)) }
+      rows[b][a] = rows[a][b]
+    }
+  }
+
+  rows
+}
+
+// Two items are either infinitely alike or infinitely unlike, by whether they're within reach.
+fn band(edit rng: Rng, size: Size) -> Rows {
+  points = List.filled_by(size, _ => rng.below(2 * size)).sorted()
+  reach = rng.below(size + 1)
+  points.map(a => points.map(b => if (a - b).abs() <= reach {
+    F64.infinity()
+  } else {
+    -F64.infinity()
+  }))
+}
+
+// A few groups in a perfect order, each of which is such a table itself. The items of a group may
+// be no more alike than the group is to its neighbors.
+fn nested(edit rng: Rng, size: Size) -> Rows {
+  if size < 3 { return falling(edit rng, size, 0.5, 1) }
+
+  group_count = 2 + rng.below(min(size - 1, 4))
+  group_of =
+    List.filled_by(size, at => if at < group_count { at } else { rng.below(group_count) }).sorted()
+  outer = falling(edit rng, group_count, 0.5, 1)
+  var rows = group_of.map(a => group_of.map(b => outer[a][b]))
+  for group in 0..group_count {
+    start = group_of.count(other => other < group)
+    inner = nested(edit rng, group_of.count(other => other == group))
+    least = inner.flatten().min() else 0.0
+    for a in 0..inner.size {
+      for b in 0..inner.size { rows[start + a][start + b] = inner[a][b] - least }
     }
   }
 
