@@ -1,7 +1,7 @@
 // The rules of NOTES.md, on generated input.
 
 import random
-import seriation { Similarities, Stretch, seriate }
+import seriation { Seriation, Similarities, Stretch, seriate }
 import ./model
 import ./samples { MediumSize, SmallSize, TinySize }
 
@@ -96,4 +96,29 @@ test "on any table, an ambiguous direction has a rival" (size: TinySize, seed: u
 
   found = seriate(Similarities.from_rows(rows), samples.facts(pairs))
   if found.direction is :ambiguous { expect model.has_rival(rows, found.order, pairs) }
+}
+
+fn summary(found: Seriation) -> Text {
+  "{found.order} {found.direction} {found.violations()} {found.runs} {found.reversible}"
+}
+
+test "only comparisons and the set of facts decide the result" (size: SmallSize, seed: u32) {
+  var rng = random.new(seed)
+  rows = samples.arbitrary_rows(edit rng, size)
+  hidden = samples.shuffled(edit rng, size)
+  pairs = samples.true_pairs(edit rng, hidden)
+
+  // The values keep their ranks, each zero gets either sign, and the diagonal holds anything.
+  scale = [-F64.infinity(), -1e-300, 0.0, 1e-300, F64.max_value(), F64.infinity()]
+  var rescaled = rows.map(row => row.map(value => scale[value.to_int_clamped(-2, 3) + 2]))
+  for at, edit row in rescaled {
+    for edit value in row {
+      if value == 0.0 and rng.chance(0.5) { value = -0.0 }
+    }
+
+    row[at] = [0.0 / 0.0, F64.infinity(), -F64.infinity()][rng.below(3)]
+  }
+
+  expect summary(seriate(Similarities.from_rows(rescaled), samples.facts(pairs.reversed() + pairs)))
+    == summary(seriate(Similarities.from_rows(rows), samples.facts(pairs)))
 }

@@ -1,0 +1,40 @@
+// The search tries its starts on several threads. Its result mustn't depend on which finishes
+// first, on how many cores there are, or on other calls that run at the same time.
+
+import cores
+import parallel
+import random
+import seriation { Precedence, Similarities, seriate }
+
+data Input { similarities: Similarities, facts: List<Precedence> }
+
+// These tables have no perfect order and few different values, so the starts often lead to
+// different orders with the same count.
+fn input(seed: Int) -> Input {
+  var rng = random.new(seed)
+  size = if seed % 20 == 0 { 60 } else { 5 + rng.below(8) }
+  similarities = Similarities.from_measure(size, (_, _) => F64(rng.below(2)))
+  facts = List.filled_by(rng.below(4), item => Precedence { earlier: item + 1, later: item })
+  Input { similarities, facts }
+}
+
+fn answer(given: Input) -> Text {
+  found = seriate(given.similarities, given.facts)
+  "{found.order} {found.direction} {found.violation_count} {found.runs} {found.reversible}"
+}
+
+fn main() {
+  inputs = List.filled_by(400, seed => input(seed))
+  first = inputs.map(given => answer(given))
+  for _ in 0..5 {
+    if inputs.map(given => answer(given)) != first { panic("a later call gave another result") }
+    if parallel.map(inputs, given => answer(given)) != first {
+      panic("calls at the same time gave another result")
+    }
+  }
+
+  for limit in [2, 1] {
+    cores.at_most(limit)
+    if inputs.map(given => answer(given)) != first { panic("{limit} cores gave another result") }
+  }
+}
