@@ -37,6 +37,7 @@ pub type Seriation {
   pub readonly reversible: List<Stretch>,
   similarities: Similarities,
 }
+  claim orders.has_each_once(@order, @similarities.size())
   claim @violation_count == violations.total(@similarities, @order)
 
 // Looks for an order that obeys the facts, and in which likeness fades with separation.
@@ -52,6 +53,9 @@ pub fn seriate(similarities: Similarities, facts: [Precedence] = []) -> Seriatio
 
   claim if fails Cycle(cycle) { precedences.is_cycle_among(facts, cycle.items) }
   claim (fails UnknownItem) == not precedences.are_in_range(facts, similarities.size())
+  claim if fails UnknownItem(unknown) {
+    precedences.is_unknown(facts, similarities.size(), unknown.item)
+  }
 
   // The count is exact.
   claim if succeeds {
@@ -73,6 +77,17 @@ pub fn seriate(similarities: Similarities, facts: [Precedence] = []) -> Seriatio
       swaps.is_in_run(result.runs, at)
         == (not is_pinned(facts, result.order, at)
           and swaps.effect(similarities, result.order, at) == 0)
+    }
+  }
+
+  // Each run lies within the order, has two items or more, and ends before the next one starts.
+  claim if succeeds {
+    every run in result.runs { run.start + 2 <= run.end <= result.order.size }
+  }
+
+  claim if succeeds {
+    every later in 0..result.runs.size {
+      every earlier in 0..later { result.runs[earlier].end <= result.runs[later].start }
     }
   }
 
@@ -112,9 +127,7 @@ fn reversible_stretches(
 // stored. If `violation_count` is too many to hold, use `violations_ending_at`.
 pub fn Seriation.violations(self) -> List<Violation> {
   claim result.size == @violation_count
-  claim every found in result {
-    violations.violates(@similarities, found.first, found.middle, found.last)
-  }
+  claim every found in result { violations.is_violation_in(@similarities, @order, found) }
 
   claim every end in 0..@order.size { violations.covers(@similarities, result, @order, end) }
 
@@ -131,6 +144,16 @@ pub fn Seriation.violations(self) -> List<Violation> {
 // Lists the violations whose last item is `order[position]`.
 pub fn Seriation.violations_ending_at(self, position: Size) -> List<Violation> {
   require position < @order.size
+
+  // These are all of them, and no others. Their number is this position's share of the count.
+  claim violations.covers(@similarities, result, @order, position)
+  claim every found in result {
+    found.last == @order[position] and violations.is_violation_in(@similarities, @order, found)
+  }
+
+  claim result.size
+    == violations.total(@similarities, @order[..position + 1])
+      - violations.total(@similarities, @order[..position])
 
   violations.ending_at(@similarities, @order, position)
 }

@@ -28,6 +28,7 @@ pub type Precedences = Set<Precedence>
 
 pub fn checked(facts: [Precedence], size: Size) -> Precedences fails UnknownItem {
   claim succeeds == are_in_range(facts, size)
+  claim if fails unknown { is_unknown(facts, size, unknown.item) }
   claim if succeeds { result.is_empty() == facts.is_empty() }
   claim if succeeds {
     every fact: Precedence { result.has(fact) == facts.has(fact) }
@@ -137,6 +138,11 @@ fn is_needed(known: Precedences, waiting: Item?, is_placed: [Bool], item: Item) 
 
 pub spec fn are_in_range(facts: [Precedence], size: Int) -> Bool {
   every fact in facts { 0 <= fact.earlier < size and 0 <= fact.later < size }
+}
+
+// A fact names this item, and the table doesn't have it.
+pub spec fn is_unknown(facts: [Precedence], size: Int, item: Item) -> Bool {
+  not (0 <= item < size) and any fact in facts { fact.earlier == item or fact.later == item }
 }
 
 // No item has to come before itself, or before one that's ahead of it.

@@ -40,7 +40,10 @@ fn first_improvement(similarities: Similarities, known: Precedences, order: [Ite
 // The longest stretches in which every swap is permitted and leaves the count as it is.
 pub fn free_runs(similarities: Similarities, known: Precedences, order: [Item]) -> List<Stretch> {
   claim every run in result { run.start + 2 <= run.end <= order.size }
-  claim every at in 1..result.size { result[at - 1].end <= result[at].start }
+  claim every later in 0..result.size {
+    every earlier in 0..later { result[earlier].end <= result[later].start }
+  }
+
   claim every at in 0..order.size - 1 {
     is_in_run(result, at) == is_free(similarities, known, order, at)
   }

@@ -64,7 +64,7 @@ pub fn ending_at(similarities: Similarities, order: [Item], end: Size) -> List<V
 
   claim result.size == total_ending_in(similarities, order[..end], order[end])
   claim every found in result {
-    violates(similarities, found.first, found.middle, found.last)
+    found.last == order[end] and is_violation_in(similarities, order, found)
   }
 
   claim covers(similarities, result, order, end)
@@ -99,6 +99,17 @@ pub fn ending_at(similarities: Similarities, order: [Item], end: Size) -> List<V
 pub spec fn violates(similarities: Similarities, first: Item, middle: Item, last: Item) -> Bool {
   outer = similarities.value(last, first)
   outer > similarities.value(middle, first) or outer > similarities.value(last, middle)
+}
+
+// The triple's items stand in this sequence in the order, and break the pattern.
+pub spec fn is_violation_in(similarities: Similarities, order: [Item], triple: Violation) -> Bool {
+  violates(similarities, triple.first, triple.middle, triple.last) and any k in 0..order.size {
+    any j in 0..k {
+      any i in 0..j {
+        order[i] == triple.first and order[j] == triple.middle and order[k] == triple.last
+      }
+    }
+  }
 }
 
 pub spec fn total(similarities: Similarities, order: [Item]) -> Int {
