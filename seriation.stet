@@ -62,6 +62,11 @@ pub fn seriate(similarities: Similarities, facts: [Precedence] = []) -> Seriatio
     result.violation_count == violations.total(similarities, result.order)
   }
 
+  // The reverse order has the same count, which is why it takes a fact to give the direction.
+  claim if succeeds {
+    result.violation_count == violations.total(similarities, result.order.reversed())
+  }
+
   claim if succeeds { identical(result.similarities, similarities) }
 
   // No swap of neighbors lowers the count, unless a fact forbids it.
@@ -99,6 +104,7 @@ pub fn seriate(similarities: Similarities, facts: [Precedence] = []) -> Seriatio
   var order = precedences.arrange(known, similarities.size(), proposal.best)
   swaps.settle(similarities, known, edit order)
   runs = swaps.free_runs(similarities, known, order)
+  proof violations.mirrored_total(similarities, order)
 
   Seriation {
     order,

@@ -113,6 +113,11 @@ pub spec fn Similarities.value(self, a: Item, b: Item) -> F64 {
   if 0 <= a < @rows.size and 0 <= b < @rows[a].size { @rows[a][b] } else { 0.0 }
 }
 
+// It doesn't matter which way round a pair is read. A NaN isn't equal to anything, so it's no NaN.
+pub proof fn is_symmetric(similarities: Similarities, a: Item, b: Item) {
+  claim a == b or similarities.value(a, b) == similarities.value(b, a)
+}
+
 spec fn is_sound_pair(one_way: F64, other_way: F64) -> Bool {
   not one_way.is_nan() and not other_way.is_nan() and one_way == other_way
 }

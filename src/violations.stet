@@ -1,6 +1,8 @@
 // The triples of an order in which likeness doesn't fade with separation.
 
-import ./similarities { Item, Similarities }
+part proofs/violations
+
+import ./similarities as tables { Item, Similarities }
 
 // Three items, as they stand in the order, whose outer two are more alike than the middle one is to
 // one of them.

@@ -1,0 +1,81 @@
+// Why it doesn't matter which triangle of the table is read, or which way round an order runs.
+
+part of violations
+
+// The rule as the spec gives it, read from the triangle that the code doesn't read.
+pub proof fn values_fall_away(similarities: Similarities, first: Item, middle: Item, last: Item) {
+  require first != middle, middle != last, first != last
+
+  claim violates(similarities, first, middle, last)
+    == not (similarities.value(first, middle) >= similarities.value(first, last)
+      and similarities.value(middle, last) >= similarities.value(first, last))
+
+  tables.is_symmetric(similarities, first, middle)
+  tables.is_symmetric(similarities, middle, last)
+  tables.is_symmetric(similarities, first, last)
+}
+
+pub proof fn mirrored_triple(similarities: Similarities, first: Item, middle: Item, last: Item) {
+  claim violates(similarities, first, middle, last) == violates(similarities, last, middle, first)
+
+  tables.is_symmetric(similarities, first, middle)
+  tables.is_symmetric(similarities, middle, last)
+  tables.is_symmetric(similarities, first, last)
+}
+
+// An order and its reverse fit equally well.
+pub proof fn mirrored_total(similarities: Similarities, order: [Item]) {
+  decreases order.size
+
+  claim total(similarities, order.reversed()) == total(similarities, order)
+
+  if order.last() is some(last) {
+    earlier = order[..order.size - 1]
+    mirrored_total(similarities, earlier)
+    total_with_first(similarities, last, earlier.reversed())
+    prove order.reversed() == [last] + earlier.reversed()
+    prove earlier.reversed().reversed() == earlier
+  }
+}
+
+// The violations that begin with an item are those that end with it in the mirrored order.
+pub proof fn total_with_first(similarities: Similarities, first: Item, rest: [Item]) {
+  decreases rest.size
+
+  claim total(similarities, [first] + rest)
+    == total(similarities, rest) + total_ending_in(similarities, rest.reversed(), first)
+
+  if rest.last() is some(last) {
+    between = rest[..rest.size - 1]
+    total_with_first(similarities, first, between)
+    ending_with_first(similarities, first, between, last)
+    ending_with_first(similarities, last, between.reversed(), first)
+    mirrored_middles(similarities, first, between, last)
+    prove rest.reversed() == [last] + between.reversed()
+    prove ([first] + rest)[..rest.size] == [first] + between
+  }
+}
+
+pub proof fn ending_with_first(similarities: Similarities, first: Item, rest: [Item], last: Item) {
+  decreases rest.size
+
+  claim total_ending_in(similarities, [first] + rest, last)
+    == total_ending_in(similarities, rest, last)
+      + rest.count(middle => violates(similarities, first, middle, last))
+
+  if rest.size > 0 {
+    ending_with_first(similarities, first, rest[..rest.size - 1], last)
+    prove ([first] + rest)[..rest.size] == [first] + rest[..rest.size - 1]
+  }
+}
+
+proof fn mirrored_middles(similarities: Similarities, first: Item, middles: [Item], last: Item) {
+  claim middles.reversed().count(middle => violates(similarities, last, middle, first))
+    == middles.count(middle => violates(similarities, first, middle, last))
+
+  prove every middle in middles {
+    violates(similarities, first, middle, last) == violates(similarities, last, middle, first)
+  } by {
+    mirrored_triple(similarities, first, middle, last)
+  }
+}
