@@ -96,6 +96,29 @@ pub fn seriate(similarities: Similarities, facts: [Precedence] = []) -> Seriatio
     }
   }
 
+  // A stretch is listed as reversible just when it could be turned round at no cost, and neither
+  // the direction nor a run says so already.
+  claim if succeeds {
+    every stretch in result.reversible {
+      stretch.start + 2 <= stretch.end <= result.order.size
+        and is_reversible(similarities, facts, result.order, stretch.start, stretch.end)
+        and not is_reported(result.order.size, result.runs, stretch.start, stretch.end)
+    }
+  }
+
+  claim if succeeds {
+    every start in 0..result.order.size {
+      every end in start + 2..result.order.size + 1 {
+        if is_reversible(similarities, facts, result.order, start, end) {
+          is_reported(result.order.size, result.runs, start, end)
+            or result.reversible.has(Stretch { start, end })
+        }
+      }
+    }
+  }
+
+  claim if succeeds { reversals.are_in_sequence(result.reversible) }
+
   // The direction is unknown just when there are no facts.
   claim if succeeds { (result.direction is :unknown) == facts.is_empty() }
 
@@ -123,6 +146,21 @@ fn reversible_stretches(
   order: [Item],
   runs: [Stretch],
 ) -> List<Stretch> {
+  claim reversals.are_in_sequence(result)
+  claim every stretch in result {
+    stretch.start + 2 <= stretch.end <= order.size
+      and reversals.is_neutral(similarities, known, order, stretch.start, stretch.end)
+      and not is_reported(order.size, runs, stretch.start, stretch.end)
+  }
+
+  claim every start in 0..order.size {
+    every end in start + 2..order.size + 1 {
+      if reversals.is_neutral(similarities, known, order, start, end) {
+        is_reported(order.size, runs, start, end) or result.has(Stretch { start, end })
+      }
+    }
+  }
+
   reversals.neutral(similarities, known, order).filter(stretch => {
     is_whole = stretch.spans(0, order.size - 1)
     not is_whole and not runs.any(run => run.spans(stretch.start, stretch.end - 1))
@@ -169,4 +207,26 @@ spec fn is_pinned(facts: [Precedence], order: [Item], at: Int) -> Bool {
   require 0 <= at < order.size - 1
 
   facts.has(Precedence { earlier: order[at], later: order[at + 1] })
+}
+
+// No fact is about two items of this stretch, and reversing it keeps the count.
+spec fn is_reversible(
+  similarities: Similarities,
+  facts: [Precedence],
+  order: [Item],
+  start: Int,
+  end: Int,
+) -> Bool {
+  require 0 <= start <= end <= order.size
+
+  reversals.effect(similarities, order, start, end) == 0 and every j in start..end {
+    every i in start..j {
+      not facts.has(Precedence { earlier: order[i], later: order[j] })
+    }
+  }
+}
+
+// The stretch is the whole order, or lies within one run.
+spec fn is_reported(size: Int, runs: [Stretch], start: Int, end: Int) -> Bool {
+  (start == 0 and end == size) or any run in runs { run.start <= start and end <= run.end }
 }

@@ -1,10 +1,12 @@
 // The local move that turns a stretch of the order round. It mends an order that has doubled back
 // on itself, which moving one item at a time can't.
 
+part proofs/reversals
+
 import ./orders { Stretch }
 import ./precedences { Precedences }
 import ./similarities { Item, Similarities }
-import ./violations { middle_change }
+import ./violations { flip, middle_change, total, total_ending_in, violates }
 
 // For each stretch of one order, what reversing it would add to the count.
 pub type Reversals { changes: List<List<Int>> }
@@ -12,11 +14,27 @@ pub type Reversals { changes: List<List<Int>> }
 // Only the triples that have just two items in a stretch change when it's reversed. Their third
 // item is ahead of it or behind it, and behind is ahead in the mirrored order.
 pub fn Reversals.of(similarities: Similarities, order: [Item]) -> Reversals {
+  claim result.is_for(similarities, order)
+
   size = order.size
   var changes = changes_from_ahead(similarities, order)
   mirrored = changes_from_ahead(similarities, order.reversed())
   for start in 0..size {
-    for end in start + 1..=size { changes[start][end] += mirrored[size - end][size - start] }
+    invariant changes.size == size
+    invariant every from in 0..start { is_exact_row(similarities, order, from, changes[from]) }
+    invariant every from in start..size {
+      is_row_of_entries(similarities, order, from, changes[from])
+    }
+
+    edit row = changes[start]
+    for end in start + 1..size + 1 {
+      invariant row.size == size + 1
+      invariant every to in start + 1..end { row[to] == effect(similarities, order, start, to) }
+      invariant every to in end..size + 1 { row[to] == entry(similarities, order, start, to) }
+
+      proof effect_from_entries(similarities, order, start, end)
+      row[end] += mirrored[size - end][size - start]
+    }
   }
 
   Reversals { changes }
@@ -26,18 +44,46 @@ pub fn Reversals.change(self, start: Size, end: Size) -> Int { @changes[start][e
 
 // Works out every stretch in n³ steps in all, by updating running sums as the start moves on.
 fn changes_from_ahead(similarities: Similarities, order: [Item]) -> List<List<Int>> {
+  claim result.size == order.size
+  claim every start in 0..order.size {
+    is_row_of_entries(similarities, order, start, result[start])
+  }
+
   size = order.size
   rows = order.map(a => order.map(b => similarities.between(a, b)))
-  var changes = List.filled(size, List.filled(size + 1, 0))
+  prove is_table_in_order(similarities, order, rows)
+  var changes = List<List<Int>>()
 
   // The change in the triples that end at each position, begin ahead of `start`, and have their
   // middle at `start` or after it.
   var by_last = List.filled(size, 0)
+  prove every last in 0..size { running(similarities, order, 0, last) == 0 }
   for start in 0..size {
+    invariant changes.size == start and by_last.size == size
+    invariant every from in 0..start { is_row_of_entries(similarities, order, from, changes[from]) }
+    invariant every at in start..size { by_last[at] == running(similarities, order, start, at) }
+
+    var row = List.filled(size + 1, 0)
+    proof first_entries(similarities, order, start)
     for last in start + 1..size {
-      changes[start][last + 1] = changes[start][last] + by_last[last]
+      invariant row.size == size + 1 and by_last.size == size
+      invariant every end in start + 1..last + 1 {
+        row[end] == entry(similarities, order, start, end)
+      }
+
+      invariant every at in start + 1..last {
+        by_last[at] == running(similarities, order, start + 1, at)
+      }
+
+      invariant every at in last..size { by_last[at] == running(similarities, order, start, at) }
+
+      proof next_entry(similarities, order, start, last)
+      proof running_from_rows(similarities, order, rows, start, last)
+      row[last + 1] = row[last] + by_last[last]
       by_last[last] += change_of_start(rows[start][..last], rows[last][..last], start)
     }
+
+    changes.push(row)
   }
 
   changes
@@ -48,13 +94,20 @@ fn changes_from_ahead(similarities: Similarities, order: [Item]) -> List<List<In
 simd fn change_of_start(to_start: [F64], to_last: [F64], start: Size) -> Int {
   require start < to_last.size, to_start.size == to_last.size
 
+  claim result
+    == joined(to_start, to_last, start, to_last.size) - left(to_start, to_last, start, start)
+
   across = to_last[start]
   var leaving = 0, joining = 0
   for first in 0..start {
+    invariant -first <= leaving <= first and leaving == left(to_start, to_last, start, first)
+
     leaving = leaving +% middle_change(to_start[first], to_last[first], across)
   }
 
   for middle in start + 1..to_last.size {
+    invariant -middle <= joining <= middle and joining == joined(to_start, to_last, start, middle)
+
     joining = joining +% middle_change(to_start[middle], across, to_last[middle])
   }
 
@@ -63,13 +116,50 @@ simd fn change_of_start(to_start: [F64], to_last: [F64], start: Size) -> Int {
 
 // The stretches of two or more items that can be reversed without breaking a precedence.
 pub fn permitted(known: Precedences, order: [Item]) -> List<Stretch> {
+  claim every stretch in result {
+    stretch.start + 2 <= stretch.end <= order.size
+      and is_permitted(known, order, stretch.start, stretch.end)
+  }
+
+  claim every start in 0..order.size {
+    every end in start + 2..order.size + 1 {
+      if is_permitted(known, order, start, end) { result.has(Stretch { start, end }) }
+    }
+  }
+
   var stretches = List<Stretch>(), limit = order.size
   for start in reverse 0..order.size {
-    for last in start + 1..limit {
-      if precedences.must_precede(known, order[start], order[last]) {
-        limit = last
-        break
+    // The longest permitted stretch from the latest start ends at the limit.
+    invariant start <= limit <= order.size and is_permitted(known, order, start, limit)
+    invariant limit == order.size or not is_permitted(known, order, start, limit + 1)
+    invariant every stretch in stretches {
+      stretch.start + 2 <= stretch.end <= order.size
+        and is_permitted(known, order, stretch.start, stretch.end)
+    }
+
+    invariant every from in start..order.size {
+      every end in from + 2..order.size + 1 {
+        if is_permitted(known, order, from, end) { stretches.has(Stretch { start: from, end }) }
       }
+    }
+
+    if order[start + 1..limit].find_where(
+      later => precedences.must_precede(known, order[start], later)
+    ) is some(at) {
+      limit = start + 1 + at
+    }
+
+    prove is_permitted(known, order, start, limit)
+    prove limit == order.size or not is_permitted(known, order, start, limit + 1)
+    spec before = stretches
+    for last in start + 1..limit {
+      invariant every stretch in stretches {
+        stretch.start + 2 <= stretch.end <= order.size
+          and is_permitted(known, order, stretch.start, stretch.end)
+      }
+
+      invariant every stretch in before { stretches.has(stretch) }
+      invariant every end in start + 2..last + 1 { stretches.has(Stretch { start, end }) }
 
       stretches.push(Stretch { start, end: last + 1 })
     }
@@ -80,6 +170,18 @@ pub fn permitted(known: Precedences, order: [Item]) -> List<Stretch> {
 
 // The permitted stretches whose reversal leaves the count as it is, by start and then by end.
 pub fn neutral(similarities: Similarities, known: Precedences, order: [Item]) -> List<Stretch> {
+  claim are_in_sequence(result)
+  claim every stretch in result {
+    stretch.start + 2 <= stretch.end <= order.size
+      and is_neutral(similarities, known, order, stretch.start, stretch.end)
+  }
+
+  claim every start in 0..order.size {
+    every end in start + 2..order.size + 1 {
+      if is_neutral(similarities, known, order, start, end) { result.has(Stretch { start, end }) }
+    }
+  }
+
   reversals = Reversals.of(similarities, order)
   permitted(known, order)
     .filter(stretch => reversals.change(stretch.start, stretch.end) == 0)
@@ -103,4 +205,64 @@ pub fn improve(similarities: Similarities, known: Precedences, edit order: List<
   }
 
   done.sum(stretch => reversals.change(stretch.start, stretch.end))
+}
+
+// The order with `order[start..end]` turned round.
+pub spec fn turned(order: [Item], start: Int, end: Int) -> [Item] {
+  require 0 <= start <= end <= order.size
+
+  order[..start] + order[start..end].reversed() + order[end..]
+}
+
+// What a reversal adds to the count, by counting the whole order again.
+pub spec fn effect(similarities: Similarities, order: [Item], start: Int, end: Int) -> Int {
+  opaque
+
+  require 0 <= start <= end <= order.size
+
+  total(similarities, turned(order, start, end)) - total(similarities, order)
+}
+
+// No precedence joins two items of the stretch.
+pub spec fn is_permitted(known: Precedences, order: [Item], start: Int, end: Int) -> Bool {
+  require 0 <= start <= end <= order.size
+
+  every j in start..end {
+    every i in start..j { not precedences.must_precede(known, order[i], order[j]) }
+  }
+}
+
+pub spec fn is_neutral(
+  similarities: Similarities,
+  known: Precedences,
+  order: [Item],
+  start: Int,
+  end: Int,
+) -> Bool {
+  require 0 <= start <= end <= order.size
+
+  is_permitted(known, order, start, end) and effect(similarities, order, start, end) == 0
+}
+
+// They're listed by start and then by end.
+pub spec fn are_in_sequence(stretches: [Stretch]) -> Bool {
+  every j in 0..stretches.size {
+    every i in 0..j {
+      stretches[i].start < stretches[j].start
+        or (stretches[i].start == stretches[j].start and stretches[i].end <= stretches[j].end)
+    }
+  }
+}
+
+// It has the exact change for every stretch of this order.
+pub spec fn Reversals.is_for(self, similarities: Similarities, order: [Item]) -> Bool {
+  @changes.size == order.size
+    and every start in 0..order.size { is_exact_row(similarities, order, start, @changes[start]) }
+}
+
+spec fn is_exact_row(similarities: Similarities, order: [Item], start: Int, row: [Int]) -> Bool {
+  require 0 <= start < order.size
+
+  row.size == order.size + 1
+    and every end in start + 1..row.size { row[end] == effect(similarities, order, start, end) }
 }

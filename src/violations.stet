@@ -103,6 +103,12 @@ pub spec fn violates(similarities: Similarities, first: Item, middle: Item, last
   outer > similarities.value(middle, first) or outer > similarities.value(last, middle)
 }
 
+// What it adds to the count when `middle` and `last` trade places behind `first`.
+pub spec fn flip(similarities: Similarities, first: Item, middle: Item, last: Item) -> Int {
+  Int(violates(similarities, first, last, middle))
+    - Int(violates(similarities, first, middle, last))
+}
+
 // The triple's items stand in this sequence in the order, and break the pattern.
 pub spec fn is_violation_in(similarities: Similarities, order: [Item], triple: Violation) -> Bool {
   violates(similarities, triple.first, triple.middle, triple.last) and any k in 0..order.size {

@@ -79,3 +79,25 @@ proof fn mirrored_middles(similarities: Similarities, first: Item, middles: [Ite
     mirrored_triple(similarities, first, middle, last)
   }
 }
+
+// `middle_change` gives a flip, whichever way round its callers read these pairs.
+pub proof fn flip_from_values(similarities: Similarities, first: Item, middle: Item, last: Item) {
+  claim flip(similarities, first, middle, last) == middle_change(
+    similarities.value(middle, first),
+    similarities.value(last, first),
+    similarities.value(last, middle),
+  )
+  claim flip(similarities, first, middle, last) == middle_change(
+    similarities.value(first, middle),
+    similarities.value(last, first),
+    similarities.value(last, middle),
+  )
+  claim flip(similarities, first, middle, last) == middle_change(
+    similarities.value(middle, first),
+    similarities.value(last, first),
+    similarities.value(middle, last),
+  )
+
+  tables.is_symmetric(similarities, first, middle)
+  tables.is_symmetric(similarities, middle, last)
+}

@@ -1,0 +1,308 @@
+// Why a reversal only changes the triples that have just two items in its stretch, and why the
+// running sums add those up.
+
+part of reversals
+
+// What it adds to the count when `last` passes each of the middle items, as one item that's ahead
+// of them all sees it.
+spec fn passes(similarities: Similarities, other: Item, middles: [Item], last: Item) -> Int {
+  middles.sum(middle => flip(similarities, other, middle, last))
+}
+
+// What reversing a stretch adds to the count, as one item that's ahead of it sees it.
+spec fn seen_by(similarities: Similarities, other: Item, stretch: [Item]) -> Int {
+  last = stretch.last() else return 0
+  middles = stretch[..stretch.size - 1]
+  seen_by(similarities, other, middles) + passes(similarities, other, middles, last)
+}
+
+spec fn seen_from(similarities: Similarities, ahead: [Item], stretch: [Item]) -> Int {
+  ahead.sum(other => seen_by(similarities, other, stretch))
+}
+
+proof fn total_after_reversal(
+  similarities: Similarities,
+  ahead: [Item],
+  stretch: [Item],
+  behind: [Item],
+) {
+  decreases behind.size
+
+  claim total(similarities, ahead + stretch.reversed() + behind)
+      - total(similarities, ahead + stretch + behind)
+    == seen_from(similarities, ahead, stretch) + seen_from(similarities, behind, stretch.reversed())
+
+  if behind.last() is some(last) {
+    rest = behind[..behind.size - 1]
+    total_after_reversal(similarities, ahead, stretch, rest)
+    ending_after_reversal(similarities, ahead, stretch, rest, last)
+    seen_by_counts(similarities, last, stretch.reversed())
+    prove stretch.reversed().reversed() == stretch
+    total_with_last(similarities, ahead + stretch.reversed() + rest, last)
+    total_with_last(similarities, ahead + stretch + rest, last)
+    prove ahead + stretch.reversed() + behind == ahead + stretch.reversed() + rest + [last]
+    prove ahead + stretch + behind == ahead + stretch + rest + [last]
+    prove behind == rest + [last]
+  } else {
+    total_after_reversing_end(similarities, ahead, stretch)
+  }
+}
+
+proof fn total_with_last(similarities: Similarities, earlier: [Item], last: Item) {
+  claim total(similarities, earlier + [last])
+    == total(similarities, earlier) + total_ending_in(similarities, earlier, last)
+}
+
+proof fn total_after_reversing_end(similarities: Similarities, ahead: [Item], stretch: [Item]) {
+  decreases ahead.size
+
+  claim total(similarities, ahead + stretch.reversed()) - total(similarities, ahead + stretch)
+    == seen_from(similarities, ahead, stretch)
+
+  if ahead.first() is some(first) {
+    rest = ahead[1..]
+    total_after_reversing_end(similarities, rest, stretch)
+    violations.total_with_first(similarities, first, rest + stretch.reversed())
+    violations.total_with_first(similarities, first, rest + stretch)
+    ending_after_reversal(similarities, [], stretch, rest.reversed(), first)
+    seen_by_counts(similarities, first, stretch)
+    prove (rest + stretch.reversed()).reversed() == stretch + rest.reversed()
+    prove (rest + stretch).reversed() == stretch.reversed() + rest.reversed()
+    prove ahead + stretch.reversed() == [first] + (rest + stretch.reversed())
+    prove ahead + stretch == [first] + (rest + stretch)
+    prove ahead == [first] + rest
+  } else {
+    violations.mirrored_total(similarities, stretch)
+  }
+}
+
+proof fn ending_after_reversal(
+  similarities: Similarities,
+  ahead: [Item],
+  stretch: [Item],
+  behind: [Item],
+  last: Item,
+) {
+  decreases (behind.size, ahead.size)
+
+  claim total_ending_in(similarities, ahead + stretch.reversed() + behind, last)
+      - total_ending_in(similarities, ahead + stretch + behind, last)
+    == total_ending_in(similarities, stretch.reversed(), last)
+      - total_ending_in(similarities, stretch, last)
+
+  if behind.size > 0 {
+    rest = behind[..behind.size - 1]
+    ending_after_reversal(similarities, ahead, stretch, rest, last)
+    prove (ahead + stretch + behind)[..ahead.size + stretch.size + rest.size]
+      == ahead + stretch + rest
+    prove (ahead + stretch.reversed() + behind)[..ahead.size + stretch.size + rest.size]
+      == ahead + stretch.reversed() + rest
+  } else if ahead.first() is some(first) {
+    rest = ahead[1..]
+    ending_after_reversal(similarities, rest, stretch, behind, last)
+    violations.ending_with_first(similarities, first, rest + stretch.reversed(), last)
+    violations.ending_with_first(similarities, first, rest + stretch, last)
+    prove ahead + stretch.reversed() + behind == [first] + (rest + stretch.reversed())
+    prove ahead + stretch + behind == [first] + (rest + stretch)
+  }
+}
+
+proof fn seen_by_counts(similarities: Similarities, other: Item, stretch: [Item]) {
+  decreases stretch.size
+
+  claim seen_by(similarities, other, stretch)
+    == total_ending_in(similarities, stretch, other)
+      - total_ending_in(similarities, stretch.reversed(), other)
+
+  if stretch.last() is some(last) {
+    middles = stretch[..stretch.size - 1]
+    seen_by_counts(similarities, other, middles)
+    violations.ending_with_first(similarities, last, middles.reversed(), other)
+    passes_counts(similarities, other, middles, last)
+    prove stretch.reversed() == [last] + middles.reversed()
+  }
+}
+
+proof fn passes_counts(similarities: Similarities, other: Item, middles: [Item], last: Item) {
+  decreases middles.size
+
+  claim passes(similarities, other, middles, last)
+    == middles.count(middle => violates(similarities, middle, last, other))
+      - middles.count(middle => violates(similarities, last, middle, other))
+
+  if middles.last() is some(middle) {
+    passes_counts(similarities, other, middles[..middles.size - 1], last)
+    violations.mirrored_triple(similarities, other, middle, last)
+    violations.mirrored_triple(similarities, other, last, middle)
+  }
+}
+
+// The table's entry for `order[start..end]`, from the items ahead of it.
+spec fn entry(similarities: Similarities, order: [Item], start: Int, end: Int) -> Int {
+  opaque
+
+  require 0 <= start <= end <= order.size
+
+  seen_from(similarities, order[..start], order[start..end])
+}
+
+// The running sum for the item at `last`.
+spec fn running(similarities: Similarities, order: [Item], start: Int, last: Int) -> Int {
+  opaque
+
+  require 0 <= start <= last < order.size
+
+  order[..start].sum(other => passes(similarities, other, order[start..last], order[last]))
+}
+
+proof fn effect_from_entries(similarities: Similarities, order: [Item], start: Int, end: Int) {
+  require 0 <= start <= end <= order.size
+
+  claim effect(similarities, order, start, end)
+    == entry(similarities, order, start, end)
+      + entry(similarities, order.reversed(), order.size - end, order.size - start)
+
+  total_after_reversal(similarities, order[..start], order[start..end], order[end..])
+  prove order == order[..start] + order[start..end] + order[end..]
+  prove order.reversed()[..order.size - end] == order[end..].reversed()
+  prove order.reversed()[order.size - end..order.size - start] == order[start..end].reversed()
+}
+
+proof fn first_entries(similarities: Similarities, order: [Item], start: Int) {
+  require 0 <= start < order.size
+
+  claim entry(similarities, order, start, start) == 0
+  claim entry(similarities, order, start, start + 1) == 0
+}
+
+proof fn next_entry(similarities: Similarities, order: [Item], start: Int, last: Int) {
+  require 0 <= start <= last < order.size
+
+  claim entry(similarities, order, start, last + 1)
+    == entry(similarities, order, start, last) + running(similarities, order, start, last)
+
+  (stretch, middles) = (order[start..last + 1], order[start..last])
+  prove stretch[..stretch.size - 1] == middles
+  prove every other in order[..start] {
+    seen_by(similarities, other, stretch)
+      == seen_by(similarities, other, middles) + passes(similarities, other, middles, order[last])
+  }
+}
+
+proof fn next_running(similarities: Similarities, order: [Item], start: Int, last: Int) {
+  require 0 <= start < last < order.size
+
+  claim running(similarities, order, start + 1, last)
+    == running(similarities, order, start, last)
+      + order[start + 1..last].sum(middle => flip(similarities, order[start], middle, order[last]))
+      - order[..start].sum(first => flip(similarities, first, order[start], order[last]))
+
+  prove order[start..last] == [order[start]] + order[start + 1..last]
+  prove order[..start + 1] == order[..start] + [order[start]]
+  prove every other in order[..start] {
+    passes(similarities, other, order[start..last], order[last])
+      == flip(similarities, other, order[start], order[last])
+        + passes(similarities, other, order[start + 1..last], order[last])
+  }
+}
+
+spec fn is_row_of_entries(
+  similarities: Similarities,
+  order: [Item],
+  start: Int,
+  row: [Int],
+) -> Bool {
+  require 0 <= start < order.size
+
+  row.size == order.size + 1
+    and every end in start + 1..row.size { row[end] == entry(similarities, order, start, end) }
+}
+
+spec fn is_table_in_order(similarities: Similarities, order: [Item], rows: [List<F64>]) -> Bool {
+  rows.size == order.size
+    and (every row in rows { row.size == order.size })
+    and every i in 0..order.size {
+      every j in 0..order.size {
+        identical(rows[i][j], similarities.value(order[i], order[j]))
+      }
+    }
+}
+
+// The two sums of `change_of_start`, up to `end`.
+
+spec fn left(to_start: [F64], to_last: [F64], start: Int, end: Int) -> Int {
+  require 0 <= end <= start < to_last.size, to_start.size == to_last.size
+  decreases end
+
+  if end == 0 { return 0 }
+  left(to_start, to_last, start, end - 1)
+    + middle_change(to_start[end - 1], to_last[end - 1], to_last[start])
+}
+
+spec fn joined(to_start: [F64], to_last: [F64], start: Int, end: Int) -> Int {
+  require 0 <= start < end <= to_last.size, to_start.size == to_last.size
+  decreases end
+
+  if end == start + 1 { return 0 }
+  joined(to_start, to_last, start, end - 1)
+    + middle_change(to_start[end - 1], to_last[start], to_last[end - 1])
+}
+
+proof fn running_from_rows(
+  similarities: Similarities,
+  order: [Item],
+  rows: [List<F64>],
+  start: Int,
+  last: Int,
+) {
+  require 0 <= start < last < order.size, is_table_in_order(similarities, order, rows)
+
+  claim running(similarities, order, start + 1, last)
+    == running(similarities, order, start, last)
+      + joined(rows[start][..last], rows[last][..last], start, last)
+      - left(rows[start][..last], rows[last][..last], start, start)
+
+  next_running(similarities, order, start, last)
+  left_flips(similarities, order, rows, start, last, start)
+  joined_flips(similarities, order, rows, start, last, last)
+}
+
+proof fn left_flips(
+  similarities: Similarities,
+  order: [Item],
+  rows: [List<F64>],
+  start: Int,
+  last: Int,
+  end: Int,
+) {
+  require 0 <= end <= start < last < order.size, is_table_in_order(similarities, order, rows)
+  decreases end
+
+  claim left(rows[start][..last], rows[last][..last], start, end)
+    == order[..end].sum(first => flip(similarities, first, order[start], order[last]))
+
+  if end > 0 {
+    left_flips(similarities, order, rows, start, last, end - 1)
+    violations.flip_from_values(similarities, order[end - 1], order[start], order[last])
+  }
+}
+
+proof fn joined_flips(
+  similarities: Similarities,
+  order: [Item],
+  rows: [List<F64>],
+  start: Int,
+  last: Int,
+  end: Int,
+) {
+  require 0 <= start < end <= last < order.size, is_table_in_order(similarities, order, rows)
+  decreases end
+
+  claim joined(rows[start][..last], rows[last][..last], start, end)
+    == order[start + 1..end].sum(middle => flip(similarities, order[start], middle, order[last]))
+
+  if end > start + 1 {
+    joined_flips(similarities, order, rows, start, last, end - 1)
+    violations.flip_from_values(similarities, order[start], order[end - 1], order[last])
+  }
+}
