@@ -21,12 +21,16 @@ fn Division.part_at(self, at: Size) -> Size {
 
 // Rearranges the order's blocks to suit the precedences. Some may still be broken afterward.
 pub fn align(similarities: Similarities, known: Precedences, order: [Item]) -> List<Item> {
+  claim is_permutation(result, order)
+
   rearranged(similarities, known, order, aligned_sequence)
 }
 
 // Rearranges the blocks of an order that obeys the precedences, so that it still does, and as many
 // pairs of items as possible have changed sides.
 pub fn oppose(similarities: Similarities, known: Precedences, order: [Item]) -> List<Item> {
+  claim is_permutation(result, order)
+
   rearranged(similarities, known, order, opposed_sequence)
 }
 
@@ -37,6 +41,8 @@ fn rearranged(
   order: [Item],
   sequence: fn(Precedences, Division) -> List<Int>,
 ) -> List<Item> {
+  claim is_permutation(result, order)
+
   position = orders.positions(order)
   var items = copy order
 

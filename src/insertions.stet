@@ -24,6 +24,8 @@ pub fn improve(
   edit order: List<Item>,
   reach: Size,
 ) -> Int {
+  claim is_permutation(order, old order)
+
   var change = 0
   for item in copy order {
     from = order.find(item) else panic("a move only rearranges the items")

@@ -11,6 +11,7 @@ pub fn Stretch.spans(self, first: Int, last: Int) -> Bool { @start <= first and 
 // The items in the order of the table's rows.
 pub fn as_given(size: Size) -> List<Item> {
   claim result.size == size and every at, item in result { item == at }
+  claim has_each_once(result, size)
 
   List.filled_by(size, item => item)
 }
@@ -27,6 +28,13 @@ pub spec fn has_each_once(order: [Item], size: Int) -> Bool {
     and (every item in order { 0 <= item < size })
     and (every item in 0..size { order.has(item) })
     and order.all_distinct(item => item)
+}
+
+// Rearranging an order leaves it an order.
+pub proof fn still_each_once(before: [Item], after: [Item], size: Int) {
+  require is_permutation(after, before)
+
+  claim if has_each_once(before, size) { has_each_once(after, size) }
 }
 
 // This is meant for an order that has both items.

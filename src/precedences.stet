@@ -100,6 +100,7 @@ pub fn arrange(known: Precedences, size: Size, preferred: [Item]) -> List<Item> 
 
 // As `enforce`, but it mends a broken precedence by holding back its later item.
 pub fn enforce_by_delay(known: Precedences, preferred: [Item]) -> List<Item> fails Cycle {
+  claim if succeeds { orders.has_each_once(result, preferred.size) }
   claim if fails cycle { is_cycle(known, cycle.items) }
 
   opposite = Set.of(known.map(fact => Precedence { earlier: fact.later, later: fact.earlier }))

@@ -191,6 +191,8 @@ pub fn neutral(similarities: Similarities, known: Precedences, order: [Item]) ->
 // Reverses the permitted stretches that help most. Returns what that added to the count, which is 0
 // if none helped, and otherwise negative.
 pub fn improve(similarities: Similarities, known: Precedences, edit order: List<Item>) -> Int {
+  claim is_permutation(order, old order)
+
   reversals = Reversals.of(similarities, order)
   helpful = permitted(known, order)
     .filter(stretch => reversals.change(stretch.start, stretch.end) < 0)

@@ -4,7 +4,7 @@
 import parallel
 import ./blocks
 import ./insertions
-import ./orders
+import ./orders { has_each_once }
 import ./precedences { Cycle, Precedences }
 import ./reversals
 import ./similarities { Item, Similarities }
@@ -18,6 +18,7 @@ const short_reach = 16
 pub data Proposal { best: List<Item>, others: List<List<Item>> = [] }
 
 pub fn propose(similarities: Similarities, known: Precedences) -> Proposal fails Cycle {
+  claim if succeeds { result.is_of(similarities.size()) }
   claim if fails cycle { precedences.is_cycle(known, cycle.items) }
 
   // This reports a cycle before any of the slow work.
@@ -29,6 +30,8 @@ pub fn propose(similarities: Similarities, known: Precedences) -> Proposal fails
 }
 
 fn best_for_table(similarities: Similarities) -> List<Item> {
+  claim has_each_once(result, similarities.size())
+
   swept = sweeps.repeat(similarities)
   if sweeps.is_perfect(similarities, swept) { return swept }
 
@@ -39,12 +42,19 @@ fn best_for_table(similarities: Similarities) -> List<Item> {
 
 // Either direction fits the table as well, so this picks the one that a caller can predict.
 fn lower_end_first(take order: List<Item>) -> List<Item> {
+  claim is_permutation(result, old order)
+
   if order.size > 1 and order[0] > order[order.size - 1] { order.reverse() }
   order
 }
 
 fn guided(similarities: Similarities, known: Precedences, unguided: [Item]) -> Proposal
     fails Cycle {
+  proved require has_each_once(unguided, similarities.size())
+
+  claim if succeeds { result.is_of(similarities.size()) }
+  claim if fails cycle { precedences.is_cycle(known, cycle.items) }
+
   aligned = blocks.align(similarities, known, unguided)
   pulled_forward = precedences.enforce(known, aligned)
   if pulled_forward == aligned {
@@ -64,6 +74,10 @@ fn guided(similarities: Similarities, known: Precedences, unguided: [Item]) -> P
 
 // Improves each starting order. The best result is the first that has the fewest violations.
 fn best_from(similarities: Similarities, known: Precedences, starts: [List<Item>]) -> Proposal {
+  proved require every start in starts { has_each_once(start, similarities.size()) }
+
+  claim result.is_of(similarities.size())
+
   var results = parallel.map(Set.of(starts).keys(), start => improved(similarities, known, start))
   at = results.find_min_by(order => violations.count(similarities, order))
     else panic("there's always a start")
@@ -73,6 +87,10 @@ fn best_from(similarities: Similarities, known: Precedences, starts: [List<Item>
 
 // Makes permitted local moves until none lowers the count, trying the cheaper kinds first.
 fn improved(similarities: Similarities, known: Precedences, take order: List<Item>) -> List<Item> {
+  proved require has_each_once(order, similarities.size())
+
+  claim has_each_once(result, similarities.size())
+
   // allow(may-not-terminate): every pass but the last lowers the count.
   while not sweeps.is_perfect(similarities, order) {
     if insertions.improve(similarities, known, edit order, short_reach) < 0 { continue }
@@ -81,4 +99,9 @@ fn improved(similarities: Similarities, known: Precedences, take order: List<Ite
   }
 
   order
+}
+
+// Each of its orders has this many items, once each.
+pub spec fn Proposal.is_of(self, size: Int) -> Bool {
+  has_each_once(@best, size) and every other in @others { has_each_once(other, size) }
 }

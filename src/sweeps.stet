@@ -1,6 +1,6 @@
 // Nearest-first sweeps, which give the local moves their starting orders.
 
-import ./orders
+import ./orders { has_each_once }
 import ./similarities { Item, Similarities }
 
 // Returns an order with no violations if there is one, and otherwise a rough one.
@@ -9,12 +9,18 @@ import ./similarities { Item, Similarities }
 // sweeps are enough, provided that each breaks its ties in favor of the item that the one before
 // visited last.
 pub fn repeat(similarities: Similarities) -> List<Item> {
+  claim has_each_once(result, similarities.size())
+
   var order = orders.as_given(similarities.size()), seen = Set<List<Item>>()
   for _ in 0..similarities.size() {
+    invariant has_each_once(order, similarities.size())
+
     // After an order has come up twice, the sweeps would only go round the same ones again.
     if is_perfect(similarities, order) or seen.has(order) { break }
     seen.add(order)
-    order = sweep(similarities, order.reversed())
+    next = sweep(similarities, order.reversed())
+    proof orders.still_each_once(order, next, similarities.size())
+    order = next
   }
 
   order
@@ -23,6 +29,8 @@ pub fn repeat(similarities: Similarities) -> List<Item> {
 // Visits the first item, and then always the one that's most like the first. A tie goes to the one
 // that's most like the second, and so on, and finally to the one that's earlier in the queue.
 fn sweep(similarities: Similarities, take queue: List<Item>) -> List<Item> {
+  claim is_permutation(result, old queue)
+
   // The queue is cut into groups, whose items are tied so far.
   var starts_group = List.filled(queue.size, false)
   for at in 0..queue.size {
@@ -50,6 +58,8 @@ fn sweep(similarities: Similarities, take queue: List<Item>) -> List<Item> {
 // A sweep that always goes on to the item that's most like the latest one. It reads only the
 // strongest similarities, so it does better where the weak ones are mostly noise.
 pub fn chain(similarities: Similarities, take queue: List<Item>) -> List<Item> {
+  claim is_permutation(result, old queue)
+
   for at in 1..queue.size {
     likeness = similarities.row(queue[at - 1])
     nearest = queue[at..].find_max_by(item => likeness[item]) else panic("an item is left")
