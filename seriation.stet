@@ -122,12 +122,21 @@ pub fn seriate(similarities: Similarities, facts: [Precedence] = []) -> Seriatio
   // The direction is unknown just when there are no facts.
   claim if succeeds { (result.direction is :unknown) == facts.is_empty() }
 
+  // It's only ambiguous if an order that runs mostly the other way obeys them and fits as well.
+  claim if succeeds and result.direction is :ambiguous {
+    any rival: List<Item> {
+      direction.is_rival(similarities, result.order, rival)
+        and every fact in facts { orders.comes_before(rival, fact.earlier, fact.later) }
+    }
+  }
+
   known = precedences.checked(facts, similarities.size())
   proposal = search.propose(similarities, known)
   var order = precedences.arrange(known, similarities.size(), proposal.best)
   swaps.settle(similarities, known, edit order)
   runs = swaps.free_runs(similarities, known, order)
   proof violations.mirrored_total(similarities, order)
+  proof reversible_is_neutral(similarities, facts, known, order)
 
   Seriation {
     order,
@@ -217,6 +226,8 @@ spec fn is_reversible(
   start: Int,
   end: Int,
 ) -> Bool {
+  opaque
+
   require 0 <= start <= end <= order.size
 
   reversals.effect(similarities, order, start, end) == 0 and every j in start..end {
@@ -229,4 +240,20 @@ spec fn is_reversible(
 // The stretch is the whole order, or lies within one run.
 spec fn is_reported(size: Int, runs: [Stretch], start: Int, end: Int) -> Bool {
   (start == 0 and end == size) or any run in runs { run.start <= start and end <= run.end }
+}
+
+proof fn reversible_is_neutral(
+  similarities: Similarities,
+  facts: [Precedence],
+  known: precedences.Precedences,
+  order: [Item],
+) {
+  require every fact: Precedence { known.has(fact) == facts.has(fact) }
+
+  claim every start in 0..order.size {
+    every end in start..order.size + 1 {
+      is_reversible(similarities, facts, order, start, end)
+        == reversals.is_neutral(similarities, known, order, start, end)
+    }
+  }
 }

@@ -25,6 +25,15 @@ pub fn of(
   order: [Item],
   others: [List<Item>],
 ) -> Direction fails Cycle {
+  proved require orders.has_each_once(order, similarities.size())
+  proved require every other in others { orders.has_each_once(other, similarities.size()) }
+
+  claim if succeeds and result is :ambiguous {
+    any rival: List<Item> {
+      is_rival(similarities, order, rival) and precedences.none_broken(known, rival)
+    }
+  }
+
   claim if succeeds { (result is :unknown) == known.is_empty() }
   claim if fails cycle { precedences.is_cycle(known, cycle.items) }
 
@@ -38,6 +47,7 @@ pub fn of(
     candidates += [blocks.align(similarities, known, mirrored), mirrored] + others
   }
 
+  prove every candidate in candidates { orders.has_each_once(candidate, similarities.size()) }
   for candidate in candidates {
     rival = precedences.enforce(known, candidate)
     if runs_against(rival, order)
@@ -51,12 +61,36 @@ pub fn of(
 
 // Whether two orders disagree about most pairs of items.
 fn runs_against(rival: [Item], order: [Item]) -> Bool {
+  proved require orders.has_each_once(order, order.size) and orders.has_each_once(rival, order.size)
+
+  claim result == (4 * opposed_pairs(rival, order) > order.size * (order.size - 1))
+
   position = orders.positions(order)
   var opposed = 0
   for at, item in rival {
+    invariant opposed == opposed_pairs(rival[..at], order)
+
+    prove every earlier in rival[..at] {
+      (position[earlier] > position[item]) == orders.comes_before(order, item, earlier)
+    }
+
     opposed += rival[..at].count(earlier => position[earlier] > position[item])
   }
 
-  pair_count = order.size * (order.size - 1) / 2
-  2 * opposed > pair_count
+  // There are n (n - 1) / 2 pairs.
+  4 * opposed > order.size * (order.size - 1)
+}
+
+// The rival holds the same items, fits as well, and has more than half of the pairs the other way
+// round.
+pub spec fn is_rival(similarities: Similarities, order: [Item], rival: [Item]) -> Bool {
+  orders.has_each_once(rival, order.size)
+    and violations.total(similarities, rival) <= violations.total(similarities, order)
+    and 4 * opposed_pairs(rival, order) > order.size * (order.size - 1)
+}
+
+spec fn opposed_pairs(rival: [Item], order: [Item]) -> Int {
+  last = rival.last() else return 0
+  earlier = rival[..rival.size - 1]
+  opposed_pairs(earlier, order) + earlier.count(item => orders.comes_before(order, last, item))
 }

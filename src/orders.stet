@@ -18,6 +18,11 @@ pub fn as_given(size: Size) -> List<Item> {
 
 // For each item, where it is in the order.
 pub fn positions(order: [Item]) -> List<Size> {
+  claim result.size == order.size
+  claim if has_each_once(order, order.size) {
+    every at, item in order { result[item] == at }
+  }
+
   var position = List.filled(order.size, Size(0))
   for at, item in order { position[item] = at }
   position

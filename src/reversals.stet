@@ -241,6 +241,8 @@ pub spec fn is_neutral(
   start: Int,
   end: Int,
 ) -> Bool {
+  opaque
+
   require 0 <= start <= end <= order.size
 
   is_permitted(known, order, start, end) and effect(similarities, order, start, end) == 0
