@@ -1,8 +1,12 @@
 // The local move that takes one item out of the order and puts it back somewhere better.
 
+part proofs/insertions
+
+import ./orders { has_each_once }
 import ./precedences { Precedences, must_precede }
 import ./similarities { Item, Similarities }
-import ./violations { middle_change }
+import ./swaps
+import ./violations { flip, middle_change, total, violates }
 
 // A position that an item could go to, and what going there would add to the count.
 data Move { to: Int, change: Int }
@@ -24,16 +28,25 @@ pub fn improve(
   edit order: List<Item>,
   reach: Size,
 ) -> Int {
+  proved require has_each_once(order, similarities.size())
+
   claim is_permutation(order, old order)
+  claim result <= 0 and total(similarities, order) == total(similarities, old order) + result
 
   var change = 0
   for item in copy order {
+    invariant is_permutation(order, old order)
+    invariant change <= 0 and total(similarities, order) == total(similarities, old order) + change
+
+    proof orders.still_each_once(old order, order, similarities.size())
     from = order.find(item) else panic("a move only rearranges the items")
     back = best_move(similarities, known, order, from, :earlier, reach)
     forward = best_move(similarities, known, order, from, :later, reach)
     best = if forward.change < back.change { forward } else { back }
+    spec expected = moved(order, from, best.to)
     order.remove(from)
     order.insert(best.to, item)
+    prove order == expected
     change += best.change
   }
 
@@ -50,12 +63,32 @@ fn best_move(
   heading: Heading,
   reach: Size,
 ) -> Move {
+  proved require has_each_once(order, similarities.size()) and 0 <= from < order.size
+
+  claim 0 <= result.to < order.size
+  claim result.change <= 0 and result.change == effect(similarities, order, from, result.to)
+
   item = order[from]
   var sides = List.filled(order.size, Side(0))
-  for at, other in order { sides[other] = (from - at).sign() * heading.step }
+  for at, other in order {
+    invariant sides.size == order.size
+    invariant every done in 0..at { sides[order[done]] == side_of(done, from, heading) }
+
+    sides[other] = (from - at).sign() * heading.step
+  }
 
   var best = Move { to: from, change: 0 }, change = 0
+  spec var current = order[..], here = from
+  prove current == moved(order, from, here)
   for distance in 1..=reach {
+    invariant here == if heading is :later { from + distance - 1 } else { from - distance + 1 }
+    invariant 0 <= here < order.size and current == moved(order, from, here)
+    invariant has_each_once(current, order.size) and sides.size == order.size
+    invariant every at, other in current { sides[other] == side_of(at, here, heading) }
+    invariant change == effect(similarities, order, from, here)
+    invariant 0 <= best.to < order.size
+    invariant best.change <= 0 and best.change == effect(similarities, order, from, best.to)
+
     to = from + distance * heading.step
     passed = order.get(to) else break
     is_blocked = match heading {
@@ -64,7 +97,9 @@ fn best_move(
     }
 
     if is_blocked { break }
+    proof moved_one_more(order, from, here, to)
     sides[passed] = 0
+    proof passing_is_swap(similarities, current, sides, here, to, heading)
     change += passing_change(
       similarities.row(item),
       similarities.row(passed),
@@ -72,6 +107,8 @@ fn best_move(
       sides,
     )
     sides[passed] = 1
+    spec current = current.swapped(here, to)
+    spec here = to
     if change < best.change { best = Move { to, change } }
   }
 
@@ -84,8 +121,12 @@ fn best_move(
 simd fn passing_change(moving: [F64], passed: [F64], mutual: F64, sides: [Side]) -> Int {
   require moving.size == sides.size, passed.size == sides.size
 
+  claim result == weighed(moving, passed, mutual, sides, sides.size)
+
   var change = 0
   for other in 0..sides.size {
+    invariant -other <= change <= other and change == weighed(moving, passed, mutual, sides, other)
+
     // Each term is -1, 0 or 1, so nothing wraps. An overflow guard would stop this being
     // vectorized.
     change = change +% sides[other] *% middle_change(moving[other], passed[other], mutual)

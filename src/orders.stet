@@ -42,6 +42,27 @@ pub proof fn still_each_once(before: [Item], after: [Item], size: Int) {
   claim if has_each_once(before, size) { has_each_once(after, size) }
 }
 
+pub proof fn is_rearranged_range(order: [Item]) {
+  require has_each_once(order, order.size)
+
+  claim is_permutation(order, range_list(0, order.size))
+
+  all = range_list(0, order.size)
+  prove every item in order + all { order.count_of(item) == all.count_of(item) } by {
+    counted_once(order, item)
+    counted_once(all, item)
+  }
+}
+
+proof fn counted_once(items: [Item], item: Item) {
+  require items.all_distinct(other => other)
+  decreases items.size
+
+  claim items.count_of(item) == Int(items.has(item))
+
+  if items.size > 0 { counted_once(items[..items.size - 1], item) }
+}
+
 // This is meant for an order that has both items.
 pub spec fn comes_before(order: [Item], earlier: Item, later: Item) -> Bool {
   every i in 0..order.size {

@@ -106,7 +106,12 @@ pub fn Similarities.between(self, a: Item, b: Item) -> F64 {
 }
 
 // How alike one item is to each of the items.
-pub fn Similarities.row(self, item: Item) -> [F64] { @rows[item] }
+pub fn Similarities.row(self, item: Item) -> [F64] {
+  claim result.size == @size()
+  claim every other, similarity in result { identical(similarity, @value(item, other)) }
+
+  @rows[item]
+}
 
 // `between` for claims, which need a value for any two numbers.
 pub spec fn Similarities.value(self, a: Item, b: Item) -> F64 {

@@ -2,7 +2,7 @@
 
 part of swaps
 
-proof fn total_after_swap(
+pub proof fn total_after_swap(
   similarities: Similarities,
   ahead: [Item],
   left: Item,
