@@ -22,6 +22,7 @@ fn Division.part_at(self, at: Size) -> Size {
 // Rearranges the order's blocks to suit the precedences. Some may still be broken afterward.
 pub fn align(similarities: Similarities, known: Precedences, order: [Item]) -> List<Item> {
   claim is_permutation(result, order)
+  claim terminates
 
   rearranged(similarities, known, order, aligned_sequence)
 }
@@ -65,6 +66,8 @@ fn divisions(reversals: Reversals, size: Size) -> List<Division> {
   var end_of = List.filled(size, size)
   for start in 0..size {
     while end_of[start] - start >= 2 {
+      decreases end_of[start]
+
       division = divide(reversals, Stretch { start, end: end_of[start] })
       for part in division.parts { end_of[part.start] = part.end }
       found.push(division)
@@ -75,6 +78,14 @@ fn divisions(reversals: Reversals, size: Size) -> List<Division> {
 }
 
 fn divide(reversals: Reversals, block: Stretch) -> Division {
+  proved require block.start + 2 <= block.end
+
+  // The parts lie within the block, and are shorter than it.
+  claim result.block == block and result.parts.size > 0 and result.parts[0].start == block.start
+  claim every part in result.parts {
+    block.start <= part.start < part.end <= block.end and part != block
+  }
+
   Stretch { start, end } = block
 
   // The parts are free if the block can be cut into two blocks.

@@ -192,6 +192,7 @@ pub fn neutral(similarities: Similarities, known: Precedences, order: [Item]) ->
 // if none helped, and otherwise negative.
 pub fn improve(similarities: Similarities, known: Precedences, edit order: List<Item>) -> Int {
   claim is_permutation(order, old order)
+  claim result <= 0 and total(similarities, order) == total(similarities, old order) + result
 
   reversals = Reversals.of(similarities, order)
   helpful = permitted(known, order)
@@ -199,14 +200,31 @@ pub fn improve(similarities: Similarities, known: Precedences, edit order: List<
     .sorted_by(stretch => reversals.change(stretch.start, stretch.end))
 
   // Stretches that don't overlap don't affect each other's changes.
-  var done = List<Stretch>()
+  var done = List<Stretch>(), change = 0
+  prove every stretch in helpful {
+    stretch.start < stretch.end <= order.size
+      and effect(similarities, order, stretch.start, stretch.end) < 0
+  }
+
   for stretch in helpful {
+    invariant order.size == (old order).size and is_permutation(order, old order)
+    invariant change <= 0 and total(similarities, order) == total(similarities, old order) + change
+    invariant every later in helpful {
+      (any other in done { other.start < later.end and later.start < other.end })
+        or effect(similarities, order, later.start, later.end)
+          == effect(similarities, old order, later.start, later.end)
+    }
+
     if done.any(other => other.start < stretch.end and stretch.start < other.end) { continue }
+    proof others_unaffected(similarities, order, stretch.start, stretch.end)
+    spec expected = turned(order, stretch.start, stretch.end)
     order[stretch.start..stretch.end].reverse()
+    prove order == expected
+    change += reversals.change(stretch.start, stretch.end)
     done.push(stretch)
   }
 
-  done.sum(stretch => reversals.change(stretch.start, stretch.end))
+  change
 }
 
 // The order with `order[start..end]` turned round.

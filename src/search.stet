@@ -90,9 +90,13 @@ fn improved(similarities: Similarities, known: Precedences, take order: List<Ite
   proved require has_each_once(order, similarities.size())
 
   claim has_each_once(result, similarities.size())
+  claim violations.total(similarities, result) <= violations.total(similarities, old order)
+  claim terminates
 
-  // allow(may-not-terminate): every pass but the last lowers the count.
   while not sweeps.is_perfect(similarities, order) {
+    invariant has_each_once(order, similarities.size())
+    decreases violations.total(similarities, order)
+
     if insertions.improve(similarities, known, edit order, short_reach) < 0 { continue }
     if insertions.improve(similarities, known, edit order, order.size) < 0 { continue }
     if reversals.improve(similarities, known, edit order) == 0 { break }

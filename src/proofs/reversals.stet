@@ -306,3 +306,50 @@ proof fn joined_flips(
     violations.flip_from_values(similarities, order[start], order[end - 1], order[last])
   }
 }
+
+// A reversal only rearranges what's ahead of another stretch, or what's behind it.
+proof fn others_unaffected(similarities: Similarities, order: [Item], start: Int, end: Int) {
+  require 0 <= start <= end <= order.size
+
+  spec after = turned(order, start, end)
+  claim every to in 0..order.size + 1 {
+    every from in 0..to {
+      if to <= start or end <= from {
+        effect(similarities, after, from, to) == effect(similarities, order, from, to)
+      }
+    }
+  } by {
+    other_unaffected(similarities, order, start, end, from, to)
+  }
+}
+
+proof fn other_unaffected(
+  similarities: Similarities,
+  order: [Item],
+  start: Int,
+  end: Int,
+  from: Int,
+  to: Int,
+) {
+  require 0 <= start <= end <= order.size, 0 <= from <= to <= order.size, to <= start or end <= from
+
+  spec after = turned(order, start, end)
+  claim effect(similarities, after, from, to) == effect(similarities, order, from, to)
+
+  prove order == order[..from] + order[from..to] + order[to..]
+  prove after == after[..from] + after[from..to] + after[to..]
+  prove after[from..to] == order[from..to]
+  total_after_reversal(similarities, order[..from], order[from..to], order[to..])
+  total_after_reversal(similarities, after[..from], after[from..to], after[to..])
+  if to <= start {
+    prove after[..from] == order[..from]
+    prove after[to..] == order[to..start] + order[start..end].reversed() + order[end..]
+    prove order[to..] == order[to..start] + order[start..end] + order[end..]
+    prove is_permutation(after[to..], order[to..])
+  } else {
+    prove after[to..] == order[to..]
+    prove after[..from] == order[..start] + order[start..end].reversed() + order[end..from]
+    prove order[..from] == order[..start] + order[start..end] + order[end..from]
+    prove is_permutation(after[..from], order[..from])
+  }
+}
