@@ -15,12 +15,13 @@
 6. If I gave no precedence, the direction is reported as unknown.
 7. If some order obeys my precedences and has no violations, I get such an order.
 8. The direction is only reported as ambiguous if my order has a rival.
+9. A call always ends, with a result or one of the two failures, and never panics.
 
 ## Other rules
 - The same table and precedences always give the same result.
 - Values are compared exactly, with no tolerance. That goes for a table's symmetry too. To have near values count as ties, round them first.
 - Infinite and negative similarities are allowed.
-- A table may have no items, or one.
+- A table may have no items, or one. It may have at most 1,000,000, which would take 8 TB, so that every count fits in an Int.
 - A precedence may be repeated. One that puts an item before itself is a cycle of one.
 - An unknown item is reported ahead of a cycle, and only one of either is reported.
 - Runs don't overlap, and are listed by position. Reversible stretches are listed by start and then by end.

@@ -3,6 +3,8 @@
 
 pub module
 
+must not panic
+
 import ./src/direction
 import ./src/orders
 import ./src/precedences
@@ -43,6 +45,8 @@ pub type Seriation {
 // Looks for an order that obeys the facts, and in which likeness fades with separation.
 pub fn seriate(similarities: Similarities, facts: [Precedence] = []) -> Seriation
     fails UnknownItem | Cycle {
+  claim terminates
+
   // Every item is in the order once.
   claim if succeeds { orders.has_each_once(result.order, similarities.size()) }
 
@@ -155,6 +159,8 @@ fn reversible_stretches(
   order: [Item],
   runs: [Stretch],
 ) -> List<Stretch> {
+  proved require similarities.has_items(order)
+
   claim reversals.are_in_sequence(result)
   claim every stretch in result {
     stretch.start + 2 <= stretch.end <= order.size

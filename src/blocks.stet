@@ -4,11 +4,11 @@
 // an order with no violations, the blocks nest as the nodes of a PQ-tree do, and rearranging them
 // gives every other such order. With violations that's only a good guess.
 
-import ./opposites
+import ./opposites { is_sequence }
 import ./orders { Stretch }
 import ./precedences { Precedence, Precedences }
 import ./reversals { Reversals }
-import ./similarities { Item, Similarities }
+import ./similarities { Item, Similarities, max_items }
 
 // How a block divides. If the parts aren't free to go in any order, they can only run forward or
 // backward.
@@ -16,11 +16,18 @@ data Division { block: Stretch, parts: List<Stretch>, is_free: Bool }
 
 // The index of the part that holds this position of the block.
 fn Division.part_at(self, at: Size) -> Size {
+  require @parts.size > 0
+
+  claim result < @parts.size
+
   @parts[1..].partition_point(part => part.start <= at)
 }
 
 // Rearranges the order's blocks to suit the precedences. Some may still be broken afterward.
 pub fn align(similarities: Similarities, known: Precedences, order: [Item]) -> List<Item> {
+  proved require orders.has_each_once(order, similarities.size())
+  proved require precedences.are_known_in_range(known, order.size)
+
   claim is_permutation(result, order)
   claim terminates
 
@@ -30,6 +37,9 @@ pub fn align(similarities: Similarities, known: Precedences, order: [Item]) -> L
 // Rearranges the blocks of an order that obeys the precedences, so that it still does, and as many
 // pairs of items as possible have changed sides.
 pub fn oppose(similarities: Similarities, known: Precedences, order: [Item]) -> List<Item> {
+  proved require orders.has_each_once(order, similarities.size())
+  proved require precedences.are_known_in_range(known, order.size)
+
   claim is_permutation(result, order)
 
   rearranged(similarities, known, order, opposed_sequence)
@@ -42,6 +52,9 @@ fn rearranged(
   order: [Item],
   sequence: fn(Precedences, Division) -> List<Int>,
 ) -> List<Item> {
+  proved require orders.has_each_once(order, similarities.size())
+  proved require precedences.are_known_in_range(known, order.size)
+
   claim is_permutation(result, order)
 
   position = orders.positions(order)
@@ -49,6 +62,8 @@ fn rearranged(
 
   // The inner blocks go first, so that each block is still where it was when its turn comes.
   for division in reverse divisions(Reversals.of(similarities, order), order.size) {
+    invariant is_permutation(items, order) and similarities.has_items(items)
+
     Stretch { start, end } = division.block
     rank = orders.positions(sequence(between_parts(known, division, position), division))
     items[start..end].sort_by(item => rank[division.part_at(position[item])])
@@ -60,12 +75,21 @@ fn rearranged(
 // Divides the whole order, and then its parts, down to single items. The blocks can nest as deep as
 // the order is long, so this doesn't recurse.
 fn divisions(reversals: Reversals, size: Size) -> List<Division> {
+  proved require size == reversals.size()
+
+  claim every division in result { division.is_within(size) }
+
   var found = List<Division>()
 
   // Where the shortest block that's been found to start at each position ends.
   var end_of = List.filled(size, size)
   for start in 0..size {
+    invariant end_of.size == size and every end in end_of { end <= size }
+    invariant every division in found { division.is_within(size) }
+
     while end_of[start] - start >= 2 {
+      invariant end_of.size == size and every end in end_of { end <= size }
+      invariant every division in found { division.is_within(size) }
       decreases end_of[start]
 
       division = divide(reversals, Stretch { start, end: end_of[start] })
@@ -78,10 +102,11 @@ fn divisions(reversals: Reversals, size: Size) -> List<Division> {
 }
 
 fn divide(reversals: Reversals, block: Stretch) -> Division {
-  proved require block.start + 2 <= block.end
+  proved require block.start + 2 <= block.end <= reversals.size()
 
   // The parts lie within the block, and are shorter than it.
   claim result.block == block and result.parts.size > 0 and result.parts[0].start == block.start
+  claim result.parts.size <= block.end - block.start
   claim every part in result.parts {
     block.start <= part.start < part.end <= block.end and part != block
   }
@@ -115,6 +140,8 @@ fn divide(reversals: Reversals, block: Stretch) -> Division {
 
 // Which parts have to come before which, by their indexes.
 fn between_parts(known: Precedences, division: Division, position: [Size]) -> Precedences {
+  proved require precedences.are_known_in_range(known, position.size) and division.parts.size > 0
+
   var between = Set<Precedence>()
   for fact in known {
     (from, to) = (position[fact.earlier], position[fact.later])
@@ -127,6 +154,8 @@ fn between_parts(known: Precedences, division: Division, position: [Size]) -> Pr
 }
 
 fn aligned_sequence(between: Precedences, division: Division) -> List<Int> {
+  claim is_sequence(result, division.parts.size)
+
   var preferred = orders.as_given(division.parts.size)
   if 2 * between.count(fact => fact.earlier > fact.later) > between.size { preferred.reverse() }
   if not division.is_free { return preferred }
@@ -136,9 +165,20 @@ fn aligned_sequence(between: Precedences, division: Division) -> List<Int> {
 }
 
 fn opposed_sequence(between: Precedences, division: Division) -> List<Int> {
+  proved require division.is_within(max_items)
+
+  claim is_sequence(result, division.parts.size)
+
   forward = orders.as_given(division.parts.size)
   if between.is_empty() { return forward.reversed() }
   if not division.is_free { return forward }
 
   opposites.farthest(between, division.parts.map(part => part.end - part.start))
+}
+
+// It's a block of an order of this many items.
+spec fn Division.is_within(self, size: Int) -> Bool {
+  @block.start <= @block.end <= size
+    and 0 < @parts.size <= size
+    and every part in @parts { part.start < part.end <= size }
 }

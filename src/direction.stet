@@ -4,7 +4,7 @@
 import ./blocks
 import ./orders
 import ./precedences { Cycle, Precedences }
-import ./similarities { Item, Similarities }
+import ./similarities { Item, Similarities, max_items }
 import ./sweeps
 import ./violations
 
@@ -26,6 +26,7 @@ pub fn of(
   others: [List<Item>],
 ) -> Direction fails Cycle {
   proved require orders.has_each_once(order, similarities.size())
+  proved require precedences.are_known_in_range(known, order.size)
   proved require every other in others { orders.has_each_once(other, similarities.size()) }
 
   claim if succeeds and result is :ambiguous {
@@ -62,13 +63,14 @@ pub fn of(
 // Whether two orders disagree about most pairs of items.
 fn runs_against(rival: [Item], order: [Item]) -> Bool {
   proved require orders.has_each_once(order, order.size) and orders.has_each_once(rival, order.size)
+  proved require order.size <= max_items
 
   claim result == (4 * opposed_pairs(rival, order) > order.size * (order.size - 1))
 
   position = orders.positions(order)
   var opposed = 0
   for at, item in rival {
-    invariant opposed == opposed_pairs(rival[..at], order)
+    invariant opposed == opposed_pairs(rival[..at], order) and 0 <= opposed <= at * max_items
 
     prove every earlier in rival[..at] {
       (position[earlier] > position[item]) == orders.comes_before(order, item, earlier)

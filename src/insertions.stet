@@ -47,6 +47,7 @@ pub fn improve(
     order.remove(from)
     order.insert(best.to, item)
     prove order == expected
+    proof violations.total_is_bounded(similarities, old order)
     change += best.change
   }
 
@@ -97,6 +98,8 @@ fn best_move(
     }
 
     if is_blocked { break }
+    proof violations.total_is_bounded(similarities, order)
+    proof violations.total_is_bounded(similarities, current.swapped(here, to))
     proof moved_one_more(order, from, here, to)
     sides[passed] = 0
     proof passing_is_swap(similarities, current, sides, here, to, heading)

@@ -6,6 +6,7 @@
 
 import ./orders
 import ./precedences { Precedences, must_precede }
+import ./similarities { max_items }
 
 // The exact search takes twice as long for each further group.
 const exact_limit = 12
@@ -16,6 +17,10 @@ data Opening { sequence: List<Int>, opposed: Int }
 
 // Returns a sequence of the groups that obeys the precedences, given the size of each group.
 pub fn farthest(between: Precedences, sizes: [Size]) -> List<Int> {
+  proved require are_small(sizes)
+
+  claim is_sequence(result, sizes.size)
+
   if sizes.size <= exact_limit and by_search(between, sizes) is some(sequence) { return sequence }
   by_moves(between, sizes)
 }
@@ -23,14 +28,24 @@ pub fn farthest(between: Precedences, sizes: [Size]) -> List<Int> {
 // What can follow an opening only depends on which groups it holds, so it's enough to keep the best
 // one for each set of groups. Returns none if the precedences form a cycle.
 fn by_search(between: Precedences, sizes: [Size]) -> List<Int>? {
+  proved require are_small(sizes) and sizes.size <= exact_limit
+
+  claim if result is some(sequence) { is_sequence(sequence, sizes.size) }
+
   count = sizes.size
   var openings = Map<List<Bool>, Opening>()
   openings[List.filled(count, false)] = Opening { sequence: [], opposed: 0 }
-  for _ in 0..count {
+  for length in 0..count {
+    invariant are_openings(openings, count, length)
+
     var longer = Map<List<Bool>, Opening>()
     for is_placed, opening in openings {
+      invariant are_openings(longer, count, length + 1)
+
       var passed = 0
       for group in 0..count {
+        invariant are_openings(longer, count, length + 1) and 0 <= passed <= group * max_items
+
         if is_placed[group] { continue }
         opposed = opening.opposed + sizes[group] * passed
         passed += sizes[group]
@@ -53,11 +68,19 @@ fn by_search(between: Precedences, sizes: [Size]) -> List<Int>? {
 
 // Moves each group in turn to its best permitted place, until none moves.
 fn by_moves(between: Precedences, sizes: [Size]) -> List<Int> {
+  proved require are_small(sizes)
+
+  claim is_sequence(result, sizes.size)
+
   var sequence = orders.as_given(sizes.size)
   for _ in 0..sizes.size {
+    invariant is_sequence(sequence, sizes.size)
+
     before = copy sequence
     for group in before {
-      sequence.retain(other => other != group)
+      invariant is_permutation(sequence, before)
+
+      sequence.remove(sequence.find(group) else panic("a move only rearranges the groups"))
       sequence.insert(best_place(between, sizes, sequence, group), group)
     }
 
@@ -70,8 +93,15 @@ fn by_moves(between: Precedences, sizes: [Size]) -> List<Int> {
 // Where among the others a group opposes the most items, between those that it has to follow and
 // those that it has to precede.
 fn best_place(between: Precedences, sizes: [Size], others: [Int], group: Int) -> Size {
+  proved require are_small(sizes) and others.size < sizes.size
+  proved require every other in others { 0 <= other < sizes.size }
+
+  claim result <= others.size
+
   var best: Size = 0, gain = 0
   for at, other in others {
+    invariant best <= at and -at * max_items <= gain <= 0
+
     if must_precede(between, group, other) { break }
 
     // This is the gain over the best place so far.
@@ -83,4 +113,22 @@ fn best_place(between: Precedences, sizes: [Size], others: [Int], group: Int) ->
   }
 
   best
+}
+
+// It has as many places as there are groups, and a group in each.
+pub spec fn is_sequence(sequence: [Int], count: Int) -> Bool {
+  sequence.size == count and every group in sequence { 0 <= group < count }
+}
+
+spec fn are_small(sizes: [Size]) -> Bool {
+  sizes.size <= max_items and every size in sizes { size <= max_items }
+}
+
+spec fn are_openings(openings: Map<List<Bool>, Opening>, count: Int, length: Int) -> Bool {
+  every is_placed, opening in openings {
+    is_placed.size == count
+      and opening.sequence.size == length
+      and (every group in opening.sequence { 0 <= group < count })
+      and 0 <= opening.opposed <= length * exact_limit * max_items * max_items
+  }
 }

@@ -18,6 +18,8 @@ pub fn as_given(size: Size) -> List<Item> {
 
 // For each item, where it is in the order.
 pub fn positions(order: [Item]) -> List<Size> {
+  proved require every item in order { 0 <= item < order.size }
+
   claim result.size == order.size
   claim if has_each_once(order, order.size) {
     every at, item in order { result[item] == at }

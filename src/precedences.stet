@@ -29,6 +29,7 @@ pub type Precedences = Set<Precedence>
 pub fn checked(facts: [Precedence], size: Size) -> Precedences fails UnknownItem {
   claim succeeds == are_in_range(facts, size)
   claim if fails unknown { is_unknown(facts, size, unknown.item) }
+  claim if succeeds { are_known_in_range(result, size) }
   claim if succeeds { result.is_empty() == facts.is_empty() }
   claim if succeeds {
     every fact: Precedence { result.has(fact) == facts.has(fact) }
@@ -49,12 +50,16 @@ pub fn must_precede(known: Precedences, earlier: Item, later: Item) -> Bool {
 // Returns the preferred order, with each item that comes too late pulled forward to just before the
 // first one that waits for it.
 pub fn enforce(known: Precedences, preferred: [Item]) -> List<Item> fails Cycle {
+  proved require every item in preferred { 0 <= item < preferred.size }
+
   arrange(known, preferred.size, preferred)
 }
 
 // `enforce`, for a given number of items. It builds the order anew, and only asks `preferred` which
 // item to take next, so its claims need no proof about where that came from.
 pub fn arrange(known: Precedences, size: Size, preferred: [Item]) -> List<Item> fails Cycle {
+  proved require preferred.size == size and every item in preferred { 0 <= item < size }
+
   claim if succeeds {
     orders.has_each_once(result, size) and none_broken(known, result)
   }
@@ -100,11 +105,14 @@ pub fn arrange(known: Precedences, size: Size, preferred: [Item]) -> List<Item> 
 
 // As `enforce`, but it mends a broken precedence by holding back its later item.
 pub fn enforce_by_delay(known: Precedences, preferred: [Item]) -> List<Item> fails Cycle {
+  proved require every item in preferred { 0 <= item < preferred.size }
+
   claim if succeeds { orders.has_each_once(result, preferred.size) }
   claim if fails cycle { is_cycle(known, cycle.items) }
 
   opposite = Set.of(known.map(fact => Precedence { earlier: fact.later, later: fact.earlier }))
   backward = enforce(opposite, preferred.reversed()) catch cycle {
+    proof reversed_cycle(known, opposite, cycle.items)
     fail Cycle { items: cycle.items.reversed() }
   }
 
@@ -114,6 +122,8 @@ pub fn enforce_by_delay(known: Precedences, preferred: [Item]) -> List<Item> fai
 // The first unplaced item that has to come before the waiting one, or if nothing is waiting, the
 // first unplaced item of all.
 fn next_needed(known: Precedences, waiting: Item?, is_placed: [Bool], position: [Size]) -> Item? {
+  proved require position.size == is_placed.size
+
   claim if result is some(item) {
     0 <= item < is_placed.size and is_needed(known, waiting, is_placed, item)
   }
@@ -132,6 +142,8 @@ fn next_needed(known: Precedences, waiting: Item?, is_placed: [Bool], position: 
 }
 
 fn is_needed(known: Precedences, waiting: Item?, is_placed: [Bool], item: Item) -> Bool {
+  require 0 <= item < is_placed.size
+
   if is_placed[item] { return false }
   later = waiting else return true
   must_precede(known, item, later)
@@ -139,6 +151,10 @@ fn is_needed(known: Precedences, waiting: Item?, is_placed: [Bool], item: Item) 
 
 pub spec fn are_in_range(facts: [Precedence], size: Int) -> Bool {
   every fact in facts { 0 <= fact.earlier < size and 0 <= fact.later < size }
+}
+
+pub spec fn are_known_in_range(known: Precedences, size: Int) -> Bool {
+  every fact in known { 0 <= fact.earlier < size and 0 <= fact.later < size }
 }
 
 // A fact names this item, and the table doesn't have it.
@@ -168,4 +184,13 @@ pub spec fn is_cycle_among(facts: [Precedence], items: [Item]) -> Bool {
     and every at in 1..items.size {
       facts.has(Precedence { earlier: items[at - 1], later: items[at] })
     }
+}
+
+proof fn reversed_cycle(known: Precedences, opposite: Precedences, items: [Item]) {
+  require is_cycle(opposite, items)
+  require every fact in opposite { must_precede(known, fact.later, fact.earlier) }
+
+  claim is_cycle(known, items.reversed())
+
+  prove every at in 1..items.size { must_precede(known, items[at], items[at - 1]) }
 }

@@ -5,15 +5,18 @@ part proofs/reversals
 
 import ./orders { Stretch }
 import ./precedences { Precedences }
-import ./similarities { Item, Similarities }
+import ./similarities { Item, Similarities, max_items }
 import ./violations { flip, middle_change, total, total_ending_in, violates }
 
 // For each stretch of one order, what reversing it would add to the count.
 pub type Reversals { changes: List<List<Int>> }
+  claim every row in @changes { row.size == @changes.size + 1 }
 
 // Only the triples that have just two items in a stretch change when it's reversed. Their third
 // item is ahead of it or behind it, and behind is ahead in the mirrored order.
 pub fn Reversals.of(similarities: Similarities, order: [Item]) -> Reversals {
+  proved require similarities.has_items(order)
+
   claim result.is_for(similarities, order)
 
   size = order.size
@@ -33,6 +36,7 @@ pub fn Reversals.of(similarities: Similarities, order: [Item]) -> Reversals {
       invariant every to in end..size + 1 { row[to] == entry(similarities, order, start, to) }
 
       proof effect_from_entries(similarities, order, start, end)
+      proof effect_is_bounded(similarities, order, start, end)
       row[end] += mirrored[size - end][size - start]
     }
   }
@@ -40,10 +44,19 @@ pub fn Reversals.of(similarities: Similarities, order: [Item]) -> Reversals {
   Reversals { changes }
 }
 
-pub fn Reversals.change(self, start: Size, end: Size) -> Int { @changes[start][end] }
+pub fn Reversals.change(self, start: Size, end: Size) -> Int {
+  proved require start < end <= @size()
+
+  @changes[start][end]
+}
+
+// The number of items in the order.
+pub fn Reversals.size(self) -> Size { @changes.size }
 
 // Works out every stretch in n³ steps in all, by updating running sums as the start moves on.
 fn changes_from_ahead(similarities: Similarities, order: [Item]) -> List<List<Int>> {
+  proved require similarities.has_items(order)
+
   claim result.size == order.size
   claim every start in 0..order.size {
     is_row_of_entries(similarities, order, start, result[start])
@@ -62,6 +75,7 @@ fn changes_from_ahead(similarities: Similarities, order: [Item]) -> List<List<In
     invariant changes.size == start and by_last.size == size
     invariant every from in 0..start { is_row_of_entries(similarities, order, from, changes[from]) }
     invariant every at in start..size { by_last[at] == running(similarities, order, start, at) }
+    invariant every sum in by_last { sum.abs() <= start * 2 * max_items }
 
     var row = List.filled(size + 1, 0)
     proof first_entries(similarities, order, start)
@@ -76,6 +90,8 @@ fn changes_from_ahead(similarities: Similarities, order: [Item]) -> List<List<In
       }
 
       invariant every at in last..size { by_last[at] == running(similarities, order, start, at) }
+      invariant every at, sum in by_last { sum.abs() <= (start + Int(at < last)) * 2 * max_items }
+      invariant row[last].abs() <= last * 2 * max_items * max_items
 
       proof next_entry(similarities, order, start, last)
       proof running_from_rows(similarities, order, rows, start, last)
@@ -94,6 +110,7 @@ fn changes_from_ahead(similarities: Similarities, order: [Item]) -> List<List<In
 simd fn change_of_start(to_start: [F64], to_last: [F64], start: Size) -> Int {
   require start < to_last.size, to_start.size == to_last.size
 
+  claim result.abs() <= 2 * to_last.size
   claim result
     == joined(to_start, to_last, start, to_last.size) - left(to_start, to_last, start, start)
 
@@ -170,6 +187,8 @@ pub fn permitted(known: Precedences, order: [Item]) -> List<Stretch> {
 
 // The permitted stretches whose reversal leaves the count as it is, by start and then by end.
 pub fn neutral(similarities: Similarities, known: Precedences, order: [Item]) -> List<Stretch> {
+  proved require similarities.has_items(order)
+
   claim are_in_sequence(result)
   claim every stretch in result {
     stretch.start + 2 <= stretch.end <= order.size
@@ -183,14 +202,22 @@ pub fn neutral(similarities: Similarities, known: Precedences, order: [Item]) ->
   }
 
   reversals = Reversals.of(similarities, order)
-  permitted(known, order)
-    .filter(stretch => reversals.change(stretch.start, stretch.end) == 0)
-    .sorted_by(stretch => (stretch.start, stretch.end))
+  kept =
+    permitted(known, order).filter(stretch => reversals.change(stretch.start, stretch.end) == 0)
+  prove every start in 0..order.size {
+    every end in start + 2..order.size + 1 {
+      if is_neutral(similarities, known, order, start, end) { kept.has(Stretch { start, end }) }
+    }
+  }
+
+  kept.sorted_by(stretch => (stretch.start, stretch.end))
 }
 
 // Reverses the permitted stretches that help most. Returns what that added to the count, which is 0
 // if none helped, and otherwise negative.
 pub fn improve(similarities: Similarities, known: Precedences, edit order: List<Item>) -> Int {
+  proved require similarities.has_items(order)
+
   claim is_permutation(order, old order)
   claim result <= 0 and total(similarities, order) == total(similarities, old order) + result
 
@@ -220,6 +247,7 @@ pub fn improve(similarities: Similarities, known: Precedences, edit order: List<
     spec expected = turned(order, stretch.start, stretch.end)
     order[stretch.start..stretch.end].reverse()
     prove order == expected
+    proof violations.total_is_bounded(similarities, old order)
     change += reversals.change(stretch.start, stretch.end)
     done.push(stretch)
   }

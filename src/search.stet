@@ -1,5 +1,5 @@
-// The search for a good order. It only proposes one. What `seriate` guarantees doesn't depend on
-// it.
+// The search for a good order. It only proposes one. What `seriate` claims of its result doesn't
+// depend on how good that is.
 
 import parallel
 import ./blocks
@@ -18,6 +18,8 @@ const short_reach = 16
 pub data Proposal { best: List<Item>, others: List<List<Item>> = [] }
 
 pub fn propose(similarities: Similarities, known: Precedences) -> Proposal fails Cycle {
+  proved require precedences.are_known_in_range(known, similarities.size())
+
   claim if succeeds { result.is_of(similarities.size()) }
   claim if fails cycle { precedences.is_cycle(known, cycle.items) }
 
@@ -51,6 +53,7 @@ fn lower_end_first(take order: List<Item>) -> List<Item> {
 fn guided(similarities: Similarities, known: Precedences, unguided: [Item]) -> Proposal
     fails Cycle {
   proved require has_each_once(unguided, similarities.size())
+  proved require precedences.are_known_in_range(known, similarities.size())
 
   claim if succeeds { result.is_of(similarities.size()) }
   claim if fails cycle { precedences.is_cycle(known, cycle.items) }
@@ -74,15 +77,32 @@ fn guided(similarities: Similarities, known: Precedences, unguided: [Item]) -> P
 
 // Improves each starting order. The best result is the first that has the fewest violations.
 fn best_from(similarities: Similarities, known: Precedences, starts: [List<Item>]) -> Proposal {
+  proved require starts.size > 0
   proved require every start in starts { has_each_once(start, similarities.size()) }
 
   claim result.is_of(similarities.size())
 
-  var results = parallel.map(Set.of(starts).keys(), start => improved(similarities, known, start))
+  distinct = Set.of(starts).keys()
+  prove distinct.has(starts[0])
+  var results = each_improved(similarities, known, distinct)
   at = results.find_min_by(order => violations.count(similarities, order))
     else panic("there's always a start")
   best = results.remove(at)
   Proposal { best, others: results }
+}
+
+// This is apart from `best_from`, since a parallel loop is easier to prove by itself.
+fn each_improved(
+  similarities: Similarities,
+  known: Precedences,
+  starts: [List<Item>],
+) -> List<List<Item>> {
+  proved require every start in starts { has_each_once(start, similarities.size()) }
+
+  claim result.size == starts.size
+  claim every order in result { has_each_once(order, similarities.size()) }
+
+  parallel.map(starts, start => improved(similarities, known, start))
 }
 
 // Makes permitted local moves until none lowers the count, trying the cheaper kinds first.

@@ -3,8 +3,12 @@
 // An item is the number of its row in the table, from 0.
 pub type Item = Int
 
+// A table of this many items takes 8 TB. Up to here, any count of triples fits in an Int.
+pub const max_items = 1_000_000
+
 // How alike each two items are. Only comparisons between the values matter.
 pub type Similarities { rows: List<List<F64>> }
+  claim @rows.size <= max_items
   claim every row in @rows { row.size == @rows.size }
 
   // Each pair has one value, and it's a number.
@@ -27,6 +31,8 @@ pub TableError is Shown {
 // Reads a square, symmetric table, in which a larger value means more alike. The diagonal is
 // ignored.
 pub fn Similarities.from_rows(rows: [List<F64>]) -> Similarities fails TableError {
+  require rows.size <= max_items or rows.any(row => row.size != rows.size)
+
   // Just the bad tables are refused, and the error names a real fault.
   claim succeeds == is_sound_table(rows)
   claim if fails error { is_fault_of(rows, error) }
@@ -55,6 +61,8 @@ pub fn Similarities.from_rows(rows: [List<F64>]) -> Similarities fails TableErro
 // Builds a table by calling `measure(a, b)` once for each pair of items with a < b.
 pub fn Similarities.from_measure(size: Size, measure: fn(Item, Item) -> F64) -> Similarities
     fails TableError {
+  require size <= max_items
+
   // The table holds what the measure gave, both ways round. Only a NaN is refused.
   claim if succeeds { result.size() == size }
   claim if succeeds {
@@ -70,28 +78,24 @@ pub fn Similarities.from_measure(size: Size, measure: fn(Item, Item) -> F64) -> 
     error is :not_a_number(a, b) and 0 <= a < b < size and measure(a, b).is_nan()
   }
 
-  var rows = List.filled(size, List.filled(size, 0.0))
-  for b in 0..size {
-    invariant rows.size == size and every row in rows { row.size == size }
-    invariant every j in 0..b {
-      every i in 0..j { holds_pair(rows, i, j, measure(i, j)) }
-    }
+  rows = mirrored(List.filled_by(size, b => List.filled_by(b, a => measure(a, b))))
+  Similarities.from_rows(rows)
+}
 
-    for a in 0..b {
-      invariant rows.size == size and every row in rows { row.size == size }
-      invariant every j in 0..b {
-        every i in 0..j { holds_pair(rows, i, j, measure(i, j)) }
-      }
+// The symmetric table that has these values below its diagonal.
+fn mirrored(triangle: [List<F64>]) -> List<List<F64>> {
+  proved require every b, row in triangle { row.size == b }
 
-      invariant every i in 0..a { holds_pair(rows, i, b, measure(i, b)) }
-
-      similarity = measure(a, b)
-      rows[a][b] = similarity
-      rows[b][a] = similarity
+  claim result.size == triangle.size and every row in result { row.size == triangle.size }
+  claim every b in 0..triangle.size {
+    every a in 0..b {
+      identical(result[a][b], triangle[b][a]) and identical(result[b][a], triangle[b][a])
     }
   }
 
-  Similarities.from_rows(rows)
+  List.filled_by(triangle.size, a => {
+    List.filled_by(triangle.size, b => if a == b { 0.0 } else { triangle[max(a, b)][min(a, b)] })
+  })
 }
 
 // The number of items.
@@ -99,6 +103,8 @@ pub fn Similarities.size(self) -> Size { @rows.size }
 
 // How alike two different items are.
 pub fn Similarities.between(self, a: Item, b: Item) -> F64 {
+  require 0 <= a < @size(), 0 <= b < @size()
+
   claim identical(result, @value(a, b))
   claim if a != b { result == @value(b, a) }
 
@@ -107,6 +113,8 @@ pub fn Similarities.between(self, a: Item, b: Item) -> F64 {
 
 // How alike one item is to each of the items.
 pub fn Similarities.row(self, item: Item) -> [F64] {
+  require 0 <= item < @size()
+
   claim result.size == @size()
   claim every other, similarity in result { identical(similarity, @value(item, other)) }
 
@@ -116,6 +124,11 @@ pub fn Similarities.row(self, item: Item) -> [F64] {
 // `between` for claims, which need a value for any two numbers.
 pub spec fn Similarities.value(self, a: Item, b: Item) -> F64 {
   if 0 <= a < @rows.size and 0 <= b < @rows[a].size { @rows[a][b] } else { 0.0 }
+}
+
+// These are some of its items, and there are no more of them than it has.
+pub spec fn Similarities.has_items(self, items: [Item]) -> Bool {
+  items.size <= @rows.size and every item in items { 0 <= item < @rows.size }
 }
 
 // It doesn't matter which way round a pair is read. A NaN isn't equal to anything, so it's no NaN.
@@ -142,10 +155,4 @@ spec fn is_fault_of(rows: [List<F64>], error: TableError) -> Bool {
     :not_symmetric(a, b) =>
       is_square and 0 <= a < b < rows.size and (rows[a][b] < rows[b][a] or rows[a][b] > rows[b][a])
   }
-}
-
-spec fn holds_pair(rows: [List<F64>], a: Item, b: Item, similarity: F64) -> Bool {
-  require 0 <= a < b < rows.size, b < rows[a].size, a < rows[b].size
-
-  identical(rows[a][b], similarity) and identical(rows[b][a], similarity)
 }

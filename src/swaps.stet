@@ -5,7 +5,7 @@ part proofs/swaps
 import ./orders { Stretch, has_each_once }
 import ./precedences { Precedences, must_precede, none_broken }
 import ./similarities { Item, Similarities }
-import ./violations { is_violation, total, total_ending_in, violates }
+import ./violations { count_firsts, total, total_ending_in, violates }
 
 // Makes permitted swaps for as long as one lowers the count.
 pub fn settle(similarities: Similarities, known: Precedences, edit order: List<Item>) {
@@ -23,6 +23,8 @@ pub fn settle(similarities: Similarities, known: Precedences, edit order: List<I
 }
 
 fn first_improvement(similarities: Similarities, known: Precedences, order: [Item]) -> Int? {
+  proved require similarities.has_items(order)
+
   claim if result is none { is_settled(similarities, known, order) }
   claim if result is some(at) {
     0 <= at < order.size - 1
@@ -39,6 +41,8 @@ fn first_improvement(similarities: Similarities, known: Precedences, order: [Ite
 
 // The longest stretches in which every swap is permitted and leaves the count as it is.
 pub fn free_runs(similarities: Similarities, known: Precedences, order: [Item]) -> List<Stretch> {
+  proved require similarities.has_items(order)
+
   claim every run in result { run.start + 2 <= run.end <= order.size }
   claim every later in 0..result.size {
     every earlier in 0..later { result[earlier].end <= result[later].start }
@@ -64,12 +68,16 @@ pub fn free_runs(similarities: Similarities, known: Precedences, order: [Item]) 
 }
 
 fn is_permitted(known: Precedences, order: [Item], at: Int) -> Bool {
+  require 0 <= at < order.size - 1
+
   not must_precede(known, order[at], order[at + 1])
 }
 
 // What a swap adds to the count. Only the triples that hold both of its items can change.
 fn change(similarities: Similarities, order: [Item], at: Int) -> Int {
   require 0 <= at < order.size - 1
+
+  proved require similarities.has_items(order)
 
   claim result == effect(similarities, order, at)
 
@@ -79,10 +87,13 @@ fn change(similarities: Similarities, order: [Item], at: Int) -> Int {
   prove order.swapped(at, at + 1) == ahead + [right, left] + behind
   proof total_after_swap(similarities, ahead, left, right, behind)
 
-  ahead.count(other => is_violation(similarities, other, right, left))
-    - ahead.count(other => is_violation(similarities, other, left, right))
-    + behind.count(other => is_violation(similarities, right, left, other))
-    - behind.count(other => is_violation(similarities, left, right, other))
+  // A triple violates the pattern just when its mirror image does.
+  proof mirrored_lasts(similarities, left, right, behind)
+  proof mirrored_lasts(similarities, right, left, behind)
+  count_firsts(similarities, ahead, right, left)
+    - count_firsts(similarities, ahead, left, right)
+    + count_firsts(similarities, behind, left, right)
+    - count_firsts(similarities, behind, right, left)
 }
 
 // What a swap adds to the count, by counting the whole order again.

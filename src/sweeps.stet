@@ -29,14 +29,20 @@ pub fn repeat(similarities: Similarities) -> List<Item> {
 // Visits the first item, and then always the one that's most like the first. A tie goes to the one
 // that's most like the second, and so on, and finally to the one that's earlier in the queue.
 fn sweep(similarities: Similarities, take queue: List<Item>) -> List<Item> {
+  proved require similarities.has_items(queue)
+
   claim is_permutation(result, old queue)
 
   // The queue is cut into groups, whose items are tied so far.
   var starts_group = List.filled(queue.size, false)
   for at in 0..queue.size {
+    invariant is_permutation(queue, old queue) and similarities.has_items(queue)
+
     likeness = similarities.row(queue[at])
     var start = at + 1
     while start < queue.size {
+      invariant is_permutation(queue, old queue) and similarities.has_items(queue)
+
       var end = start + 1
       while end < queue.size and not starts_group[end] { end += 1 }
 
@@ -58,6 +64,8 @@ fn sweep(similarities: Similarities, take queue: List<Item>) -> List<Item> {
 // A sweep that always goes on to the item that's most like the latest one. It reads only the
 // strongest similarities, so it does better where the weak ones are mostly noise.
 pub fn chain(similarities: Similarities, take queue: List<Item>) -> List<Item> {
+  proved require similarities.has_items(queue)
+
   claim is_permutation(result, old queue)
 
   for at in 1..queue.size {
@@ -72,6 +80,8 @@ pub fn chain(similarities: Similarities, take queue: List<Item>) -> List<Item> {
 // Whether the order has no violations. It's enough to compare each value with the two that are next
 // to it on the diagonal's side.
 pub fn is_perfect(similarities: Similarities, order: [Item]) -> Bool {
+  proved require similarities.has_items(order)
+
   every end in 2..order.size {
     every start in 0..end - 1 {
       outer = similarities.between(order[end], order[start])

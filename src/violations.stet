@@ -2,7 +2,7 @@
 
 part proofs/violations
 
-import ./similarities as tables { Item, Similarities }
+import ./similarities as tables { Item, Similarities, max_items }
 
 // Three items, as they stand in the order, whose outer two are more alike than the middle one is to
 // one of them.
@@ -21,6 +21,8 @@ pub fn middle_change(to_old: F64, to_new: F64, mutual: F64) -> Int {
 }
 
 pub fn count(similarities: Similarities, order: [Item]) -> Int {
+  proved require similarities.has_items(order)
+
   claim result == total(similarities, order)
 
   var found = 0
@@ -29,6 +31,8 @@ pub fn count(similarities: Similarities, order: [Item]) -> Int {
       invariant found
         == total(similarities, order[..end]) + total_ending_in(similarities, order[..at], last)
 
+      proof ending_is_bounded(similarities, order[..at], last)
+      proof total_is_bounded(similarities, order[..end])
       found += count_firsts(similarities, order[..at], middle, last)
     }
   }
@@ -36,7 +40,11 @@ pub fn count(similarities: Similarities, order: [Item]) -> Int {
   found
 }
 
-fn count_firsts(similarities: Similarities, firsts: [Item], middle: Item, last: Item) -> Int {
+// How many of these items would begin a violation that goes on with `middle` and `last`.
+pub fn count_firsts(similarities: Similarities, firsts: [Item], middle: Item, last: Item) -> Int {
+  proved require similarities.has_items(firsts)
+  proved require 0 <= middle < similarities.size() and 0 <= last < similarities.size()
+
   claim result == firsts.count(first => violates(similarities, first, middle, last))
 
   var found = 0
@@ -53,6 +61,10 @@ pub inline fn is_violation(
   middle: Item,
   last: Item,
 ) -> Bool {
+  proved require every item in [first, middle, last] { 0 <= item < similarities.size() }
+
+  claim result == violates(similarities, first, middle, last)
+
   breaks_pattern(
     similarities.between(last, first),
     similarities.between(middle, first),
@@ -63,6 +75,7 @@ pub inline fn is_violation(
 // Lists the violations whose last item is at this position in the order.
 pub fn ending_at(similarities: Similarities, order: [Item], end: Size) -> List<Violation> {
   require end < order.size
+  proved require similarities.has_items(order)
 
   claim result.size == total_ending_in(similarities, order[..end], order[end])
   claim every found in result {

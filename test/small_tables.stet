@@ -38,7 +38,7 @@ fn every_order(size: Size) -> List<List<Int>> {
 // `place` says where each item is in the hidden order. The facts give the true order of a few
 // items.
 fn recover(rows: Rows, place: [Int], fact_count: Size) {
-  similarities = Similarities.from_measure(rows.size, (a, b) => F64(rows[place[a]][place[b]]))
+  similarities = Similarities.from_rows(place.map(a => place.map(b => F64(rows[a][b]))))
   facts = List.filled_by(fact_count, a => {
     (earlier, later) = if place[a] < place[a + 1] { (a, a + 1) } else { (a + 1, a) }
     Precedence { earlier, later }

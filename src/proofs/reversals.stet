@@ -353,3 +353,12 @@ proof fn other_unaffected(
     prove is_permutation(after[..from], order[..from])
   }
 }
+
+proof fn effect_is_bounded(similarities: Similarities, order: [Item], start: Int, end: Int) {
+  require 0 <= start <= end <= order.size <= max_items
+
+  claim effect(similarities, order, start, end).abs() <= max_items * max_items * max_items
+
+  violations.total_is_bounded(similarities, order)
+  violations.total_is_bounded(similarities, turned(order, start, end))
+}

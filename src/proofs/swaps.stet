@@ -55,3 +55,14 @@ proof fn ending_after_swap(
     ending_after_swap(similarities, ahead, left, right, behind[..behind.size - 1], last)
   }
 }
+
+proof fn mirrored_lasts(similarities: Similarities, first: Item, middle: Item, lasts: [Item]) {
+  claim lasts.count(last => violates(similarities, first, middle, last))
+    == lasts.count(last => violates(similarities, last, middle, first))
+
+  prove every last in lasts {
+    violates(similarities, first, middle, last) == violates(similarities, last, middle, first)
+  } by {
+    violations.mirrored_triple(similarities, first, middle, last)
+  }
+}

@@ -101,3 +101,27 @@ pub proof fn flip_from_values(similarities: Similarities, first: Item, middle: I
   tables.is_symmetric(similarities, first, middle)
   tables.is_symmetric(similarities, middle, last)
 }
+
+// A count fits in an Int, with room for the sum of two.
+pub proof fn total_is_bounded(similarities: Similarities, order: [Item]) {
+  require order.size <= max_items
+  decreases order.size
+
+  claim total(similarities, order) <= order.size * max_items * max_items
+
+  if order.last() is some(last) {
+    total_is_bounded(similarities, order[..order.size - 1])
+    ending_is_bounded(similarities, order[..order.size - 1], last)
+  }
+}
+
+proof fn ending_is_bounded(similarities: Similarities, earlier: [Item], last: Item) {
+  require earlier.size <= max_items
+  decreases earlier.size
+
+  claim total_ending_in(similarities, earlier, last) <= earlier.size * max_items
+
+  if earlier.size > 0 {
+    ending_is_bounded(similarities, earlier[..earlier.size - 1], last)
+  }
+}
