@@ -1,7 +1,10 @@
 // Nearest-first sweeps, which give the local moves their starting orders.
 
+part proofs/sweeps
+
 import ./orders { has_each_once }
-import ./similarities { Item, Similarities }
+import ./similarities as tables { Item, Similarities }
+import ./violations { total, violates }
 
 // Returns an order with no violations if there is one, and otherwise a rough one.
 //
@@ -80,8 +83,11 @@ pub fn chain(similarities: Similarities, take queue: List<Item>) -> List<Item> {
 // Whether the order has no violations. It's enough to compare each value with the two that are next
 // to it on the diagonal's side.
 pub fn is_perfect(similarities: Similarities, order: [Item]) -> Bool {
-  proved require similarities.has_items(order)
+  proved require has_each_once(order, similarities.size())
 
+  claim result == (total(similarities, order) == 0)
+
+  proof perfect_means_none(similarities, order)
   every end in 2..order.size {
     every start in 0..end - 1 {
       outer = similarities.between(order[end], order[start])

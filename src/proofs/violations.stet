@@ -125,3 +125,31 @@ proof fn ending_is_bounded(similarities: Similarities, earlier: [Item], last: It
     ending_is_bounded(similarities, earlier[..earlier.size - 1], last)
   }
 }
+
+// The count is 0 just when no triple violates the pattern.
+pub proof fn zero_means_none(similarities: Similarities, order: [Item]) {
+  decreases order.size
+
+  claim (total(similarities, order) == 0) == every k in 0..order.size {
+    every j in 0..k {
+      every i in 0..j { not violates(similarities, order[i], order[j], order[k]) }
+    }
+  }
+
+  if order.last() is some(last) {
+    zero_means_none(similarities, order[..order.size - 1])
+    none_ending_in(similarities, order[..order.size - 1], last)
+  }
+}
+
+proof fn none_ending_in(similarities: Similarities, earlier: [Item], last: Item) {
+  decreases earlier.size
+
+  claim (total_ending_in(similarities, earlier, last) == 0) == every j in 0..earlier.size {
+    every i in 0..j { not violates(similarities, earlier[i], earlier[j], last) }
+  }
+
+  if earlier.size > 0 {
+    none_ending_in(similarities, earlier[..earlier.size - 1], last)
+  }
+}
