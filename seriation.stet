@@ -8,7 +8,7 @@ must not panic
 import ./src/direction
 import ./src/orders
 import ./src/precedences
-import ./src/reversals
+import ./src/reversals { Reversals }
 import ./src/search
 import ./src/similarities as tables
 import ./src/swaps
@@ -139,15 +139,17 @@ pub fn seriate(similarities: Similarities, facts: [Precedence] = []) -> Seriatio
   var order = precedences.arrange(known, similarities.size(), proposal.best)
   swaps.settle(similarities, known, edit order)
   runs = swaps.free_runs(similarities, known, order)
+  violation_count = violations.count(similarities, order)
+  changes = Reversals.of(similarities, order)
   proof violations.mirrored_total(similarities, order)
   proof reversible_is_neutral(similarities, facts, known, order)
 
   Seriation {
     order,
-    direction: direction.of(similarities, known, order, proposal.others),
-    violation_count: violations.count(similarities, order),
+    direction: direction.of(similarities, known, order, violation_count, changes, proposal.others),
+    violation_count,
     runs,
-    reversible: reversible_stretches(similarities, known, order, runs),
+    reversible: reversible_stretches(similarities, known, order, changes, runs),
     similarities,
   }
 }
@@ -157,9 +159,10 @@ fn reversible_stretches(
   similarities: Similarities,
   known: precedences.Precedences,
   order: [Item],
+  changes: Reversals,
   runs: [Stretch],
 ) -> List<Stretch> {
-  proved require similarities.has_items(order)
+  proved require changes.is_for(similarities, order)
 
   claim reversals.are_in_sequence(result)
   claim every stretch in result {
@@ -176,7 +179,7 @@ fn reversible_stretches(
     }
   }
 
-  reversals.neutral(similarities, known, order).filter(stretch => {
+  reversals.neutral(similarities, known, order, changes).filter(stretch => {
     is_whole = stretch.spans(0, order.size - 1)
     not is_whole and not runs.any(run => run.spans(stretch.start, stretch.end - 1))
   })

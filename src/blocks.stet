@@ -31,28 +31,28 @@ pub fn align(similarities: Similarities, known: Precedences, order: [Item]) -> L
   claim is_permutation(result, order)
   claim terminates
 
-  rearranged(similarities, known, order, aligned_sequence)
+  rearranged(Reversals.of(similarities, order), known, order, aligned_sequence)
 }
 
 // Rearranges the blocks of an order that obeys the precedences, so that it still does, and as many
 // pairs of items as possible have changed sides.
-pub fn oppose(similarities: Similarities, known: Precedences, order: [Item]) -> List<Item> {
-  proved require orders.has_each_once(order, similarities.size())
+pub fn oppose(reversals: Reversals, known: Precedences, order: [Item]) -> List<Item> {
+  proved require orders.has_each_once(order, reversals.size()) and order.size <= max_items
   proved require precedences.are_known_in_range(known, order.size)
 
   claim is_permutation(result, order)
 
-  rearranged(similarities, known, order, opposed_sequence)
+  rearranged(reversals, known, order, opposed_sequence)
 }
 
 // `sequence` gives the order in which to put a block's parts, from the precedences between them.
 fn rearranged(
-  similarities: Similarities,
+  reversals: Reversals,
   known: Precedences,
   order: [Item],
   sequence: fn(Precedences, Division) -> List<Int>,
 ) -> List<Item> {
-  proved require orders.has_each_once(order, similarities.size())
+  proved require orders.has_each_once(order, reversals.size()) and order.size <= max_items
   proved require precedences.are_known_in_range(known, order.size)
 
   claim is_permutation(result, order)
@@ -61,8 +61,8 @@ fn rearranged(
   var items = copy order
 
   // The inner blocks go first, so that each block is still where it was when its turn comes.
-  for division in reverse divisions(Reversals.of(similarities, order), order.size) {
-    invariant is_permutation(items, order) and similarities.has_items(items)
+  for division in reverse divisions(reversals, order.size) {
+    invariant is_permutation(items, order) and every item in items { 0 <= item < order.size }
 
     Stretch { start, end } = division.block
     rank = orders.positions(sequence(between_parts(known, division, position), division))
@@ -102,7 +102,7 @@ fn divisions(reversals: Reversals, size: Size) -> List<Division> {
 }
 
 fn divide(reversals: Reversals, block: Stretch) -> Division {
-  proved require block.start + 2 <= block.end <= reversals.size()
+  require block.start + 2 <= block.end <= reversals.size()
 
   // The parts lie within the block, and are shorter than it.
   claim result.block == block and result.parts.size > 0 and result.parts[0].start == block.start
@@ -129,6 +129,8 @@ fn divide(reversals: Reversals, block: Stretch) -> Division {
 
   // Otherwise they're the longest blocks inside it. A single item is always a block.
   while from < end {
+    decreases end - from
+
     var to = if from == start { end - 1 } else { end }
     while to > from + 1 and reversals.change(from, to) != 0 { to -= 1 }
     parts.push(Stretch { start: from, end: to })

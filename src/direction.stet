@@ -4,6 +4,7 @@
 import ./blocks
 import ./orders
 import ./precedences { Cycle, Precedences }
+import ./reversals { Reversals }
 import ./similarities { Item, Similarities, max_items }
 import ./sweeps
 import ./violations
@@ -18,14 +19,18 @@ pub type Direction =
   // with each other about the direction.
   | ambiguous
 
-// Judges an order that obeys the precedences. The others are the search's runners-up.
+// Judges an order that obeys the precedences, given its count of violations and its reversals. The
+// others are the search's runners-up.
 pub fn of(
   similarities: Similarities,
   known: Precedences,
   order: [Item],
+  count: Int,
+  reversals: Reversals,
   others: [List<Item>],
 ) -> Direction fails Cycle {
   proved require orders.has_each_once(order, similarities.size())
+  proved require count == violations.total(similarities, order) and reversals.size() == order.size
   proved require precedences.are_known_in_range(known, order.size)
   proved require every other in others { orders.has_each_once(other, similarities.size()) }
 
@@ -42,8 +47,8 @@ pub fn of(
 
   // The order's own blocks give every rival of a perfect order. With violations, a rival may also
   // be the reverse once it's mended, or what the search made of another start.
-  var candidates: List<List<Item>> = [blocks.oppose(similarities, known, order)]
-  if not sweeps.is_perfect(similarities, order) {
+  var candidates: List<List<Item>> = [blocks.oppose(reversals, known, order)]
+  if count > 0 {
     mirrored = order.reversed()
     candidates += [blocks.align(similarities, known, mirrored), mirrored] + others
   }
@@ -51,8 +56,8 @@ pub fn of(
   prove every candidate in candidates { orders.has_each_once(candidate, similarities.size()) }
   for candidate in candidates {
     rival = precedences.enforce(known, candidate)
-    if runs_against(rival, order)
-        and violations.count(similarities, rival) <= violations.count(similarities, order) {
+    if not runs_against(rival, order) { continue }
+    if sweeps.is_perfect(similarities, rival) or violations.count(similarities, rival) <= count {
       return :ambiguous
     }
   }

@@ -186,8 +186,13 @@ pub fn permitted(known: Precedences, order: [Item]) -> List<Stretch> {
 }
 
 // The permitted stretches whose reversal leaves the count as it is, by start and then by end.
-pub fn neutral(similarities: Similarities, known: Precedences, order: [Item]) -> List<Stretch> {
-  proved require similarities.has_items(order)
+pub fn neutral(
+  similarities: Similarities,
+  known: Precedences,
+  order: [Item],
+  reversals: Reversals,
+) -> List<Stretch> {
+  proved require reversals.is_for(similarities, order)
 
   claim are_in_sequence(result)
   claim every stretch in result {
@@ -201,7 +206,6 @@ pub fn neutral(similarities: Similarities, known: Precedences, order: [Item]) ->
     }
   }
 
-  reversals = Reversals.of(similarities, order)
   kept =
     permitted(known, order).filter(stretch => reversals.change(stretch.start, stretch.end) == 0)
   prove every start in 0..order.size {
