@@ -144,6 +144,13 @@ pub fn seriate(similarities: Similarities, facts: [Precedence] = []) -> Seriatio
   proof violations.mirrored_total(similarities, order)
   proof reversible_is_neutral(similarities, facts, known, order)
 
+  // This is what makes a rival obey the facts as the caller gave them.
+  prove every rival: List<Item> {
+    if orders.has_each_once(rival, order.size) and precedences.none_broken(known, rival) {
+      every fact in facts { orders.comes_before(rival, fact.earlier, fact.later) }
+    }
+  }
+
   Seriation {
     order,
     direction: direction.of(similarities, known, order, violation_count, changes, proposal.others),

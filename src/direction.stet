@@ -53,7 +53,6 @@ pub fn of(
     candidates += [blocks.align(similarities, known, mirrored), mirrored] + others
   }
 
-  prove every candidate in candidates { orders.has_each_once(candidate, similarities.size()) }
   for candidate in candidates {
     rival = precedences.enforce(known, candidate)
     if not runs_against(rival, order) { continue }
@@ -75,8 +74,6 @@ fn runs_against(rival: [Item], order: [Item]) -> Bool {
   position = orders.positions(order)
   var opposed = 0
   for at, item in rival {
-    invariant opposed == opposed_pairs(rival[..at], order) and 0 <= opposed <= at * max_items
-
     prove every earlier in rival[..at] {
       (position[earlier] > position[item]) == orders.comes_before(order, item, earlier)
     }

@@ -128,10 +128,10 @@ simd fn passing_change(moving: [F64], passed: [F64], mutual: F64, sides: [Side])
 
   var change = 0
   for other in 0..sides.size {
+    // Each term is -1, 0 or 1, so nothing wraps.
     invariant -other <= change <= other and change == weighed(moving, passed, mutual, sides, other)
 
-    // Each term is -1, 0 or 1, so nothing wraps. An overflow guard would stop this being
-    // vectorized.
+    // An overflow guard would stop this being vectorized.
     change = change +% sides[other] *% middle_change(moving[other], passed[other], mutual)
   }
 

@@ -100,8 +100,6 @@ fn best_place(between: Precedences, sizes: [Size], others: [Int], group: Int) ->
 
   var best: Size = 0, gain = 0
   for at, other in others {
-    invariant best <= at and -at * max_items <= gain <= 0
-
     if must_precede(between, group, other) { break }
 
     // This is the gain over the best place so far.

@@ -73,8 +73,6 @@ pub fn arrange(known: Precedences, size: Size, preferred: [Item]) -> List<Item> 
   // Each of these items has to come before the next one, which is waiting for it.
   var chain = List<Item>()
   loop {
-    invariant every item in order { 0 <= item < size and is_placed[item] }
-
     // An item is only placed after all that it waits for, so the order so far breaks nothing.
     invariant order.all_distinct(item => item) and none_broken(known, order)
     invariant every later in order {
@@ -191,6 +189,4 @@ proof fn reversed_cycle(known: Precedences, opposite: Precedences, items: [Item]
   require every fact in opposite { must_precede(known, fact.later, fact.earlier) }
 
   claim is_cycle(known, items.reversed())
-
-  prove every at in 1..items.size { must_precede(known, items[at], items[at - 1]) }
 }

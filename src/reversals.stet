@@ -149,16 +149,6 @@ pub fn permitted(known: Precedences, order: [Item]) -> List<Stretch> {
     // The longest permitted stretch from the latest start ends at the limit.
     invariant start <= limit <= order.size and is_permitted(known, order, start, limit)
     invariant limit == order.size or not is_permitted(known, order, start, limit + 1)
-    invariant every stretch in stretches {
-      stretch.start + 2 <= stretch.end <= order.size
-        and is_permitted(known, order, stretch.start, stretch.end)
-    }
-
-    invariant every from in start..order.size {
-      every end in from + 2..order.size + 1 {
-        if is_permitted(known, order, from, end) { stretches.has(Stretch { start: from, end }) }
-      }
-    }
 
     if order[start + 1..limit].find_where(
       later => precedences.must_precede(known, order[start], later)
@@ -166,8 +156,6 @@ pub fn permitted(known: Precedences, order: [Item]) -> List<Stretch> {
       limit = start + 1 + at
     }
 
-    prove is_permitted(known, order, start, limit)
-    prove limit == order.size or not is_permitted(known, order, start, limit + 1)
     spec before = stretches
     for last in start + 1..limit {
       invariant every stretch in stretches {

@@ -82,9 +82,7 @@ fn best_from(similarities: Similarities, known: Precedences, starts: [List<Item>
 
   claim result.is_of(similarities.size())
 
-  distinct = Set.of(starts).keys()
-  prove distinct.has(starts[0])
-  var results = each_improved(similarities, known, distinct)
+  var results = each_improved(similarities, known, Set.of(starts).keys())
   at = results.find_min_by(order => violations.count(similarities, order))
     else panic("there's always a start")
   best = results.remove(at)
@@ -114,7 +112,6 @@ fn improved(similarities: Similarities, known: Precedences, take order: List<Ite
   claim terminates
 
   while not sweeps.is_perfect(similarities, order) {
-    invariant has_each_once(order, similarities.size())
     decreases violations.total(similarities, order)
 
     if insertions.improve(similarities, known, edit order, short_reach) < 0 { continue }

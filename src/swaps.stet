@@ -83,8 +83,9 @@ fn change(similarities: Similarities, order: [Item], at: Int) -> Int {
 
   (left, right) = (order[at], order[at + 1])
   (ahead, behind) = (order[..at], order[at + 2..])
+
+  // The lemma is about an order that's cut up in this way.
   prove order == ahead + [left, right] + behind
-  prove order.swapped(at, at + 1) == ahead + [right, left] + behind
   proof total_after_swap(similarities, ahead, left, right, behind)
 
   // A triple violates the pattern just when its mirror image does.

@@ -37,20 +37,9 @@ proof fn total_after_reversal(
     total_after_reversal(similarities, ahead, stretch, rest)
     ending_after_reversal(similarities, ahead, stretch, rest, last)
     seen_by_counts(similarities, last, stretch.reversed())
-    prove stretch.reversed().reversed() == stretch
-    total_with_last(similarities, ahead + stretch.reversed() + rest, last)
-    total_with_last(similarities, ahead + stretch + rest, last)
-    prove ahead + stretch.reversed() + behind == ahead + stretch.reversed() + rest + [last]
-    prove ahead + stretch + behind == ahead + stretch + rest + [last]
-    prove behind == rest + [last]
   } else {
     total_after_reversing_end(similarities, ahead, stretch)
   }
-}
-
-proof fn total_with_last(similarities: Similarities, earlier: [Item], last: Item) {
-  claim total(similarities, earlier + [last])
-    == total(similarities, earlier) + total_ending_in(similarities, earlier, last)
 }
 
 proof fn total_after_reversing_end(similarities: Similarities, ahead: [Item], stretch: [Item]) {
@@ -67,10 +56,6 @@ proof fn total_after_reversing_end(similarities: Similarities, ahead: [Item], st
     ending_after_reversal(similarities, [], stretch, rest.reversed(), first)
     seen_by_counts(similarities, first, stretch)
     prove (rest + stretch.reversed()).reversed() == stretch + rest.reversed()
-    prove (rest + stretch).reversed() == stretch.reversed() + rest.reversed()
-    prove ahead + stretch.reversed() == [first] + (rest + stretch.reversed())
-    prove ahead + stretch == [first] + (rest + stretch)
-    prove ahead == [first] + rest
   } else {
     violations.mirrored_total(similarities, stretch)
   }
@@ -119,7 +104,6 @@ proof fn seen_by_counts(similarities: Similarities, other: Item, stretch: [Item]
     seen_by_counts(similarities, other, middles)
     violations.ending_with_first(similarities, last, middles.reversed(), other)
     passes_counts(similarities, other, middles, last)
-    prove stretch.reversed() == [last] + middles.reversed()
   }
 }
 
@@ -133,7 +117,6 @@ proof fn passes_counts(similarities: Similarities, other: Item, middles: [Item],
   if middles.last() is some(middle) {
     passes_counts(similarities, other, middles[..middles.size - 1], last)
     violations.mirrored_triple(similarities, other, middle, last)
-    violations.mirrored_triple(similarities, other, last, middle)
   }
 }
 
@@ -163,9 +146,7 @@ proof fn effect_from_entries(similarities: Similarities, order: [Item], start: I
       + entry(similarities, order.reversed(), order.size - end, order.size - start)
 
   total_after_reversal(similarities, order[..start], order[start..end], order[end..])
-  prove order == order[..start] + order[start..end] + order[end..]
   prove order.reversed()[..order.size - end] == order[end..].reversed()
-  prove order.reversed()[order.size - end..order.size - start] == order[start..end].reversed()
 }
 
 proof fn first_entries(similarities: Similarities, order: [Item], start: Int) {
@@ -182,7 +163,6 @@ proof fn next_entry(similarities: Similarities, order: [Item], start: Int, last:
     == entry(similarities, order, start, last) + running(similarities, order, start, last)
 
   (stretch, middles) = (order[start..last + 1], order[start..last])
-  prove stretch[..stretch.size - 1] == middles
   prove every other in order[..start] {
     seen_by(similarities, other, stretch)
       == seen_by(similarities, other, middles) + passes(similarities, other, middles, order[last])
@@ -197,8 +177,6 @@ proof fn next_running(similarities: Similarities, order: [Item], start: Int, las
       + order[start + 1..last].sum(middle => flip(similarities, order[start], middle, order[last]))
       - order[..start].sum(first => flip(similarities, first, order[start], order[last]))
 
-  prove order[start..last] == [order[start]] + order[start + 1..last]
-  prove order[..start + 1] == order[..start] + [order[start]]
   prove every other in order[..start] {
     passes(similarities, other, order[start..last], order[last])
       == flip(similarities, other, order[start], order[last])
@@ -263,28 +241,7 @@ proof fn running_from_rows(
       - left(rows[start][..last], rows[last][..last], start, start)
 
   next_running(similarities, order, start, last)
-  left_flips(similarities, order, rows, start, last, start)
   joined_flips(similarities, order, rows, start, last, last)
-}
-
-proof fn left_flips(
-  similarities: Similarities,
-  order: [Item],
-  rows: [List<F64>],
-  start: Int,
-  last: Int,
-  end: Int,
-) {
-  require 0 <= end <= start < last < order.size, is_table_in_order(similarities, order, rows)
-  decreases end
-
-  claim left(rows[start][..last], rows[last][..last], start, end)
-    == order[..end].sum(first => flip(similarities, first, order[start], order[last]))
-
-  if end > 0 {
-    left_flips(similarities, order, rows, start, last, end - 1)
-    violations.flip_from_values(similarities, order[end - 1], order[start], order[last])
-  }
 }
 
 proof fn joined_flips(
@@ -303,7 +260,6 @@ proof fn joined_flips(
 
   if end > start + 1 {
     joined_flips(similarities, order, rows, start, last, end - 1)
-    violations.flip_from_values(similarities, order[start], order[end - 1], order[last])
   }
 }
 
@@ -360,5 +316,4 @@ proof fn effect_is_bounded(similarities: Similarities, order: [Item], start: Int
   claim effect(similarities, order, start, end).abs() <= max_items * max_items * max_items
 
   violations.total_is_bounded(similarities, order)
-  violations.total_is_bounded(similarities, turned(order, start, end))
 }

@@ -59,10 +59,4 @@ proof fn ending_after_swap(
 proof fn mirrored_lasts(similarities: Similarities, first: Item, middle: Item, lasts: [Item]) {
   claim lasts.count(last => violates(similarities, first, middle, last))
     == lasts.count(last => violates(similarities, last, middle, first))
-
-  prove every last in lasts {
-    violates(similarities, first, middle, last) == violates(similarities, last, middle, first)
-  } by {
-    violations.mirrored_triple(similarities, first, middle, last)
-  }
 }

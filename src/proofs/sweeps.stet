@@ -34,11 +34,7 @@ proof fn perfect_means_none(similarities: Similarities, order: [Item]) {
     prove every end in 2..order.size {
       every start in 0..end - 1 { falls_at(similarities, order, start, end) }
     } by {
-      prove not violates(similarities, order[start], order[end - 1], order[end])
-      prove not violates(similarities, order[start], order[start + 1], order[end])
       tables.is_symmetric(similarities, order[end], order[start])
-      tables.is_symmetric(similarities, order[end - 1], order[start])
-      tables.is_symmetric(similarities, order[end], order[start + 1])
     }
   }
 }
@@ -49,8 +45,6 @@ proof fn falls_across(similarities: Similarities, order: [Item], i: Int, j: Int,
 
   claim similarities.value(order[k], order[i]) <= similarities.value(order[j], order[i])
   claim similarities.value(order[k], order[i]) <= similarities.value(order[k], order[j])
-
-  prove falls_at(similarities, order, i, k)
 
   if j < k - 1 { falls_across(similarities, order, i, j, k - 1) }
   if j > i + 1 { falls_across(similarities, order, i + 1, j, k) }

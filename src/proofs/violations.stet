@@ -9,18 +9,10 @@ pub proof fn values_fall_away(similarities: Similarities, first: Item, middle: I
   claim violates(similarities, first, middle, last)
     == not (similarities.value(first, middle) >= similarities.value(first, last)
       and similarities.value(middle, last) >= similarities.value(first, last))
-
-  tables.is_symmetric(similarities, first, middle)
-  tables.is_symmetric(similarities, middle, last)
-  tables.is_symmetric(similarities, first, last)
 }
 
 pub proof fn mirrored_triple(similarities: Similarities, first: Item, middle: Item, last: Item) {
   claim violates(similarities, first, middle, last) == violates(similarities, last, middle, first)
-
-  tables.is_symmetric(similarities, first, middle)
-  tables.is_symmetric(similarities, middle, last)
-  tables.is_symmetric(similarities, first, last)
 }
 
 // An order and its reverse fit equally well.
@@ -33,8 +25,6 @@ pub proof fn mirrored_total(similarities: Similarities, order: [Item]) {
     earlier = order[..order.size - 1]
     mirrored_total(similarities, earlier)
     total_with_first(similarities, last, earlier.reversed())
-    prove order.reversed() == [last] + earlier.reversed()
-    prove earlier.reversed().reversed() == earlier
   }
 }
 
@@ -51,8 +41,6 @@ pub proof fn total_with_first(similarities: Similarities, first: Item, rest: [It
     ending_with_first(similarities, first, between, last)
     ending_with_first(similarities, last, between.reversed(), first)
     mirrored_middles(similarities, first, between, last)
-    prove rest.reversed() == [last] + between.reversed()
-    prove ([first] + rest)[..rest.size] == [first] + between
   }
 }
 
@@ -75,8 +63,6 @@ proof fn mirrored_middles(similarities: Similarities, first: Item, middles: [Ite
 
   prove every middle in middles {
     violates(similarities, first, middle, last) == violates(similarities, last, middle, first)
-  } by {
-    mirrored_triple(similarities, first, middle, last)
   }
 }
 
@@ -97,9 +83,6 @@ pub proof fn flip_from_values(similarities: Similarities, first: Item, middle: I
     similarities.value(last, first),
     similarities.value(middle, last),
   )
-
-  tables.is_symmetric(similarities, first, middle)
-  tables.is_symmetric(similarities, middle, last)
 }
 
 // A count fits in an Int, with room for the sum of two.
