@@ -19,6 +19,7 @@
 
 ## Other rules
 - The same table and precedences always give the same result.
+- The order in which the precedences are listed doesn't matter, except to which unknown item is reported.
 - Values are compared exactly, with no tolerance. That goes for a table's symmetry too. To have near values count as ties, round them first.
 - Infinite and negative similarities are allowed.
 - A table may have no items, or one. It may have at most 1,000,000, which would take 8 TB, so that every count fits in an Int.

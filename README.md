@@ -32,7 +32,7 @@ The precedences are optional. `seriate` fails with a `Cycle`, which lists its `i
 | The result's | Is |
 |-|-|
 | `order` | Every item, once. |
-| `direction` | `:unknown` without a precedence, since the reverse fits as well. With any, it's `:known`, or `:ambiguous` if an order was found that runs mostly the other way, obeys them and fits as well. |
+| `direction` | `:unknown` without a precedence, since the reverse fits as well. With any, it's `:known`, or `:ambiguous` if a rival was found: an order that obeys them, fits as well, and has more than half of the pairs the other way round. |
 | `violation_count` | How many triples have an outer pair that's more alike than one of their inner pairs. |
 | `violations()` | Those triples, as `first`, `middle` and `last`. A large, noisy table has many millions, so `violations_ending_at(position)` gives them in parts. |
 | `runs` | The stretches in which any two neighbors could trade places, without changing the count or breaking a precedence. That's true of one trade at a time. |
@@ -45,19 +45,35 @@ demo/main.stet is a fuller example. Build it with `stet build demo/main.stet -o 
 ## How it searches
 Repeated nearest-first sweeps give starting orders. Local moves then shift single items and reverse stretches for as long as that lowers the count. The precedences first decide what the table leaves open, and then override it where they must. On a noisy table the result is a local optimum, and a better order may exist.
 
-Time grows at least as the cube of the number of items, and memory as its square. On four cores, 1,000 items take 1 to 2 seconds if the table is clean, 6 to 10 if it's noisy, and 30 to 50 if it's pure noise, in about 70 MB. bench/main.stet measures the times.
+The search for a rival is complete if the order has no violations, unless more than 12 items or groups are free to go in any order and have precedences among them. In that case, or if there are violations, it can miss one, and `:known` only says that none was found.
+
+Time grows at least as the cube of the number of items, and memory as its square. On four cores, 1,000 items take 1 to 3 seconds if the table is clean, 7 to 15 if it's noisy, and 40 to 70 if it's pure noise, in about 70 MB. bench/main.stet measures the times.
 
 ## What's proved, and what's tested
-Proved, for every call that returns or fails:
+Proved of the table:
+- `from_rows` refuses just the tables that aren't square, or that have a NaN or two different values for a pair. Its error names a real fault. Otherwise the table holds the values that you gave.
+- Every `Similarities` is symmetric, with no NaN off its diagonal. So an order and its reverse have the same count.
+- `from_measure` holds what the measure gave, both ways round, and only refuses a NaN. The prover checks this for each measure that the demo and the scripts pass, apart from those that change something, such as a random generator.
+
+Proved of `seriate`, for every table and every list of precedences:
+- It ends, and doesn't panic or recurse. Running out of memory isn't covered.
+- It only fails if a precedence names an item that isn't in the table, which it reports, or with a cycle that the precedences really have.
 - The order holds every item once, and obeys every precedence.
-- `seriate` only fails if a precedence names an unknown item, or with a cycle that the precedences really have.
-- The violation count is exact. `violations()` has that many triples, and every violating one is among them.
+- The violation count is exact. `violations()` has that many triples: every violating one, and no other. `violations_ending_at` has just those that end at its position.
 - No swap of neighbors that the precedences permit lowers the count.
-- Two neighbors share a run exactly when their swap is permitted and leaves the count as it is.
-- The direction is `:unknown` exactly when there are no precedences.
+- Two neighbors share a run exactly when their swap is permitted and leaves the count as it is. Runs lie within the order, have two items or more, don't overlap, and are listed by position.
+- A stretch is in `reversible` exactly when reversing it breaks no precedence and keeps the count, and it's neither the whole order nor within one run. They're listed by start and then by end.
+- The direction is `:unknown` exactly when there are no precedences. It's only `:ambiguous` if a rival exists.
+
+Checked at run time, with a panic if your call is wrong:
+- The items that you give `between` and `row` are in the table, and the position that you give `violations_ending_at` is in the order.
+- A table has at most 1,000,000 items.
+
+Nothing else in the package can panic. `stet add` still mentions a few loops that may not end, since it doesn't run the proofs that they do. The proofs take Stet's own library on trust, including that a parallel loop gives a plain loop's result.
 
 Only tested:
-- If some order obeys the precedences and has no violations, the result has none.
-- `reversible` agrees with a slow model, as all of the above do.
-- On fixed examples: how well noisy tables are ordered, telling `:known` from `:ambiguous`, `from_measure`, and refusing a bad table.
-- The search ends, and doesn't panic. Its unproved indexes are checked as it runs.
+- If some order obeys the precedences and has no violations, the result has none. The tests try every such table of 4 items with 6 values, 5 with 4 and 6 with 2, with its rows in every order. They also draw five kinds of table of up to 30 items, and have a few of 400.
+- `:known` means that no rival exists, for an order with no violations. That's compared with every other order, for up to 6 items. For an order with violations, there are only fixed examples.
+- The same input gives the same result, on any number of cores and with other calls running.
+- Only comparisons between the values matter. The diagonal doesn't, and nor does the order in which the precedences are listed.
+- On fixed examples: how well noisy tables are ordered, and that `from_measure` asks about each pair once.
