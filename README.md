@@ -2,7 +2,7 @@
 A Stet package that recovers a hidden linear order from pairwise similarities, such as the order of undated graves or manuscript drafts. It looks for an arrangement in which likeness fades with separation, obeys the before-and-after facts that you know, and says where the order is undetermined.
 
 ## Using it
-Add it to your project with `stet add PATH_TO_THIS_FOLDER local/seriation`. Items are the table's row numbers, from 0.
+Add it to your project with `stet add PATH_TO_THIS_FOLDER local/seriation`. That takes a minute or two the first time, as it proves that the package can't panic. Items are the table's row numbers, from 0.
 
 ```stet
 import local/seriation { Precedence, Similarities, seriate }
@@ -76,4 +76,5 @@ Only tested:
 - `:known` means that no rival exists, for an order with no violations. That's compared with every other order, for up to 6 items. For an order with violations, there are only fixed examples.
 - The same input gives the same result, on any number of cores and with other calls running.
 - Only comparisons between the values matter. The diagonal doesn't, and nor does the order in which the precedences are listed.
+- A project that adds the package can run the example above, and has nothing of the package's to prove again. That's slow/importer.sh, which the gate doesn't run.
 - On fixed examples: how well noisy tables are ordered, and that `from_measure` asks about each pair once.

@@ -169,19 +169,24 @@ fn reversible_stretches(
   changes: Reversals,
   runs: [Stretch],
 ) -> List<Stretch> {
-  proved require changes.is_for(similarities, order)
+  require changes.size() == order.size
 
+  spec is_exact = changes.is_for(similarities, order)
   claim reversals.are_in_sequence(result)
-  claim every stretch in result {
-    stretch.start + 2 <= stretch.end <= order.size
-      and reversals.is_neutral(similarities, known, order, stretch.start, stretch.end)
-      and not is_reported(order.size, runs, stretch.start, stretch.end)
+  claim if is_exact {
+    every stretch in result {
+      stretch.start + 2 <= stretch.end <= order.size
+        and reversals.is_neutral(similarities, known, order, stretch.start, stretch.end)
+        and not is_reported(order.size, runs, stretch.start, stretch.end)
+    }
   }
 
-  claim every start in 0..order.size {
-    every end in start + 2..order.size + 1 {
-      if reversals.is_neutral(similarities, known, order, start, end) {
-        is_reported(order.size, runs, start, end) or result.has(Stretch { start, end })
+  claim if is_exact {
+    every start in 0..order.size {
+      every end in start + 2..order.size + 1 {
+        if reversals.is_neutral(similarities, known, order, start, end) {
+          is_reported(order.size, runs, start, end) or result.has(Stretch { start, end })
+        }
       }
     }
   }

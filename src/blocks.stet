@@ -24,9 +24,10 @@ fn Division.part_at(self, at: Size) -> Size {
 }
 
 // Rearranges the order's blocks to suit the precedences. Some may still be broken afterward.
+// allow(slow-guard): the work outweighs the check.
 pub fn align(similarities: Similarities, known: Precedences, order: [Item]) -> List<Item> {
-  proved require orders.has_each_once(order, similarities.size())
-  proved require precedences.are_known_in_range(known, order.size)
+  require orders.is_order(order, similarities.size())
+  require precedences.are_known_in_range(known, order.size)
 
   claim is_permutation(result, order)
   claim terminates
@@ -36,9 +37,10 @@ pub fn align(similarities: Similarities, known: Precedences, order: [Item]) -> L
 
 // Rearranges the blocks of an order that obeys the precedences, so that it still does, and as many
 // pairs of items as possible have changed sides.
+// allow(slow-guard): the work outweighs the check.
 pub fn oppose(reversals: Reversals, known: Precedences, order: [Item]) -> List<Item> {
-  proved require orders.has_each_once(order, reversals.size()) and order.size <= max_items
-  proved require precedences.are_known_in_range(known, order.size)
+  require orders.is_order(order, reversals.size()) and order.size <= max_items
+  require precedences.are_known_in_range(known, order.size)
 
   claim is_permutation(result, order)
 
@@ -46,14 +48,15 @@ pub fn oppose(reversals: Reversals, known: Precedences, order: [Item]) -> List<I
 }
 
 // `sequence` gives the order in which to put a block's parts, from the precedences between them.
+// allow(slow-guard): the work outweighs the check.
 fn rearranged(
   reversals: Reversals,
   known: Precedences,
   order: [Item],
   sequence: fn(Precedences, Division) -> List<Int>,
 ) -> List<Item> {
-  proved require orders.has_each_once(order, reversals.size()) and order.size <= max_items
-  proved require precedences.are_known_in_range(known, order.size)
+  require orders.is_order(order, reversals.size()) and order.size <= max_items
+  require precedences.are_known_in_range(known, order.size)
 
   claim is_permutation(result, order)
 
@@ -75,7 +78,7 @@ fn rearranged(
 // Divides the whole order, and then its parts, down to single items. The blocks can nest as deep as
 // the order is long, so this doesn't recurse.
 fn divisions(reversals: Reversals, size: Size) -> List<Division> {
-  proved require size == reversals.size()
+  require size == reversals.size()
 
   claim every division in result { division.is_within(size) }
 
@@ -141,8 +144,9 @@ fn divide(reversals: Reversals, block: Stretch) -> Division {
 }
 
 // Which parts have to come before which, by their indexes.
+// allow(slow-guard): the work outweighs the check.
 fn between_parts(known: Precedences, division: Division, position: [Size]) -> Precedences {
-  proved require precedences.are_known_in_range(known, position.size) and division.parts.size > 0
+  require precedences.are_known_in_range(known, position.size) and division.parts.size > 0
 
   var between = Set<Precedence>()
   for fact in known {
@@ -166,8 +170,9 @@ fn aligned_sequence(between: Precedences, division: Division) -> List<Int> {
   precedences.enforce(between, preferred) catch _ { preferred }
 }
 
+// allow(slow-guard): the work outweighs the check.
 fn opposed_sequence(between: Precedences, division: Division) -> List<Int> {
-  proved require division.is_within(max_items)
+  require division.is_within(max_items)
 
   claim is_sequence(result, division.parts.size)
 
@@ -179,8 +184,8 @@ fn opposed_sequence(between: Precedences, division: Division) -> List<Int> {
 }
 
 // It's a block of an order of this many items.
-spec fn Division.is_within(self, size: Int) -> Bool {
+fn Division.is_within(self, size: Int) -> Bool {
   @block.start <= @block.end <= size
     and 0 < @parts.size <= size
-    and every part in @parts { part.start < part.end <= size }
+    and @parts.all(part => part.start < part.end <= size)
 }

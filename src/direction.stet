@@ -21,6 +21,7 @@ pub type Direction =
 
 // Judges an order that obeys the precedences, given its count of violations and its reversals. The
 // others are the search's runners-up.
+// allow(slow-guard): the work outweighs the check.
 pub fn of(
   similarities: Similarities,
   known: Precedences,
@@ -29,12 +30,12 @@ pub fn of(
   reversals: Reversals,
   others: [List<Item>],
 ) -> Direction fails Cycle {
-  proved require orders.has_each_once(order, similarities.size())
-  proved require count == violations.total(similarities, order) and reversals.size() == order.size
-  proved require precedences.are_known_in_range(known, order.size)
-  proved require every other in others { orders.has_each_once(other, similarities.size()) }
+  require orders.is_order(order, similarities.size())
+  require count >= 0, reversals.size() == order.size
+  require precedences.are_known_in_range(known, order.size)
+  require every other in others { orders.is_order(other, similarities.size()) }
 
-  claim if succeeds and result is :ambiguous {
+  claim if succeeds and result is :ambiguous and count == violations.total(similarities, order) {
     any rival: List<Item> {
       is_rival(similarities, order, rival) and precedences.none_broken(known, rival)
     }
@@ -65,9 +66,10 @@ pub fn of(
 }
 
 // Whether two orders disagree about most pairs of items.
+// allow(slow-guard): the work outweighs the check.
 fn runs_against(rival: [Item], order: [Item]) -> Bool {
-  proved require orders.has_each_once(order, order.size) and orders.has_each_once(rival, order.size)
-  proved require order.size <= max_items
+  require orders.is_order(order, order.size) and orders.is_order(rival, order.size)
+  require order.size <= max_items
 
   claim result == (4 * opposed_pairs(rival, order) > order.size * (order.size - 1))
 

@@ -11,6 +11,10 @@ import ./violations { flip, middle_change, total, violates }
 // A position that an item could go to, and what going there would add to the count.
 data Move { to: Int, change: Int }
 
+// An order that's known to hold each item once. Checking that for every move would slow the search.
+type Lineup { order: [Item] }
+  claim has_each_once(@order, @order.size)
+
 // Where an item is, as seen from one that's moving: 1 if it's behind, -1 if it's still to come, and
 // 0 if it's the moving item or the one that's being passed.
 type Side = Int where -1 <= it <= 1
@@ -22,15 +26,16 @@ table Heading | step: Int {
 
 // Moves each item in turn to its best permitted position, at most `reach` places away. Returns what
 // that added to the count, which is 0 if nothing moved, and otherwise negative.
+// allow(slow-guard): the work outweighs the check.
 pub fn improve(
   similarities: Similarities,
   known: Precedences,
   edit order: List<Item>,
   reach: Size,
 ) -> Int {
-  proved require has_each_once(order, similarities.size())
+  require orders.is_order(order, similarities.size())
 
-  claim is_permutation(order, old order)
+  claim has_each_once(order, similarities.size())
   claim result <= 0 and total(similarities, order) == total(similarities, old order) + result
 
   var change = 0
@@ -40,8 +45,9 @@ pub fn improve(
 
     proof orders.still_each_once(old order, order, similarities.size())
     from = order.find(item) else panic("a move only rearranges the items")
-    back = best_move(similarities, known, order, from, :earlier, reach)
-    forward = best_move(similarities, known, order, from, :later, reach)
+    lineup = Lineup { order }
+    back = best_move(similarities, known, lineup, from, :earlier, reach)
+    forward = best_move(similarities, known, lineup, from, :later, reach)
     best = if forward.change < back.change { forward } else { back }
     spec expected = moved(order, from, best.to)
     order.remove(from)
@@ -59,16 +65,17 @@ pub fn improve(
 fn best_move(
   similarities: Similarities,
   known: Precedences,
-  order: [Item],
+  lineup: Lineup,
   from: Int,
   heading: Heading,
   reach: Size,
 ) -> Move {
-  proved require has_each_once(order, similarities.size()) and 0 <= from < order.size
+  require lineup.order.size == similarities.size(), 0 <= from < similarities.size()
 
-  claim 0 <= result.to < order.size
-  claim result.change <= 0 and result.change == effect(similarities, order, from, result.to)
+  claim 0 <= result.to < similarities.size()
+  claim result.change <= 0 and result.change == effect(similarities, lineup.order, from, result.to)
 
+  order = lineup.order
   item = order[from]
   var sides = List.filled(order.size, Side(0))
   for at, other in order {

@@ -17,7 +17,7 @@ data Opening { sequence: List<Int>, opposed: Int }
 
 // Returns a sequence of the groups that obeys the precedences, given the size of each group.
 pub fn farthest(between: Precedences, sizes: [Size]) -> List<Int> {
-  proved require are_small(sizes)
+  require are_small(sizes)
 
   claim is_sequence(result, sizes.size)
 
@@ -28,7 +28,7 @@ pub fn farthest(between: Precedences, sizes: [Size]) -> List<Int> {
 // What can follow an opening only depends on which groups it holds, so it's enough to keep the best
 // one for each set of groups. Returns none if the precedences form a cycle.
 fn by_search(between: Precedences, sizes: [Size]) -> List<Int>? {
-  proved require are_small(sizes) and sizes.size <= exact_limit
+  require are_small(sizes) and sizes.size <= exact_limit
 
   claim if result is some(sequence) { is_sequence(sequence, sizes.size) }
 
@@ -68,7 +68,7 @@ fn by_search(between: Precedences, sizes: [Size]) -> List<Int>? {
 
 // Moves each group in turn to its best permitted place, until none moves.
 fn by_moves(between: Precedences, sizes: [Size]) -> List<Int> {
-  proved require are_small(sizes)
+  require are_small(sizes)
 
   claim is_sequence(result, sizes.size)
 
@@ -93,8 +93,8 @@ fn by_moves(between: Precedences, sizes: [Size]) -> List<Int> {
 // Where among the others a group opposes the most items, between those that it has to follow and
 // those that it has to precede.
 fn best_place(between: Precedences, sizes: [Size], others: [Int], group: Int) -> Size {
-  proved require are_small(sizes) and others.size < sizes.size
-  proved require every other in others { 0 <= other < sizes.size }
+  require are_small(sizes) and others.size < sizes.size
+  require every other in others { 0 <= other < sizes.size }
 
   claim result <= others.size
 
@@ -118,8 +118,8 @@ pub spec fn is_sequence(sequence: [Int], count: Int) -> Bool {
   sequence.size == count and every group in sequence { 0 <= group < count }
 }
 
-spec fn are_small(sizes: [Size]) -> Bool {
-  sizes.size <= max_items and every size in sizes { size <= max_items }
+fn are_small(sizes: [Size]) -> Bool {
+  sizes.size <= max_items and sizes.all(size => size <= max_items)
 }
 
 spec fn are_openings(openings: Map<List<Bool>, Opening>, count: Int, length: Int) -> Bool {

@@ -17,8 +17,9 @@ pub fn as_given(size: Size) -> List<Item> {
 }
 
 // For each item, where it is in the order.
+// allow(slow-guard): the work outweighs the check.
 pub fn positions(order: [Item]) -> List<Size> {
-  proved require every item in order { 0 <= item < order.size }
+  require every item in order { 0 <= item < order.size }
 
   claim result.size == order.size
   claim if has_each_once(order, order.size) {
@@ -28,6 +29,28 @@ pub fn positions(order: [Item]) -> List<Size> {
   var position = List.filled(order.size, Size(0))
   for at, item in order { position[item] = at }
   position
+}
+
+// `has_each_once`, for a contract. The package has no `proved require`, since every program that
+// imported it would have to prove those again.
+pub fn is_order(items: [Item], size: Size) -> Bool {
+  claim result == has_each_once(items, size)
+
+  if items.size != size { return false }
+  var is_seen = List.filled(size, false)
+  for at, item in items {
+    invariant is_seen.size == size
+      and every other in 0..size { is_seen[other] == items[..at].has(other) }
+    invariant items[..at].all_distinct(other => other)
+      and every other in items[..at] { 0 <= other < size }
+
+    if not (0 <= item < size) or is_seen[item] { return false }
+    is_seen[item] = true
+  }
+
+  prove every item in items { range_list(0, size)[item] == item }
+  proof pigeonhole(items, item => item, range_list(0, size))
+  true
 }
 
 pub spec fn has_each_once(order: [Item], size: Int) -> Bool {

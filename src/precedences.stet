@@ -49,16 +49,18 @@ pub fn must_precede(known: Precedences, earlier: Item, later: Item) -> Bool {
 
 // Returns the preferred order, with each item that comes too late pulled forward to just before the
 // first one that waits for it.
+// allow(slow-guard): the work outweighs the check.
 pub fn enforce(known: Precedences, preferred: [Item]) -> List<Item> fails Cycle {
-  proved require every item in preferred { 0 <= item < preferred.size }
+  require every item in preferred { 0 <= item < preferred.size }
 
   arrange(known, preferred.size, preferred)
 }
 
 // `enforce`, for a given number of items. It builds the order anew, and only asks `preferred` which
 // item to take next, so its claims need no proof about where that came from.
+// allow(slow-guard): the work outweighs the check.
 pub fn arrange(known: Precedences, size: Size, preferred: [Item]) -> List<Item> fails Cycle {
-  proved require preferred.size == size and every item in preferred { 0 <= item < size }
+  require preferred.size == size and every item in preferred { 0 <= item < size }
 
   claim if succeeds {
     orders.has_each_once(result, size) and none_broken(known, result)
@@ -102,8 +104,9 @@ pub fn arrange(known: Precedences, size: Size, preferred: [Item]) -> List<Item> 
 }
 
 // As `enforce`, but it mends a broken precedence by holding back its later item.
+// allow(slow-guard): the work outweighs the check.
 pub fn enforce_by_delay(known: Precedences, preferred: [Item]) -> List<Item> fails Cycle {
-  proved require every item in preferred { 0 <= item < preferred.size }
+  require every item in preferred { 0 <= item < preferred.size }
 
   claim if succeeds { orders.has_each_once(result, preferred.size) }
   claim if fails cycle { is_cycle(known, cycle.items) }
@@ -120,7 +123,7 @@ pub fn enforce_by_delay(known: Precedences, preferred: [Item]) -> List<Item> fai
 // The first unplaced item that has to come before the waiting one, or if nothing is waiting, the
 // first unplaced item of all.
 fn next_needed(known: Precedences, waiting: Item?, is_placed: [Bool], position: [Size]) -> Item? {
-  proved require position.size == is_placed.size
+  require position.size == is_placed.size
 
   claim if result is some(item) {
     0 <= item < is_placed.size and is_needed(known, waiting, is_placed, item)
@@ -151,8 +154,8 @@ pub spec fn are_in_range(facts: [Precedence], size: Int) -> Bool {
   every fact in facts { 0 <= fact.earlier < size and 0 <= fact.later < size }
 }
 
-pub spec fn are_known_in_range(known: Precedences, size: Int) -> Bool {
-  every fact in known { 0 <= fact.earlier < size and 0 <= fact.later < size }
+pub fn are_known_in_range(known: Precedences, size: Int) -> Bool {
+  known.all(fact => 0 <= fact.earlier < size and 0 <= fact.later < size)
 }
 
 // A fact names this item, and the table doesn't have it.

@@ -14,8 +14,9 @@ pub type Reversals { changes: List<List<Int>> }
 
 // Only the triples that have just two items in a stretch change when it's reversed. Their third
 // item is ahead of it or behind it, and behind is ahead in the mirrored order.
+// allow(slow-guard): the work outweighs the check.
 pub fn Reversals.of(similarities: Similarities, order: [Item]) -> Reversals {
-  proved require similarities.has_items(order)
+  require similarities.has_items(order)
 
   claim result.is_for(similarities, order)
 
@@ -45,7 +46,7 @@ pub fn Reversals.of(similarities: Similarities, order: [Item]) -> Reversals {
 }
 
 pub fn Reversals.change(self, start: Size, end: Size) -> Int {
-  proved require start < end <= @size()
+  require start < end <= @size()
 
   @changes[start][end]
 }
@@ -55,7 +56,7 @@ pub fn Reversals.size(self) -> Size { @changes.size }
 
 // Works out every stretch in n³ steps in all, by updating running sums as the start moves on.
 fn changes_from_ahead(similarities: Similarities, order: [Item]) -> List<List<Int>> {
-  proved require similarities.has_items(order)
+  require similarities.has_items(order)
 
   claim result.size == order.size
   claim every start in 0..order.size {
@@ -180,17 +181,22 @@ pub fn neutral(
   order: [Item],
   reversals: Reversals,
 ) -> List<Stretch> {
-  proved require reversals.is_for(similarities, order)
+  require reversals.size() == order.size
 
+  spec is_exact = reversals.is_for(similarities, order)
   claim are_in_sequence(result)
-  claim every stretch in result {
-    stretch.start + 2 <= stretch.end <= order.size
-      and is_neutral(similarities, known, order, stretch.start, stretch.end)
+  claim if is_exact {
+    every stretch in result {
+      stretch.start + 2 <= stretch.end <= order.size
+        and is_neutral(similarities, known, order, stretch.start, stretch.end)
+    }
   }
 
-  claim every start in 0..order.size {
-    every end in start + 2..order.size + 1 {
-      if is_neutral(similarities, known, order, start, end) { result.has(Stretch { start, end }) }
+  claim if is_exact {
+    every start in 0..order.size {
+      every end in start + 2..order.size + 1 {
+        if is_neutral(similarities, known, order, start, end) { result.has(Stretch { start, end }) }
+      }
     }
   }
 
@@ -198,7 +204,9 @@ pub fn neutral(
     permitted(known, order).filter(stretch => reversals.change(stretch.start, stretch.end) == 0)
   prove every start in 0..order.size {
     every end in start + 2..order.size + 1 {
-      if is_neutral(similarities, known, order, start, end) { kept.has(Stretch { start, end }) }
+      if is_exact and is_neutral(similarities, known, order, start, end) {
+        kept.has(Stretch { start, end })
+      }
     }
   }
 
@@ -207,10 +215,12 @@ pub fn neutral(
 
 // Reverses the permitted stretches that help most. Returns what that added to the count, which is 0
 // if none helped, and otherwise negative.
+// allow(slow-guard): the work outweighs the check.
 pub fn improve(similarities: Similarities, known: Precedences, edit order: List<Item>) -> Int {
-  proved require similarities.has_items(order)
+  require similarities.has_items(order)
 
   claim is_permutation(order, old order)
+  claim if orders.has_each_once(old order, order.size) { orders.has_each_once(order, order.size) }
   claim result <= 0 and total(similarities, order) == total(similarities, old order) + result
 
   reversals = Reversals.of(similarities, order)
@@ -244,6 +254,7 @@ pub fn improve(similarities: Similarities, known: Precedences, edit order: List<
     done.push(stretch)
   }
 
+  proof orders.still_each_once(old order, order, order.size)
   change
 }
 

@@ -17,8 +17,9 @@ const short_reach = 16
 // The best order that was found, and those that other starts led to.
 pub data Proposal { best: List<Item>, others: List<List<Item>> = [] }
 
+// allow(slow-guard): the work outweighs the check.
 pub fn propose(similarities: Similarities, known: Precedences) -> Proposal fails Cycle {
-  proved require precedences.are_known_in_range(known, similarities.size())
+  require precedences.are_known_in_range(known, similarities.size())
 
   claim if succeeds { result.is_of(similarities.size()) }
   claim if fails cycle { precedences.is_cycle(known, cycle.items) }
@@ -38,8 +39,10 @@ fn best_for_table(similarities: Similarities) -> List<Item> {
   if sweeps.is_perfect(similarities, swept) { return swept }
 
   chained = sweeps.chain(similarities, swept)
-  starts = [swept, chained, sweeps.chain(similarities, chained.reversed())]
-  best_from(similarities, Set(), starts).best
+  rechained = sweeps.chain(similarities, chained.reversed())
+  proof orders.still_each_once(swept, chained, similarities.size())
+  proof orders.still_each_once(chained, rechained, similarities.size())
+  best_from(similarities, Set(), [swept, chained, rechained]).best
 }
 
 // Either direction fits the table as well, so this picks the one that a caller can predict.
@@ -50,10 +53,11 @@ fn lower_end_first(take order: List<Item>) -> List<Item> {
   order
 }
 
+// allow(slow-guard): the work outweighs the check.
 fn guided(similarities: Similarities, known: Precedences, unguided: [Item]) -> Proposal
     fails Cycle {
-  proved require has_each_once(unguided, similarities.size())
-  proved require precedences.are_known_in_range(known, similarities.size())
+  require orders.is_order(unguided, similarities.size())
+  require precedences.are_known_in_range(known, similarities.size())
 
   claim if succeeds { result.is_of(similarities.size()) }
   claim if fails cycle { precedences.is_cycle(known, cycle.items) }
@@ -76,9 +80,10 @@ fn guided(similarities: Similarities, known: Precedences, unguided: [Item]) -> P
 }
 
 // Improves each starting order. The best result is the first that has the fewest violations.
+// allow(slow-guard): the work outweighs the check.
 fn best_from(similarities: Similarities, known: Precedences, starts: [List<Item>]) -> Proposal {
-  proved require starts.size > 0
-  proved require every start in starts { has_each_once(start, similarities.size()) }
+  require starts.size > 0
+  require every start in starts { orders.is_order(start, similarities.size()) }
 
   claim result.is_of(similarities.size())
 
@@ -90,28 +95,35 @@ fn best_from(similarities: Similarities, known: Precedences, starts: [List<Item>
 }
 
 // This is apart from `best_from`, since a parallel loop is easier to prove by itself.
+// allow(slow-guard): the work outweighs the check.
 fn each_improved(
   similarities: Similarities,
   known: Precedences,
   starts: [List<Item>],
 ) -> List<List<Item>> {
-  proved require every start in starts { has_each_once(start, similarities.size()) }
+  require every start in starts { orders.is_order(start, similarities.size()) }
 
   claim result.size == starts.size
   claim every order in result { has_each_once(order, similarities.size()) }
 
+  // This is what each pass requires.
+  prove every at in 0..starts.size { orders.is_order(starts[at], similarities.size()) }
   parallel.map(starts, start => improved(similarities, known, start))
 }
 
 // Makes permitted local moves until none lowers the count, trying the cheaper kinds first.
+// allow(slow-guard): the work outweighs the check.
 fn improved(similarities: Similarities, known: Precedences, take order: List<Item>) -> List<Item> {
-  proved require has_each_once(order, similarities.size())
+  require orders.is_order(order, similarities.size())
 
   claim has_each_once(result, similarities.size())
   claim violations.total(similarities, result) <= violations.total(similarities, old order)
   claim terminates
 
   while not sweeps.is_perfect(similarities, order) {
+    // The moves only rearrange the items, and each pass but the last lowers the count.
+    invariant has_each_once(order, similarities.size())
+    invariant violations.total(similarities, order) <= violations.total(similarities, old order)
     decreases violations.total(similarities, order)
 
     if insertions.improve(similarities, known, edit order, short_reach) < 0 { continue }

@@ -82,19 +82,18 @@ pub fn Similarities.from_measure(size: Size, measure: fn(Item, Item) -> F64) -> 
   Similarities.from_rows(rows)
 }
 
-// The symmetric table that has these values below its diagonal.
+// The symmetric table that has these values below its diagonal. Each row of the triangle stops
+// short of the diagonal, which gets zeros.
 fn mirrored(triangle: [List<F64>]) -> List<List<F64>> {
-  proved require every b, row in triangle { row.size == b }
-
   claim result.size == triangle.size and every row in result { row.size == triangle.size }
   claim every b in 0..triangle.size {
-    every a in 0..b {
+    every a in 0..min(b, triangle[b].size) {
       identical(result[a][b], triangle[b][a]) and identical(result[b][a], triangle[b][a])
     }
   }
 
   List.filled_by(triangle.size, a => {
-    List.filled_by(triangle.size, b => if a == b { 0.0 } else { triangle[max(a, b)][min(a, b)] })
+    List.filled_by(triangle.size, b => triangle[max(a, b)].get(min(a, b)) else 0.0)
   })
 }
 
@@ -127,8 +126,8 @@ pub spec fn Similarities.value(self, a: Item, b: Item) -> F64 {
 }
 
 // These are some of its items, and there are no more of them than it has.
-pub spec fn Similarities.has_items(self, items: [Item]) -> Bool {
-  items.size <= @rows.size and every item in items { 0 <= item < @rows.size }
+pub fn Similarities.has_items(self, items: [Item]) -> Bool {
+  items.size <= @rows.size and items.all(item => 0 <= item < @rows.size)
 }
 
 // It doesn't matter which way round a pair is read. A NaN isn't equal to anything, so it's no NaN.

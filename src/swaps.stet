@@ -8,10 +8,12 @@ import ./similarities { Item, Similarities }
 import ./violations { count_firsts, total, total_ending_in, violates }
 
 // Makes permitted swaps for as long as one lowers the count.
+// allow(slow-guard): the work outweighs the check.
 pub fn settle(similarities: Similarities, known: Precedences, edit order: List<Item>) {
-  proved require has_each_once(order, similarities.size()) and none_broken(known, order)
+  require orders.is_order(order, similarities.size())
 
-  claim has_each_once(order, similarities.size()) and none_broken(known, order)
+  claim has_each_once(order, similarities.size())
+  claim if none_broken(known, old order) { none_broken(known, order) }
   claim is_settled(similarities, known, order)
   claim terminates
 
@@ -22,8 +24,9 @@ pub fn settle(similarities: Similarities, known: Precedences, edit order: List<I
   }
 }
 
+// allow(slow-guard): the work outweighs the check.
 fn first_improvement(similarities: Similarities, known: Precedences, order: [Item]) -> Int? {
-  proved require similarities.has_items(order)
+  require similarities.has_items(order)
 
   claim if result is none { is_settled(similarities, known, order) }
   claim if result is some(at) {
@@ -40,8 +43,9 @@ fn first_improvement(similarities: Similarities, known: Precedences, order: [Ite
 }
 
 // The longest stretches in which every swap is permitted and leaves the count as it is.
+// allow(slow-guard): the work outweighs the check.
 pub fn free_runs(similarities: Similarities, known: Precedences, order: [Item]) -> List<Stretch> {
-  proved require similarities.has_items(order)
+  require similarities.has_items(order)
 
   claim every run in result { run.start + 2 <= run.end <= order.size }
   claim every later in 0..result.size {
@@ -77,7 +81,7 @@ fn is_permitted(known: Precedences, order: [Item], at: Int) -> Bool {
 fn change(similarities: Similarities, order: [Item], at: Int) -> Int {
   require 0 <= at < order.size - 1
 
-  proved require similarities.has_items(order)
+  require similarities.has_items(order)
 
   claim result == effect(similarities, order, at)
 

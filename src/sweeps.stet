@@ -29,8 +29,9 @@ pub fn repeat(similarities: Similarities) -> List<Item> {
 
 // Visits the first item, and then always the one that's most like the first. A tie goes to the one
 // that's most like the second, and so on, and finally to the one that's earlier in the queue.
+// allow(slow-guard): the work outweighs the check.
 fn sweep(similarities: Similarities, take queue: List<Item>) -> List<Item> {
-  proved require similarities.has_items(queue)
+  require similarities.has_items(queue)
 
   claim is_permutation(result, old queue)
 
@@ -64,8 +65,9 @@ fn sweep(similarities: Similarities, take queue: List<Item>) -> List<Item> {
 
 // A sweep that always goes on to the item that's most like the latest one. It reads only the
 // strongest similarities, so it does better where the weak ones are mostly noise.
+// allow(slow-guard): the work outweighs the check.
 pub fn chain(similarities: Similarities, take queue: List<Item>) -> List<Item> {
-  proved require similarities.has_items(queue)
+  require similarities.has_items(queue)
 
   claim is_permutation(result, old queue)
 
@@ -80,8 +82,9 @@ pub fn chain(similarities: Similarities, take queue: List<Item>) -> List<Item> {
 
 // Whether the order has no violations. It's enough to compare each value with the two that are next
 // to it on the diagonal's side.
+// allow(slow-guard): the work outweighs the check.
 pub fn is_perfect(similarities: Similarities, order: [Item]) -> Bool {
-  proved require has_each_once(order, similarities.size())
+  require orders.is_order(order, similarities.size())
 
   claim result == (total(similarities, order) == 0)
 

@@ -20,8 +20,9 @@ pub fn middle_change(to_old: F64, to_new: F64, mutual: F64) -> Int {
   Int(breaks_pattern(to_old, to_new, mutual)) - Int(breaks_pattern(to_new, to_old, mutual))
 }
 
+// allow(slow-guard): the work outweighs the check.
 pub fn count(similarities: Similarities, order: [Item]) -> Int {
-  proved require similarities.has_items(order)
+  require similarities.has_items(order)
 
   claim result == total(similarities, order)
 
@@ -33,7 +34,14 @@ pub fn count(similarities: Similarities, order: [Item]) -> Int {
 
       proof ending_is_bounded(similarities, order[..at], last)
       proof total_is_bounded(similarities, order[..end])
-      found += count_firsts(similarities, order[..at], middle, last)
+      for start, first in order[..at] {
+        invariant found
+          == total(similarities, order[..end])
+            + total_ending_in(similarities, order[..at], last)
+            + order[..start].count(item => violates(similarities, item, middle, last))
+
+        found += Int(is_violation(similarities, first, middle, last))
+      }
     }
   }
 
@@ -41,9 +49,10 @@ pub fn count(similarities: Similarities, order: [Item]) -> Int {
 }
 
 // How many of these items would begin a violation that goes on with `middle` and `last`.
+// allow(slow-guard): the work outweighs the check.
 pub fn count_firsts(similarities: Similarities, firsts: [Item], middle: Item, last: Item) -> Int {
-  proved require similarities.has_items(firsts)
-  proved require 0 <= middle < similarities.size() and 0 <= last < similarities.size()
+  require 0 <= middle < similarities.size(), 0 <= last < similarities.size()
+  require similarities.has_items(firsts)
 
   claim result == firsts.count(first => violates(similarities, first, middle, last))
 
@@ -61,7 +70,8 @@ pub inline fn is_violation(
   middle: Item,
   last: Item,
 ) -> Bool {
-  proved require every item in [first, middle, last] { 0 <= item < similarities.size() }
+  require 0 <= middle < similarities.size(), 0 <= last < similarities.size()
+  require 0 <= first < similarities.size()
 
   claim result == violates(similarities, first, middle, last)
 
@@ -73,9 +83,10 @@ pub inline fn is_violation(
 }
 
 // Lists the violations whose last item is at this position in the order.
+// allow(slow-guard): the work outweighs the check.
 pub fn ending_at(similarities: Similarities, order: [Item], end: Size) -> List<Violation> {
   require end < order.size
-  proved require similarities.has_items(order)
+  require similarities.has_items(order)
 
   claim result.size == total_ending_in(similarities, order[..end], order[end])
   claim every found in result {

@@ -1,0 +1,22 @@
+#!/bin/sh
+# A program that imports the package is told of no panics, and has nothing of ours to prove again.
+# It would have to prove every `proved require`, with none of our saved proofs.
+# Run this from the package's folder. With an empty cache it takes a minute or two.
+set -eu
+
+package=$PWD
+project=$(mktemp -d)
+trap 'rm -rf "$project"' EXIT
+cd "$project"
+
+stet new . tool empty > /dev/null
+rm -f src/*.tests
+stet add "$package" local/seriation > added.txt 2>&1
+if grep -E 'panic|unproved guard' added.txt; then exit 1; fi
+
+# The program is the README's example, and has to print what the README says.
+block() { awk -v start="\`\`\`$1" '/^```/ { inside = $0 == start; next } inside' "$package/README.md"; }
+block stet > src/main.stet
+stet prove
+stet run src/main.stet > printed.txt
+block text | diff - printed.txt
