@@ -39,6 +39,7 @@ pub fn is_order(items: [Item], size: Size) -> Bool {
   if items.size != size { return false }
   var is_seen = List.filled(size, false)
   for at, item in items {
+    // The items so far are marked, and are all different.
     invariant is_seen.size == size
       and every other in 0..size { is_seen[other] == items[..at].has(other) }
     invariant items[..at].all_distinct(other => other)

@@ -202,6 +202,8 @@ pub fn neutral(
 
   kept =
     permitted(known, order).filter(stretch => reversals.change(stretch.start, stretch.end) == 0)
+
+  // The filter drops no neutral stretch, and sorting drops none either.
   prove every start in 0..order.size {
     every end in start + 2..order.size + 1 {
       if is_exact and is_neutral(similarities, known, order, start, end) {

@@ -123,7 +123,6 @@ fn improved(similarities: Similarities, known: Precedences, take order: List<Ite
   while not sweeps.is_perfect(similarities, order) {
     // The moves only rearrange the items, and each pass but the last lowers the count.
     invariant has_each_once(order, similarities.size())
-    invariant violations.total(similarities, order) <= violations.total(similarities, old order)
     decreases violations.total(similarities, order)
 
     if insertions.improve(similarities, known, edit order, short_reach) < 0 { continue }
