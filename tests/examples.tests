@@ -70,6 +70,14 @@ test "groups with nothing in common are reversible, until a precedence orients o
   expect guided.order == [0, 1, 2, 5, 4, 3] and guided.reversible == [Stretch { start: 0, end: 3 }]
 }
 
+test "groups with nothing in common could trade places, though a precedence orients each" {
+  similarities =
+    Similarities.from_measure(10, (a, b) => if (a < 3) == (b < 3) { F64(a - b) } else { -99.0 })
+  found = seriate(similarities, samples.facts([(0, 2), (3, 9)]))
+  expect found.order == [0, 1, 2, 3, 4, 5, 6, 7, 8, 9] and found.direction == :known
+  expect found.runs.size + found.reversible.size > 0
+}
+
 test "a precedence between twins doesn't settle the direction" {
   expect on_line([0, 5, 5, 9, 12], [(1, 2)]).direction == :ambiguous
   expect on_line([0, 5, 5, 9, 12], [(1, 2), (2, 3)]).direction == :known
