@@ -74,6 +74,30 @@ test "a perfect order looks determined only if its reverse is its one rival" (
     == (size < 2 or (size > 2 and perfect_count == 2))
 }
 
+test "each item that could be elsewhere in a perfect order is in a reported stretch" (
+  size: TinySize,
+  seed: u32,
+) {
+  var rng = random.new(seed)
+  hidden = samples.shuffled(edit rng, size)
+  rows = samples.relabeled(samples.rows_in_order(edit rng, each(samples.Kind.all), size), hidden)
+  pairs = samples.true_pairs(edit rng, hidden)
+  if pairs.is_empty() { return }
+
+  found = seriate(Similarities.from_rows(rows), samples.facts(pairs))
+  others = model.every_order(size).filter(other => {
+    other != found.order and model.obeys(other, pairs) and model.count(rows, other) == 0
+  })
+
+  reported = found.runs + found.reversible
+  expect reported.is_empty() == others.is_empty()
+  for at, item in found.order {
+    if others.any(other => other[at] != item) {
+      expect reported.any(stretch => stretch.start <= at < stretch.end)
+    }
+  }
+}
+
 test "a perfect order's direction is ambiguous just when it has a rival" (
   size: TinySize,
   seed: u32,
