@@ -16,6 +16,7 @@
 7. If some order obeys my precedences and has no violations, I get such an order.
 8. The direction is only reported as ambiguous if my order has a rival.
 9. A call always ends, with a result or one of the two failures, and never panics.
+10. If my order has no violations, every item that could be somewhere else is in a run, a reversible stretch or an exchange, unless it only moves when the whole order is reversed.
 
 ## Other rules
 - The same table and precedences always give the same result.
@@ -26,3 +27,4 @@
 - A precedence may be repeated. One that puts an item before itself is a cycle of one.
 - An unknown item is reported ahead of a cycle, and only one of either is reported.
 - Runs don't overlap, and are listed by position. Reversible stretches are listed by start and then by end.
+- Exchanges are listed from the outside in, and only if there are precedences. One is left out if its stretch is reversible or lies within one run. Among groups that could go in many sequences, they show each trade of neighbors, and just enough longer moves to include every group that could be somewhere else.

@@ -37,8 +37,9 @@ The precedences are optional. `seriate` fails with a `Cycle`, which lists its `i
 | `violations()` | Those triples, as `first`, `middle` and `last`. A large, noisy table has many millions, so `violations_ending_at(position)` gives them in parts. |
 | `runs` | The stretches in which any two neighbors could trade places, without changing the count or breaking a precedence. That's true of one trade at a time. |
 | `reversible` | The other stretches that could be turned round on those terms, apart from the whole order. |
+| `exchanges` | Groups that could trade places on those terms, where a precedence inside one rules out a reversal. Each has a `stretch`, whose `parts` could go in the opposite sequence, and `applied_to(order)` gives that order. |
 
-A stretch is a `start` and an `end`, and its items are `order[start..end]`.
+A stretch is a `start` and an `end`, and its items are `order[start..end]`. If there are no violations, an item that's in no run, reversible stretch or exchange can't be anywhere else, except by reversing the whole order. With violations, there may be other orders that fit as well.
 
 demo/main.stet is a fuller example. Build it with `stet build demo/main.stet -o tmp/demo`, and run `tmp/demo`.
 
@@ -63,16 +64,19 @@ Proved of `seriate`, for every table and every list of precedences:
 - No swap of neighbors that the precedences permit lowers the count.
 - Two neighbors share a run exactly when their swap is permitted and leaves the count as it is. Runs lie within the order, have two items or more, don't overlap, and are listed by position.
 - A stretch is in `reversible` exactly when reversing it breaks no precedence and keeps the count, and it's neither the whole order nor within one run. They're listed by start and then by end.
+- Each exchange, applied to the order, gives one that holds every item once, obeys every precedence and has the same count.
 - The direction is `:unknown` exactly when there are no precedences. It's only `:ambiguous` if a rival exists.
 
 Checked at run time, with a panic if your call is wrong:
 - The items that you give `between` and `row` are in the table, and the position that you give `violations_ending_at` is in the order.
+- An exchange fits in the order that you apply it to.
 - A table has at most 1,000,000 items.
 
 Nothing else in the package can panic. `stet add` still mentions a few loops that may not end, since it doesn't run the proofs that they do. The proofs take Stet's own library on trust, including that a parallel loop gives a plain loop's result.
 
 Only tested:
 - If some order obeys the precedences and has no violations, the result has none. The tests try every such table of 4 items with 6 values, 5 with 4 and 6 with 2, with its rows in every order. They also draw five kinds of table of up to 30 items, and have a few of 400.
+- If the order has no violations, every item that could be somewhere else is in a reported stretch. That's compared with every other order, for up to 6 items.
 - `:known` means that no rival exists, for an order with no violations. That's compared with every other order, for up to 6 items. For an order with violations, there are only fixed examples.
 - The same input gives the same result, on any number of cores and with other calls running.
 - Only comparisons between the values matter. The diagonal doesn't, and nor does the order in which the precedences are listed.

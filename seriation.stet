@@ -5,7 +5,9 @@ pub module
 
 must not panic
 
+import ./src/blocks
 import ./src/direction
+import ./src/exchanges
 import ./src/orders
 import ./src/precedences
 import ./src/reversals { Reversals }
@@ -21,6 +23,7 @@ pub type Precedence = precedences.Precedence
 pub type UnknownItem = precedences.UnknownItem
 pub type Cycle = precedences.Cycle
 pub type Stretch = orders.Stretch
+pub type Exchange = exchanges.Exchange
 pub type Violation = violations.Violation
 pub type Direction = direction.Direction
 
@@ -37,6 +40,10 @@ pub type Seriation {
   // Any one of these could be reversed without changing the count or breaking a precedence. They
   // may nest or overlap. The whole order is left out, and so is whatever lies within one run.
   pub readonly reversible: List<Stretch>,
+
+  // In any one of these, groups of items could trade places on the same terms, where a precedence
+  // inside a group rules out reversing the stretch.
+  pub readonly exchanges: List<Exchange>,
   similarities: Similarities,
 }
   claim orders.has_each_once(@order, @similarities.size())
@@ -123,6 +130,14 @@ pub fn seriate(similarities: Similarities, facts: [Precedence] = []) -> Seriatio
 
   claim if succeeds { reversals.are_in_sequence(result.reversible) }
 
+  // Each exchange gives an order that obeys the facts and has the same count.
+  claim if succeeds {
+    every exchange in result.exchanges {
+      exchange.is_within(result.order.size)
+        and is_equally_good(similarities, facts, result.order, exchange.applied_to(result.order))
+    }
+  }
+
   // The direction is unknown just when there are no facts.
   claim if succeeds { (result.direction is :unknown) == facts.is_empty() }
 
@@ -141,6 +156,7 @@ pub fn seriate(similarities: Similarities, facts: [Precedence] = []) -> Seriatio
   runs = swaps.free_runs(similarities, known, order)
   violation_count = violations.count(similarities, order)
   changes = Reversals.of(similarities, order)
+  reversible = reversible_stretches(similarities, known, order, changes, runs)
   proof violations.mirrored_total(similarities, order)
   proof reversible_is_neutral(similarities, facts, known, order)
 
@@ -156,7 +172,8 @@ pub fn seriate(similarities: Similarities, facts: [Precedence] = []) -> Seriatio
     direction: direction.of(similarities, known, order, violation_count, changes, proposal.others),
     violation_count,
     runs,
-    reversible: reversible_stretches(similarities, known, order, changes, runs),
+    reversible,
+    exchanges: free_exchanges(similarities, known, order, changes, runs, reversible),
     similarities,
   }
 }
@@ -195,6 +212,42 @@ fn reversible_stretches(
     is_whole = stretch.spans(0, order.size - 1)
     not is_whole and not runs.any(run => run.spans(stretch.start, stretch.end - 1))
   })
+}
+
+// Leaves out the exchanges that the direction, a run or a reversible stretch already reports.
+// allow(slow-guard): the work outweighs the check.
+fn free_exchanges(
+  similarities: Similarities,
+  known: precedences.Precedences,
+  order: [Item],
+  changes: Reversals,
+  runs: [Stretch],
+  reversible: [Stretch],
+) -> List<Exchange> {
+  require orders.is_order(order, similarities.size()) and changes.size() == order.size
+  require precedences.are_known_in_range(known, order.size)
+
+  claim every exchange in result {
+    exchange.is_within(order.size)
+      and violations.total(similarities, exchange.applied_to(order))
+        == violations.total(similarities, order)
+      and orders.has_each_once(exchange.applied_to(order), order.size)
+      and if precedences.none_broken(known, order) {
+        precedences.none_broken(known, exchange.applied_to(order))
+      }
+  }
+
+  if known.is_empty() { return [] }
+  var found = List<Exchange>()
+  for exchange in blocks.suggest_exchanges(changes, known, order) {
+    Stretch { start, end } = exchange.stretch
+    if runs.any(run => run.spans(start, end - 1)) or reversible.has(exchange.stretch) { continue }
+    other = exchange.applied_to(order)
+    proof orders.still_each_once(order, other, order.size)
+    if swaps.is_as_good(similarities, known, order, other) { found.push(exchange) }
+  }
+
+  found
 }
 
 // Lists every violation. A noisy table of n items may have n³/10 or so, which is why they aren't
@@ -256,6 +309,18 @@ spec fn is_reversible(
       not facts.has(Precedence { earlier: order[i], later: order[j] })
     }
   }
+}
+
+// The other order holds the same items, obeys the facts and has the same count.
+spec fn is_equally_good(
+  similarities: Similarities,
+  facts: [Precedence],
+  order: [Item],
+  other: [Item],
+) -> Bool {
+  orders.has_each_once(other, order.size)
+    and violations.total(similarities, other) == violations.total(similarities, order)
+    and every fact in facts { orders.comes_before(other, fact.earlier, fact.later) }
 }
 
 // The stretch is the whole order, or lies within one run.

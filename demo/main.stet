@@ -30,6 +30,10 @@ fn report(found: Seriation) {
   for stretch in found.reversible {
     Console.print("  could be reversed: {names(found.order[stretch.start..stretch.end])}")
   }
+
+  for exchange in found.exchanges {
+    Console.print("  could also be: {names(exchange.applied_to(found.order))}")
+  }
 }
 
 fn main() {

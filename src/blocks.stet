@@ -4,6 +4,7 @@
 // an order with no violations, the blocks nest as the nodes of a PQ-tree do, and rearranging them
 // gives every other such order. With violations that's only a good guess.
 
+import ./exchanges { Exchange }
 import ./opposites { is_sequence }
 import ./orders { Stretch }
 import ./precedences { Precedence, Precedences }
@@ -47,6 +48,35 @@ pub fn oppose(reversals: Reversals, known: Precedences, order: [Item]) -> List<I
   rearranged(reversals, known, order, opposed_sequence)
 }
 
+// The exchanges that the order's blocks suggest, from the outside in. If the order has no
+// violations, they keep it so, and every item that could be somewhere else is in one of them.
+// allow(slow-guard): the work outweighs the check.
+pub fn suggest_exchanges(
+  reversals: Reversals,
+  known: Precedences,
+  order: [Item],
+) -> List<Exchange> {
+  require orders.is_order(order, reversals.size())
+  require precedences.are_known_in_range(known, order.size)
+
+  claim every exchange in result { exchange.is_within(order.size) }
+
+  position = orders.positions(order)
+  var found = List<Exchange>()
+  for division in divisions(reversals, order.size) {
+    invariant every exchange in found { exchange.is_within(order.size) }
+
+    between = between_parts(known, division, position)
+    if division.is_free {
+      found.append(exchanges.among_free(between, division.parts))
+    } else if between.is_empty() {
+      found.push(Exchange { stretch: division.block, parts: division.parts })
+    }
+  }
+
+  found
+}
+
 // `sequence` gives the order in which to put a block's parts, from the precedences between them.
 // allow(slow-guard): the work outweighs the check.
 fn rearranged(
@@ -81,6 +111,7 @@ fn divisions(reversals: Reversals, size: Size) -> List<Division> {
   require size == reversals.size()
 
   claim every division in result { division.is_within(size) }
+  claim every division in result { orders.are_ascending(division.parts) }
 
   var found = List<Division>()
 
@@ -109,7 +140,7 @@ fn divide(reversals: Reversals, block: Stretch) -> Division {
 
   // The parts lie within the block, and are shorter than it.
   claim result.block == block and result.parts.size > 0 and result.parts[0].start == block.start
-  claim result.parts.size <= block.end - block.start
+  claim result.parts.size <= block.end - block.start and orders.are_ascending(result.parts)
   claim every part in result.parts {
     block.start <= part.start < part.end <= block.end and part != block
   }

@@ -8,6 +8,14 @@ pub data Stretch { start: Size, end: Size }
 // Whether the positions from `first` to `last` are all in this stretch.
 pub fn Stretch.spans(self, first: Int, last: Int) -> Bool { @start <= first and last < @end }
 
+// Each of the stretches ends before the next one starts.
+pub spec fn are_ascending(stretches: [Stretch]) -> Bool {
+  every j in 0..stretches.size {
+    stretches[j].start <= stretches[j].end
+      and every i in 0..j { stretches[i].end <= stretches[j].start }
+  }
+}
+
 // The items in the order of the table's rows.
 pub fn as_given(size: Size) -> List<Item> {
   claim result.size == size and every at, item in result { item == at }

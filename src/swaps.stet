@@ -71,6 +71,45 @@ pub fn free_runs(similarities: Similarities, known: Precedences, order: [Item]) 
   runs
 }
 
+// Whether another order of the same items obeys the precedences as this one does, and has the same
+// count. It gets there by swaps, which is much quicker than counting again if few items have moved.
+// allow(slow-guard): the work outweighs the check.
+pub fn is_as_good(
+  similarities: Similarities,
+  known: Precedences,
+  order: [Item],
+  other: [Item],
+) -> Bool {
+  require orders.is_order(order, similarities.size())
+  require orders.is_order(other, similarities.size())
+
+  claim if result { total(similarities, other) == total(similarities, order) }
+  claim if result and none_broken(known, order) { none_broken(known, other) }
+
+  var current = copy order, added = 0
+  for home, item in other {
+    invariant has_each_once(current, order.size) and current[..home] == other[..home]
+    invariant if none_broken(known, order) { none_broken(known, current) }
+    invariant added == total(similarities, current) - total(similarities, order)
+
+    from = current.find(item) else panic("both orders have every item")
+    for at in reverse home..from {
+      invariant has_each_once(current, order.size) and current[..home] == other[..home]
+      invariant current[at] == item
+      invariant if none_broken(known, order) { none_broken(known, current) }
+      invariant added == total(similarities, current) - total(similarities, order)
+
+      if not is_permitted(known, current, at) { return false }
+      proof violations.total_is_bounded(similarities, order)
+      proof violations.total_is_bounded(similarities, current.swapped(at, at + 1))
+      added += change(similarities, current, at)
+      current.swap(at, at + 1)
+    }
+  }
+
+  added == 0
+}
+
 fn is_permitted(known: Precedences, order: [Item], at: Int) -> Bool {
   require 0 <= at < order.size - 1
 

@@ -21,3 +21,13 @@ test "settling leaves no permitted swap that helps" (size: samples.SmallSize, se
   expect model.has_each_once(order, size) and model.obeys(order, pairs)
   expect not model.has_better_swap(rows, order, pairs)
 }
+
+test "another order is as good just when the model says so" (size: samples.TinySize, seed: u32) {
+  var rng = random.new(seed)
+  rows = samples.arbitrary_rows(edit rng, size)
+  (order, other) = (samples.shuffled(edit rng, size), samples.shuffled(edit rng, size))
+  pairs = samples.true_pairs(edit rng, order)
+
+  expect is_as_good(Similarities.from_rows(rows), Set.of(samples.facts(pairs)), order, other)
+    == (model.obeys(other, pairs) and model.count(rows, other) == model.count(rows, order))
+}

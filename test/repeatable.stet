@@ -21,6 +21,7 @@ fn input(seed: Int) -> Input {
 fn answer(given: Input) -> Text {
   found = seriate(given.similarities, given.facts)
   "{found.order} {found.direction} {found.violation_count} {found.runs} {found.reversible}"
+    + " {found.exchanges}"
 }
 
 fn main() {

@@ -9,6 +9,10 @@ fn on_line(points: [Int], pairs: Pairs = []) -> Seriation {
   seriate(Similarities.from_rows(samples.rows_on_line(points)), samples.facts(pairs))
 }
 
+fn alternatives(found: Seriation) -> List<List<Int>> {
+  found.exchanges.map(exchange => exchange.applied_to(found.order))
+}
+
 expect on_line([]).order == []
 expect on_line([7]).order == [0]
 expect on_line([30, 0, 50, 10, 20, 40]).order == [1, 3, 4, 0, 5, 2]
@@ -75,7 +79,18 @@ test "groups with nothing in common could trade places, though a precedence orie
     Similarities.from_measure(10, (a, b) => if (a < 3) == (b < 3) { F64(a - b) } else { -99.0 })
   found = seriate(similarities, samples.facts([(0, 2), (3, 9)]))
   expect found.order == [0, 1, 2, 3, 4, 5, 6, 7, 8, 9] and found.direction == :known
-  expect found.runs.size + found.reversible.size > 0
+  expect found.runs == [] and found.reversible == []
+  expect alternatives(found) == [[3, 4, 5, 6, 7, 8, 9, 0, 1, 2]]
+}
+
+test "a line of groups could run the other way, though a precedence orients one" {
+  expect alternatives(on_line([0, 5, 5, 9], [(1, 2)])) == [[3, 1, 2, 0]]
+}
+
+test "items that are chained by precedences could still be passed by a twin" {
+  found = on_line([0, 5, 5, 5, 5, 9], [(0, 1), (1, 2), (2, 3)])
+  expect found.runs == [Stretch { start: 3, end: 5 }]
+  expect alternatives(found) == [[0, 4, 1, 2, 3, 5]]
 }
 
 test "a precedence between twins doesn't settle the direction" {

@@ -60,6 +60,26 @@ test "the undetermined stretches are the model's" (size: SmallSize, seed: u32) {
   expect found.reversible == reversible
 }
 
+test "each exchange gives another order that's as good" (size: SmallSize, seed: u32) {
+  var rng = random.new(seed)
+  hidden = samples.shuffled(edit rng, size)
+  rows = each(samples.perfect_rows(edit rng, hidden), samples.arbitrary_rows(edit rng, size))
+  pairs = samples.true_pairs(edit rng, hidden)
+
+  found = seriate(Similarities.from_rows(rows), samples.facts(pairs))
+  for exchange in found.exchanges {
+    Stretch { start, end } = exchange.stretch
+    groups = exchange.parts.map(part => copy found.order[part.start..part.end])
+    expect groups.flatten() == found.order[start..end]
+
+    other = found.order[..start] + groups.reversed().flatten() + found.order[end..]
+    expect other == exchange.applied_to(found.order) and other != found.order
+    expect model.obeys(other, pairs) and model.count(rows, other) == found.violation_count
+    expect not model.is_free(rows, found.order, pairs, start, end)
+    expect found.exchanges.count(listed => listed == exchange) == 1
+  }
+}
+
 test "a perfect order looks determined only if its reverse is its one rival" (
   size: TinySize,
   seed: u32,
@@ -89,7 +109,7 @@ test "each item that could be elsewhere in a perfect order is in a reported stre
     other != found.order and model.obeys(other, pairs) and model.count(rows, other) == 0
   })
 
-  reported = found.runs + found.reversible
+  reported = found.runs + found.reversible + found.exchanges.map(exchange => exchange.stretch)
   expect reported.is_empty() == others.is_empty()
   for at, item in found.order {
     if others.any(other => other[at] != item) {
@@ -124,6 +144,7 @@ test "on any table, an ambiguous direction has a rival" (size: TinySize, seed: u
 
 fn summary(found: Seriation) -> Text {
   "{found.order} {found.direction} {found.violations()} {found.runs} {found.reversible}"
+    + " {found.exchanges}"
 }
 
 test "only comparisons and the set of facts decide the result" (size: SmallSize, seed: u32) {
