@@ -127,6 +127,12 @@ test "on a noisy table, the mended reverse can be a rival" {
   expect seriate(for_plain, samples.facts([(3, 1)])).direction == :ambiguous
 }
 
+test "a precedence about an item that's like all the others doesn't settle the direction" {
+  // Item 3 belongs in the middle, and the others can go on either side of it.
+  similarities = Similarities.from_measure(7, (a, b) => if a == 3 or b == 3 { 1.0 } else { 0.0 })
+  expect seriate(similarities, samples.facts([(0, 3)])).direction == :ambiguous
+}
+
 test "a stray item that could go at either end doesn't unsettle the direction" {
   similarities = Similarities.from_measure(6, (a, b) => if b == 5 { -99.0 } else { F64(a - b) })
   expect seriate(similarities, samples.facts([(0, 4)])).direction == :known
