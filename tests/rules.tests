@@ -132,6 +132,31 @@ test "a perfect order's direction is ambiguous just when it has a rival" (
   expect (found.direction is :ambiguous) == model.has_rival(rows, found.order, pairs)
 }
 
+test "four items with no ties and one fact are ambiguous just when they have a rival" {
+  (earlier, later) = (each(0..4), each(0..4))
+  if earlier == later { return }
+
+  for ranks in model.every_order(6) {
+    similarities = Similarities.from_measure(4, (a, b) => F64(ranks[b * (b - 1) / 2 + a]))
+    rows = List.filled_by(4, item => copy similarities.row(item))
+    found = seriate(similarities, samples.facts([(earlier, later)]))
+    expect (found.direction is :ambiguous) == model.has_rival(rows, found.order, [(earlier, later)])
+  }
+}
+
+// The search doesn't guarantee this, so the seeds are fixed.
+test "a few facts don't settle the direction of many items that only resemble one hub" {
+  var rng = random.new(each(0..100))
+  hidden = samples.shuffled(edit rng, 20 + rng.below(11))
+  hub = hidden[hidden.size / 2]
+  pairs = copy samples.true_pairs(edit rng, hidden).first_items(3)
+
+  // Only the hub's place affects the count, so the items that no fact names can all change sides.
+  similarities =
+    Similarities.from_measure(hidden.size, (a, b) => if a == hub or b == hub { 1.0 } else { 0.0 })
+  expect seriate(similarities, samples.facts(pairs)).direction != :known
+}
+
 test "on any table, an ambiguous direction has a rival" (size: TinySize, seed: u32) {
   var rng = random.new(seed)
   rows = samples.arbitrary_rows(edit rng, size)
