@@ -64,12 +64,12 @@ fn guided(similarities: Similarities, known: Precedences, unguided: [Item]) -> P
 
   aligned = blocks.align(similarities, known, unguided)
   pulled_forward = precedences.enforce(known, aligned)
-  if pulled_forward == aligned {
-    return Proposal { best: improved(similarities, known, aligned) }
+  if pulled_forward == aligned and sweeps.is_perfect(similarities, aligned) {
+    return Proposal { best: aligned }
   }
 
-  // The precedences disagree with the table. Either item of a broken one may be the misplaced one,
-  // and the direction that most of them favor may be the wrong one.
+  // Either item of a broken precedence may be the misplaced one. And the other direction may fit as
+  // well or better, even if all of the precedences favor this one.
   mirrored = aligned.reversed()
   best_from(similarities, known, [
     pulled_forward,
