@@ -133,6 +133,15 @@ test "a precedence about an item that's like all the others doesn't settle the d
   expect seriate(similarities, samples.facts([(0, 3)])).direction == :ambiguous
 }
 
+test "the direction isn't known if most of the order is listed as reversible" {
+  // All of the items are alike, apart from two pairs.
+  unlike: Pairs = [(1, 6), (4, 5)]
+  similarities = Similarities.from_measure(8, (a, b) => if unlike.has((a, b)) { -1.0 } else { 0.0 })
+  found = seriate(similarities, samples.facts([(0, 6)]))
+  expect found.reversible == [Stretch { start: 1, end: 7 }]
+  expect found.direction == :ambiguous
+}
+
 test "a stray item that could go at either end doesn't unsettle the direction" {
   similarities = Similarities.from_measure(6, (a, b) => if b == 5 { -99.0 } else { F64(a - b) })
   expect seriate(similarities, samples.facts([(0, 4)])).direction == :known
