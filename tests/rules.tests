@@ -157,6 +157,28 @@ test "a few facts don't settle the direction of many items that only resemble on
   expect seriate(similarities, samples.facts(pairs)).direction != :known
 }
 
+test "a known direction has no rival among the orders that the result lists" (seed: u32) {
+  var rng = random.new(seed)
+  for _ in 0..10 {
+    // A table that's nearly all ties has long stretches that can move, despite its violations.
+    size = 5 + rng.below(6)
+    unlike = List.filled_by(2 + rng.below(3), _ => (rng.below(size), rng.below(size)))
+    similarities = Similarities.from_measure(size, (a, b) => {
+      -F64(unlike.count(pair => pair == (a, b) or pair == (b, a)))
+    })
+
+    hidden = samples.shuffled(edit rng, size)
+    found = seriate(similarities, samples.facts(samples.true_pairs(edit rng, hidden)))
+    if found.direction is not :known { continue }
+
+    listed = found.reversible.map(stretch => model.turned(found.order, stretch.start, stretch.end))
+      + found.exchanges.map(exchange => exchange.applied_to(found.order))
+    for other in listed {
+      expect 4 * model.opposed(found.order, other) <= size * (size - 1)
+    }
+  }
+}
+
 test "on any table, an ambiguous direction has a rival" (size: TinySize, seed: u32) {
   var rng = random.new(seed)
   rows = samples.arbitrary_rows(edit rng, size)
