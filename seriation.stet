@@ -157,6 +157,8 @@ pub fn seriate(similarities: Similarities, facts: [Precedence] = []) -> Seriatio
   violation_count = violations.count(similarities, order)
   changes = Reversals.of(similarities, order)
   reversible = reversible_stretches(similarities, known, order, changes, runs)
+  free = free_exchanges(similarities, known, order, changes, runs, reversible)
+  candidates = direction.rivals_among(order, reversible, free) + proposal.others
   proof violations.mirrored_total(similarities, order)
   proof reversible_is_neutral(similarities, facts, known, order)
 
@@ -169,11 +171,11 @@ pub fn seriate(similarities: Similarities, facts: [Precedence] = []) -> Seriatio
 
   Seriation {
     order,
-    direction: direction.of(similarities, known, order, violation_count, changes, proposal.others),
+    direction: direction.of(similarities, known, order, violation_count, changes, candidates),
     violation_count,
     runs,
     reversible,
-    exchanges: free_exchanges(similarities, known, order, changes, runs, reversible),
+    exchanges: free,
     similarities,
   }
 }

@@ -2,7 +2,8 @@
 // can tell.
 
 import ./blocks
-import ./orders
+import ./exchanges { Exchange }
+import ./orders { Stretch }
 import ./precedences { Cycle, Precedences }
 import ./reversals { Reversals }
 import ./similarities { Item, Similarities, max_items }
@@ -20,7 +21,7 @@ pub type Direction =
   | ambiguous
 
 // Judges an order that obeys the precedences, given its count of violations and its reversals. The
-// others are the search's runners-up.
+// others are further candidates for a rival.
 // allow(slow-guard): the work outweighs the check.
 pub fn of(
   similarities: Similarities,
@@ -47,11 +48,11 @@ pub fn of(
   if known.is_empty() { return :unknown }
 
   // The order's own blocks give every rival of a perfect order. With violations, a rival may also
-  // be the reverse once it's mended, or what the search made of another start.
-  var candidates: List<List<Item>> = [blocks.oppose(reversals, known, order)]
+  // be the reverse once it's mended.
+  var candidates: List<List<Item>> = [blocks.oppose(reversals, known, order)] + others
   if count > 0 {
     mirrored = order.reversed()
-    candidates += [blocks.align(similarities, known, mirrored), mirrored] + others
+    candidates += [blocks.align(similarities, known, mirrored), mirrored]
   }
 
   for candidate in candidates {
@@ -63,6 +64,30 @@ pub fn of(
   }
 
   :known
+}
+
+// The orders that these reversals and exchanges give, if they run mostly the other way. Of the
+// reversals, it's enough to try the longest.
+// allow(slow-guard): the work outweighs the check.
+pub fn rivals_among(order: [Item], reversible: [Stretch], moves: [Exchange]) -> List<List<Item>> {
+  require orders.is_order(order, order.size) and order.size <= max_items
+  require every stretch in reversible { stretch.start <= stretch.end <= order.size }
+  require every move in moves { move.is_within(order.size) }
+
+  claim every rival in result { orders.has_each_once(rival, order.size) }
+
+  var others = moves.map(move => move.applied_to(order))
+  if reversible.max_by(stretch => stretch.end - stretch.start) is some(longest) {
+    var turned = copy order
+    turned[longest.start..longest.end].reverse()
+    others.push(turned)
+  }
+
+  prove every other in others { orders.has_each_once(other, order.size) } by {
+    orders.still_each_once(order, other, order.size)
+  }
+
+  others.filter(other => runs_against(other, order))
 }
 
 // Whether two orders disagree about most pairs of items.
