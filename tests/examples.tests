@@ -1,7 +1,9 @@
 // Small cases, worked out by hand, that use the package as a caller would.
 
 import random
-import seriation { Cycle, Seriation, Similarities, Stretch, UnknownItem, Violation, seriate }
+import seriation {
+  Cycle, Direction, Seriation, Similarities, Stretch, UnknownItem, Violation, seriate,
+}
 import ./model { Pairs }
 import ./samples
 
@@ -117,14 +119,38 @@ test "precedences that disagree settle the direction only if one side costs more
   expect on_line([0, 1, 2, 3, 4], [(0, 2), (4, 3)]).direction == :known
 }
 
+fn direction_of(rows: [List<Int>], pairs: Pairs) -> Direction {
+  seriate(
+    Similarities.from_measure(rows.size, (a, b) => F64(rows[a][b])),
+    samples.facts(pairs),
+  ).direction
+}
+
+test "on a noisy table, the search from the other direction can end in a rival" {
+  five: List<List<Int>> = [
+    [0, 0, 0, 0, 1],
+    [0, 0, 1, 2, 2],
+    [0, 1, 0, 3, 2],
+    [0, 2, 3, 0, 2],
+    [1, 2, 2, 2, 0],
+  ]
+  four: List<List<Int>> = [[0, 0, 1, 4], [0, 0, 5, 1], [1, 5, 0, 0], [4, 1, 0, 0]]
+  expect direction_of(five, [(1, 3)]) == :ambiguous
+  expect direction_of(four, [(3, 1)]) == :ambiguous
+}
+
 test "on a noisy table, the mended reverse can be a rival" {
   // The first is only found by aligning the reverse's blocks, and the second only by not doing so.
-  aligned = [[0, 0, 0, 0, 1], [0, 0, 1, 2, 2], [0, 1, 0, 3, 2], [0, 2, 3, 0, 2], [1, 2, 2, 2, 0]]
-  plain = [[0, 0, 1, 4], [0, 0, 5, 1], [1, 5, 0, 0], [4, 1, 0, 0]]
-  for_aligned = Similarities.from_measure(5, (a, b) => F64(aligned[a][b]))
-  for_plain = Similarities.from_measure(4, (a, b) => F64(plain[a][b]))
-  expect seriate(for_aligned, samples.facts([(1, 3)])).direction == :ambiguous
-  expect seriate(for_plain, samples.facts([(3, 1)])).direction == :ambiguous
+  aligned: List<List<Int>> = [
+    [0, 3, 1, 1, 0],
+    [3, 0, 3, 3, 4],
+    [1, 3, 0, 1, 0],
+    [1, 3, 1, 0, 0],
+    [0, 4, 0, 0, 0],
+  ]
+  plain: List<List<Int>> = [[0, 1, 3, 2], [1, 0, 5, 1], [3, 5, 0, 3], [2, 1, 3, 0]]
+  expect direction_of(aligned, [(2, 1)]) == :ambiguous
+  expect direction_of(plain, [(3, 2)]) == :ambiguous
 }
 
 test "a precedence about an item that's like all the others doesn't settle the direction" {
