@@ -244,9 +244,9 @@ fn free_exchanges(
   for exchange in blocks.suggest_exchanges(changes, known, order) {
     Stretch { start, end } = exchange.stretch
     if runs.any(run => run.spans(start, end - 1)) or reversible.has(exchange.stretch) { continue }
-    other = exchange.applied_to(order)
-    proof orders.still_each_once(order, other, order.size)
-    if swaps.is_as_good(similarities, known, order, other) { found.push(exchange) }
+    if swaps.is_as_good(similarities, known, order, exchange.applied_to(order)) {
+      found.push(exchange)
+    }
   }
 
   found

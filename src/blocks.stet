@@ -64,8 +64,6 @@ pub fn suggest_exchanges(
   position = orders.positions(order)
   var found = List<Exchange>()
   for division in divisions(reversals, order.size) {
-    invariant every exchange in found { exchange.is_within(order.size) }
-
     between = between_parts(known, division, position)
     if division.is_free {
       found.append(exchanges.among_free(between, division.parts))

@@ -83,6 +83,7 @@ pub fn rivals_among(order: [Item], reversible: [Stretch], moves: [Exchange]) -> 
     others.push(turned)
   }
 
+  // Each of them only rearranges the items.
   prove every other in others { orders.has_each_once(other, order.size) } by {
     orders.still_each_once(order, other, order.size)
   }

@@ -47,9 +47,11 @@ pub fn is_order(items: [Item], size: Size) -> Bool {
   if items.size != size { return false }
   var is_seen = List.filled(size, false)
   for at, item in items {
-    // The items so far are marked, and are all different.
+    // The items so far are marked.
     invariant is_seen.size == size
       and every other in 0..size { is_seen[other] == items[..at].has(other) }
+
+    // They're all different and in range, so once there are `size` of them, none is missing.
     invariant items[..at].all_distinct(other => other)
       and every other in items[..at] { 0 <= other < size }
 
