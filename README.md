@@ -44,11 +44,11 @@ A stretch is a `start` and an `end`, and its items are `order[start..end]`. If t
 demo/main.stet is a fuller example. Build it with `stet build demo/main.stet -o tmp/demo`, and run `tmp/demo`.
 
 ## How it searches
-Repeated nearest-first sweeps give starting orders. Local moves then shift single items and reverse stretches for as long as that lowers the count. The precedences first decide what the table leaves open, and then override it where they must. On a noisy table the result is a local optimum, and a better order may exist.
+Repeated nearest-first sweeps give starting orders. Local moves then shift single items and reverse stretches for as long as that lowers the count. The precedences first decide what the table leaves open, and then override it where they must. If that leaves violations, both directions are tried. On a noisy table the result is a local optimum, and a better order may exist. If each item only resembles a few neighbors, one stray value can be enough to fold part of the order.
 
 The search for a rival is complete if the order has no violations, unless more than 12 items or groups are free to go in any order and have precedences among them. In that case, or if there are violations, it can miss one, and `:known` only says that none was found.
 
-Time grows at least as the cube of the number of items, and memory as its square. On four cores, 1,000 items take 1 to 3 seconds if the table is clean, 7 to 15 if it's noisy, and 40 to 70 if it's pure noise, in about 70 MB. bench/main.stet measures the times.
+Time grows at least as the cube of the number of items, and memory as its square. On four cores, 1,000 items take 1 to 5 seconds if the table is clean, 6 to 15 if it's noisy, and 30 to 70 if it's pure noise, in about 70 MB. A sparse table with a stray value can take as long as pure noise, or longer. bench/main.stet measures the times.
 
 ## What's proved, and what's tested
 Proved of the table:
@@ -76,8 +76,10 @@ Nothing else in the package can panic. `stet add` still mentions a few loops tha
 
 Only tested:
 - If some order obeys the precedences and has no violations, the result has none. The tests try every such table of 4 items with 6 values, 5 with 4 and 6 with 2, with its rows in every order. They also draw five kinds of table of up to 30 items, and have a few of 400.
-- If the order has no violations, every item that could be somewhere else is in a reported stretch. That's compared with every other order, for up to 6 items.
-- `:known` means that no rival exists, for an order with no violations. That's compared with every other order, for up to 6 items. For an order with violations, there are only fixed examples.
+- If the order has no violations, every item that could be somewhere else is in a reported stretch. That's compared with every other order, for up to 6 items. With no precedences, the test only asks that something is reported.
+- `:known` means that no rival exists, for an order with no violations. That's compared with every other order, for up to 6 items. For an order with violations, it's compared for every table of 4 items with no ties and one precedence, and beyond that there are only fixed examples.
+- The direction isn't `:known` if a listed reversal or exchange gives a rival.
+- An exchange's parts make up its stretch, and `applied_to` puts them in the opposite sequence. No stretch or exchange is listed twice.
 - The same input gives the same result, on any number of cores and with other calls running.
 - Only comparisons between the values matter. The diagonal doesn't, and nor does the order in which the precedences are listed.
 - A project that adds the package can run the example above, and has nothing of the package's to prove again. That's slow/importer.sh, which the gate doesn't run.
