@@ -1,12 +1,7 @@
 # Notes
 
 ## Open questions about the spec
-- **What is one violation?** We count a triple once if its outer pair is more alike than either inner pair, even if it beats both. Ties are no violation.
-- **Is there an order when the precedences form a cycle?** We give none. The call fails and names one cycle, since any order would silently drop one of the user's facts.
-- **How freely can a run's items trade places?** We promise that any one swap of two neighbors in it is permitted and keeps the count. Other shuffles of the run may not. A precedence between two neighbors splits a run, though items on either side of the split may still be able to pass each other. The alternative is one run for all of the tied items, which wouldn't take the precedences into account.
-- **How much must be reported as undetermined if there are violations?** We report the free swaps and reversals, and the exchanges that we find. Other orders may fit as well: of the results for random tables of 5 to 7 items that report nothing, 5 to 13% have one. The alternative is to try every order, which only works up to about 10 items.
-- **When do precedences settle the direction?** We say `:ambiguous` if we find a rival: an order that obeys them, has no more violations, and has more than half of the pairs the other way round. Finding one is a hard problem in general, so `:known` means that none was found. README.md says when that search is complete. It misses about 1% of the rivals on small tables with violations, and missed 6 to 10% among 13 to 16 tied items with many precedences. A margin of one violation also counts as `:known`. The alternative is a fourth answer, such as `:likely`, wherever the search isn't complete, which includes every noisy table.
-- **How good must the order be if there are violations?** The spec only asks that no swap of neighbors helps, and we return a local optimum. In a table where each item resembles only its nearest one or two on each side, a single stray value led to a worse order than the true one, with part of it folded, in 8 to 29% of trials with 100 items. The alternative is a slower search that also moves whole stretches.
+None.
 
 ## Rules that must always hold
 1. Every item is in my order exactly once.
@@ -17,11 +12,20 @@
 6. If I gave no precedence, the direction is reported as unknown.
 7. If some order obeys my precedences and has no violations, I get such an order.
 8. The direction is only reported as ambiguous if my order has a rival. It's never reported as known if one of the reversals or exchanges that I'm shown gives a rival.
-9. A call always ends, with a result or one of the two failures, and never panics.
+9. A call always ends, and never panics. Ordering gives a result or one of its two failures. A report only fails if my allowance is negative.
 10. If my order has no violations, every item that could be somewhere else is in a run, a reversible stretch or an exchange, unless it only moves when the whole order is reversed.
+11. An item's range is exact: both ends are affordable, and no position outside it is. An order is affordable if it obeys every precedence that my result was made with, and its count exceeds my result's by no more than my allowance.
+12. The weak joints are just the affordable moves, each with its exact cost.
+13. Every item is in exactly one group, and each item's blame is exact.
 
 ## Other rules
-- The same table and precedences always give the same result.
+- A triple is one violation if its outer pair is more alike than either inner pair, even if it beats both. Ties are no violation.
+- If the precedences form a cycle, there's no order. The call fails and names one cycle.
+- A run promises that any one swap of two neighbors in it is permitted and keeps the count, and says nothing of other shuffles. A precedence between two neighbors splits a run.
+- With violations, a result reports the free swaps and reversals, and the exchanges that were found. It needn't report every order that fits as well.
+- With precedences, the direction is `:ambiguous` if a rival is found: an order that obeys them, has no more violations, and has more than half of the pairs the other way round. Otherwise it's `:known`, even by a margin of one violation.
+- With violations, the order is a local optimum, and needn't be the best.
+- The same table and precedences always give the same result, and with the same allowance, the same report.
 - The order in which the precedences are listed doesn't matter, except to which unknown item is reported.
 - Values are compared exactly, with no tolerance. That goes for a table's symmetry too. To have near values count as ties, round them first.
 - Infinite and negative similarities are allowed.
@@ -30,3 +34,7 @@
 - An unknown item is reported ahead of a cycle, and only one of either is reported.
 - Runs don't overlap, and are listed by position. Reversible stretches are listed by start and then by end.
 - Exchanges are listed from the outside in, and only if there are precedences. One is left out if its stretch is reversible or lies within one run. Among groups that could go in many sequences, they show each trade of neighbors, and just enough longer moves to include every group that could be somewhere else.
+- A range only moves its own item, and always holds that item's position. The positions between its ends needn't be affordable.
+- A gap's moves are to turn the front, turn the back and trade the sides, and are listed by gap and then in that sequence. Turning one item is no move. A move is listed even if a run, a reversible stretch or an exchange shows it too, and its cost may be negative.
+- Two items are related if their similarity is above the lowest off the diagonal, and a group is all that are related, directly or through others. Precedences don't join groups. A group's items are listed by position, and the groups by their first positions.
+- Groups and blame don't depend on the allowance.

@@ -39,14 +39,14 @@ The precedences are optional. `seriate` fails with a `Cycle`, which lists its `i
 | `reversible` | The other stretches that could be turned round on those terms, apart from the whole order. |
 | `exchanges` | Groups that could trade places on those terms, where a precedence inside one rules out a reversal. Each has a `stretch`, whose `parts` could go in the opposite sequence, and `applied_to(order)` gives that order. |
 
-A stretch is a `start` and an `end`, and its items are `order[start..end]`. If there are no violations, an item that's in no run, reversible stretch or exchange can't be anywhere else, except by reversing the whole order. With violations, there may be other orders that fit as well.
+A stretch is a `start` and an `end`, and its items are `order[start..end]`. If there are no violations, an item that's in no run, reversible stretch or exchange can't be anywhere else, except by reversing the whole order. With violations, there may be other orders that fit as well: among random tables of 5 to 7 items whose results report nothing, 5 to 13% have one. A precedence between two neighbors splits a run, though items on either side of the split may still be able to pass each other.
 
 demo/main.stet is a fuller example. Build it with `stet build demo/main.stet -o tmp/demo`, and run `tmp/demo`.
 
 ## How it searches
-Repeated nearest-first sweeps give starting orders. Local moves then shift single items and reverse stretches for as long as that lowers the count. The precedences first decide what the table leaves open, and then override it where they must. If that leaves violations, both directions are tried. On a noisy table the result is a local optimum, and a better order may exist. If each item only resembles a few neighbors, one stray value can be enough to fold part of the order.
+Repeated nearest-first sweeps give starting orders. Local moves then shift single items and reverse stretches for as long as that lowers the count. The precedences first decide what the table leaves open, and then override it where they must. If that leaves violations, both directions are tried. On a noisy table the result is a local optimum, and a better order may exist. If each item only resembles a few neighbors, one stray value can be enough to fold part of the order. That gave a worse order than the true one in 8 to 29% of trials with 100 items.
 
-The search for a rival is complete if the order has no violations, unless more than 12 items or groups are free to go in any order and have precedences among them. In that case, or if there are violations, it can miss one, and `:known` only says that none was found.
+The search for a rival is complete if the order has no violations, unless more than 12 items or groups are free to go in any order and have precedences among them. In that case, or if there are violations, it can miss one, and `:known` only says that none was found. It misses about 1% of the rivals on small tables with violations, and missed 6 to 10% among 13 to 16 tied items with many precedences. A margin of one violation is enough for `:known`.
 
 Time grows at least as the cube of the number of items, and memory as its square. On four cores, 1,000 items take 1 to 5 seconds if the table is clean, 6 to 15 if it's noisy, and 30 to 70 if it's pure noise, in about 70 MB. A sparse table with a stray value can take as long as pure noise, or longer. bench/main.stet measures the times.
 
