@@ -60,8 +60,7 @@ pub fn improve(
   change
 }
 
-// Walks an item past one neighbor after another, until a precedence stops it. If no step helps, the
-// best move is to stay.
+// The nearest of the permitted moves that help most. If none helps, the best move is to stay.
 fn best_move(
   similarities: Similarities,
   known: Precedences,
@@ -75,6 +74,29 @@ fn best_move(
   claim 0 <= result.to < similarities.size()
   claim result.change <= 0 and result.change == effect(similarities, lineup.order, from, result.to)
 
+  changes = walk(similarities, known, lineup, from, heading, reach)
+  steps = changes.find_min_by(change => change) else panic("an item can always stay")
+  Move { to: from + steps * heading.step, change: changes[steps] }
+}
+
+// Walks an item past one neighbor after another, at most `reach` of them, until a precedence stops
+// it. Returns what each number of steps adds to the count, starting with none.
+fn walk(
+  similarities: Similarities,
+  known: Precedences,
+  lineup: Lineup,
+  from: Int,
+  heading: Heading,
+  reach: Size,
+) -> List<Int> {
+  require lineup.order.size == similarities.size(), 0 <= from < similarities.size()
+
+  claim result.size > 0 and result[0] == 0
+  claim 0 <= heading.after(from, result.size - 1) < similarities.size()
+  claim every steps, change in result {
+    change == effect(similarities, lineup.order, from, heading.after(from, steps))
+  }
+
   order = lineup.order
   item = order[from]
   var sides = List.filled(order.size, Side(0))
@@ -85,7 +107,7 @@ fn best_move(
     sides[other] = (from - at).sign() * heading.step
   }
 
-  var best = Move { to: from, change: 0 }, change = 0
+  var changes: List<Int> = [0], change = 0
   spec var current = order[..], here = from
   prove current == moved(order, from, here)
   for distance in 1..=reach {
@@ -94,8 +116,10 @@ fn best_move(
     invariant has_each_once(current, order.size) and sides.size == order.size
     invariant every at, other in current { sides[other] == side_of(at, here, heading) }
     invariant change == effect(similarities, order, from, here)
-    invariant 0 <= best.to < order.size
-    invariant best.change <= 0 and best.change == effect(similarities, order, from, best.to)
+    invariant changes.size == distance
+    invariant every steps, added in changes {
+      added == effect(similarities, order, from, heading.after(from, steps))
+    }
 
     to = from + distance * heading.step
     passed = order.get(to) else break
@@ -119,10 +143,10 @@ fn best_move(
     sides[passed] = 1
     spec current = current.swapped(here, to)
     spec here = to
-    if change < best.change { best = Move { to, change } }
+    changes.push(change)
   }
 
-  best
+  changes
 }
 
 // What it adds to the count when one item passes another, given their rows of the table and their
@@ -143,4 +167,9 @@ simd fn passing_change(moving: [F64], passed: [F64], mutual: F64, sides: [Side])
   }
 
   change
+}
+
+// The position that's this many steps on.
+spec fn Heading.after(self, from: Int, steps: Int) -> Int {
+  if self is :later { from + steps } else { from - steps }
 }

@@ -31,3 +31,13 @@ test "insertions gain what they report, until none helps" (size: samples.SmallSi
     }
   }
 }
+
+test "a walk gives the change at each step, until a precedence or its reach stops it" {
+  similarities = Similarities.from_rows(samples.rows_on_line([0, 1, 2, 3, 4]))
+  order: List<Item> = [0, 1, 2, 3, 4]
+  lineup = Lineup { order }
+  expect walk(similarities, Set(), lineup, 0, :later, 5) == [0, 3, 5, 6, 6]
+  expect walk(similarities, Set(), lineup, 4, :earlier, 2) == [0, 3, 5]
+  expect walk(similarities, Set.of(samples.facts([(0, 2)])), lineup, 0, :later, 5) == [0, 3]
+  expect walk(similarities, Set(), lineup, 0, :earlier, 5) == [0]
+}
