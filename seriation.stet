@@ -10,6 +10,7 @@ import ./src/direction
 import ./src/exchanges
 import ./src/orders
 import ./src/precedences
+import ./src/ranges
 import ./src/reversals { Reversals }
 import ./src/search
 import ./src/similarities as tables
@@ -26,6 +27,7 @@ pub type Stretch = orders.Stretch
 pub type Exchange = exchanges.Exchange
 pub type Violation = violations.Violation
 pub type Direction = direction.Direction
+pub type Range = ranges.Range
 
 // An order, and how well it fits its table.
 pub type Seriation {
@@ -45,9 +47,22 @@ pub type Seriation {
   // inside a group rules out reversing the stretch.
   pub readonly exchanges: List<Exchange>,
   similarities: Similarities,
+  known: precedences.Precedences,
 }
   claim orders.has_each_once(@order, @similarities.size())
   claim @violation_count == violations.total(@similarities, @order)
+
+// How firm each part of an order is.
+pub data Report {
+  // For each item, how far it could move by itself in an affordable order.
+  ranges: List<Range>,
+}
+
+pub data NegativeAllowance { allowance: Int }
+
+pub NegativeAllowance is Shown {
+  fn text(self) -> Text { "the allowance is {@allowance}, but it can't be negative" }
+}
 
 // Looks for an order that obeys the facts, and in which likeness fades with separation.
 pub fn seriate(similarities: Similarities, facts: [Precedence] = []) -> Seriation
@@ -177,6 +192,7 @@ pub fn seriate(similarities: Similarities, facts: [Precedence] = []) -> Seriatio
     reversible,
     exchanges: free,
     similarities,
+    known,
   }
 }
 
@@ -285,6 +301,13 @@ pub fn Seriation.violations_ending_at(self, position: Size) -> List<Violation> {
       - violations.total(@similarities, @order[..position])
 
   violations.ending_at(@similarities, @order, position)
+}
+
+// Says how firm the order is, to someone who'd put up with `allowance` more violations. Another
+// order is affordable if it obeys the facts, and adds no more than that to the count.
+pub fn Seriation.report(self, allowance: Int) -> Report fails NegativeAllowance {
+  if allowance < 0 { fail NegativeAllowance { allowance } }
+  Report { ranges: ranges.by_item(@similarities, @known, @order, allowance) }
 }
 
 // A fact says that the item at this position comes before the next one.

@@ -19,9 +19,9 @@ type Lineup { order: [Item] }
 // 0 if it's the moving item or the one that's being passed.
 type Side = Int where -1 <= it <= 1
 
-table Heading | step: Int {
-  earlier     | -1
-  later       | 1
+pub table Heading | step: Int {
+  earlier         | -1
+  later           | 1
 }
 
 // Moves each item in turn to its best permitted position, at most `reach` places away. Returns what
@@ -58,6 +58,24 @@ pub fn improve(
   }
 
   change
+}
+
+// The farthest position that one item can move to, without breaking a precedence or adding more
+// than the allowance to the count. The positions on the way may add more.
+// allow(slow-guard): the work outweighs the check.
+pub fn farthest(
+  similarities: Similarities,
+  known: Precedences,
+  order: [Item],
+  from: Int,
+  heading: Heading,
+  allowance: Int,
+) -> Size {
+  require orders.is_order(order, similarities.size()), 0 <= from < order.size, allowance >= 0
+
+  changes = walk(similarities, known, Lineup { order }, from, heading, order.size)
+  steps = changes.find_last_where(change => change <= allowance) else panic("staying adds nothing")
+  from + steps * heading.step
 }
 
 // The nearest of the permitted moves that help most. If none helps, the best move is to stay.

@@ -78,3 +78,17 @@ pub fn has_rival(rows: Rows, order: [Int], pairs: Pairs) -> Bool {
     obeys(other, pairs) and 2 * opposed(order, other) > pair_count and count(rows, other) <= least
   })
 }
+
+pub fn is_affordable(rows: Rows, order: [Int], pairs: Pairs, allowance: Int, other: [Int]) -> Bool {
+  obeys(other, pairs) and count(rows, other) - count(rows, order) <= allowance
+}
+
+// The lowest and highest position that the item has in an affordable order where only it has moved.
+pub fn range(rows: Rows, order: [Int], pairs: Pairs, allowance: Int, item: Int) -> (Int, Int) {
+  rest = order.filter(other => other != item)
+  positions = List.filled_by(order.size, at => at).filter(at => {
+    is_affordable(rows, order, pairs, allowance, rest[..at] + [item] + rest[at..])
+  })
+
+  (positions[0], positions[positions.size - 1])
+}

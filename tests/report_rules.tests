@@ -1,0 +1,31 @@
+// The report's rules, on generated input.
+
+import random
+import seriation { Seriation, Similarities, seriate }
+import ./model { Pairs, Rows }
+import ./samples { SmallSize }
+
+data Sample { rows: Rows, pairs: Pairs, found: Seriation, allowance: Int }
+
+// The facts needn't agree with the table, and the allowance is often near the cost of some move.
+fn sample(size: SmallSize, seed: u32) -> Sample {
+  var rng = random.new(seed)
+  hidden = samples.shuffled(edit rng, size)
+  rows = if rng.chance(0.5) {
+    samples.perfect_rows(edit rng, hidden)
+  } else {
+    samples.arbitrary_rows(edit rng, size)
+  }
+
+  told = if rng.chance(0.5) { hidden } else { samples.shuffled(edit rng, size) }
+  pairs = samples.true_pairs(edit rng, told)
+  allowance = [0, rng.below(size + 1), rng.below(size * size + 1), Int.max_value()][rng.below(4)]
+  found = seriate(Similarities.from_rows(rows), samples.facts(pairs))
+  Sample { rows, pairs, found, allowance }
+}
+
+test "the ranges are the model's" (size: SmallSize, seed: u32) {
+  Sample { rows, pairs, found, allowance } = sample(size, seed)
+  expect found.report(allowance).ranges.map(range => (Int(range.lowest), Int(range.highest)))
+    == List.filled_by(size, item => model.range(rows, found.order, pairs, allowance, item))
+}
