@@ -8,6 +8,7 @@ must not panic
 import ./src/blocks
 import ./src/direction
 import ./src/exchanges
+import ./src/joints
 import ./src/orders
 import ./src/precedences
 import ./src/ranges
@@ -28,6 +29,8 @@ pub type Exchange = exchanges.Exchange
 pub type Violation = violations.Violation
 pub type Direction = direction.Direction
 pub type Range = ranges.Range
+pub type WeakJoint = joints.WeakJoint
+pub type JointKind = joints.JointKind
 
 // An order, and how well it fits its table.
 pub type Seriation {
@@ -56,6 +59,9 @@ pub type Seriation {
 pub data Report {
   // For each item, how far it could move by itself in an affordable order.
   ranges: List<Range>,
+
+  // The affordable moves that hinge on one gap, by gap and then by kind.
+  weak_joints: List<WeakJoint>,
 }
 
 pub data NegativeAllowance { allowance: Int }
@@ -307,7 +313,10 @@ pub fn Seriation.violations_ending_at(self, position: Size) -> List<Violation> {
 // order is affordable if it obeys the facts, and adds no more than that to the count.
 pub fn Seriation.report(self, allowance: Int) -> Report fails NegativeAllowance {
   if allowance < 0 { fail NegativeAllowance { allowance } }
-  Report { ranges: ranges.by_item(@similarities, @known, @order, allowance) }
+  Report {
+    ranges: ranges.by_item(@similarities, @known, @order, allowance),
+    weak_joints: joints.weak(@similarities, @known, @order, allowance),
+  }
 }
 
 // A fact says that the item at this position comes before the next one.

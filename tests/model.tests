@@ -92,3 +92,25 @@ pub fn range(rows: Rows, order: [Int], pairs: Pairs, allowance: Int, item: Int) 
 
   (positions[0], positions[positions.size - 1])
 }
+
+pub data Move { gap: Int, kind: Text, cost: Int, order: List<Int> }
+
+// Every affordable move at a gap between neighbors.
+pub fn weak_joints(rows: Rows, order: [Int], pairs: Pairs, allowance: Int) -> List<Move> {
+  var found = List<Move>()
+  for gap in 1..order.size {
+    moves: List<(Text, List<Int>)> = [
+      ("front", turned(order, 0, gap)),
+      ("back", turned(order, gap, order.size)),
+      ("trade", List.filled_by(order.size, at => order[(at + gap) % order.size])),
+    ]
+
+    for (kind, other) in moves {
+      if other != order and is_affordable(rows, order, pairs, allowance, other) {
+        found.push(Move { gap, kind, cost: count(rows, other) - count(rows, order), order: other })
+      }
+    }
+  }
+
+  found
+}

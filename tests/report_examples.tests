@@ -1,6 +1,6 @@
 // Reports on small cases, worked out by hand.
 
-import seriation { NegativeAllowance, Report, Seriation, Similarities, seriate }
+import seriation { NegativeAllowance, Report, Seriation, Similarities, WeakJoint, seriate }
 import ./model { Pairs }
 import ./samples
 
@@ -26,19 +26,26 @@ fn ranges(report: Report) -> Text {
   report.ranges.map(range => "{range.lowest}-{range.highest}").join(", ")
 }
 
+fn joints(report: Report) -> Text {
+  report.weak_joints.map(joint => "{joint.gap} {joint.kind.name} at {joint.cost}").join(", ")
+}
+
 test "twins can each take the other's place" {
   found =
     from_entries(4, [(0, 1, 5), (0, 2, 4), (0, 3, 8), (1, 2, 1), (1, 3, 5), (2, 3, 4)], [(2, 1)])
   report = found.report(0)
   expect found.order == [2, 3, 0, 1]
   expect ranges(report) == "1-2, 3-3, 0-0, 1-2"
+  expect report.weak_joints == []
 }
 
 test "a line is firm until the allowance pays for a swap" {
   found = five_in_line()
   expect found.order == [0, 1, 2, 3, 4]
   expect ranges(found.report(2)) == "0-0, 1-1, 2-2, 3-3, 4-4"
+  expect found.report(2).weak_joints == []
   expect ranges(found.report(3)) == "0-1, 0-2, 1-3, 2-4, 3-4"
+  expect joints(found.report(3)) == "2 front at 3, 3 back at 3"
 }
 
 test "a negative allowance is refused" {
@@ -54,6 +61,8 @@ test "no allowance pays for breaking a precedence" {
   report = found.report(Int.max_value())
   expect found.order == [0, 1, 2, 3, 4]
   expect ranges(report) == "0-0, 1-1, 2-4, 0-4, 0-4"
+  expect joints(report) == "2 back at 6, 3 back at 3, 3 trade at 9, 4 trade at 6"
+  expect report.weak_joints[2].applied_to(found.order) == [3, 4, 0, 1, 2]
 }
 
 test "an item that resembles none could go at either end" {
@@ -61,6 +70,7 @@ test "an item that resembles none could go at either end" {
   report = found.report(0)
   expect found.order == [0, 1, 2, 3, 4]
   expect ranges(report) == "0-0, 1-1, 2-2, 3-3, 0-4"
+  expect joints(report) == "4 trade at 0"
 }
 
 test "two halves hang on one thin link" {
@@ -69,6 +79,8 @@ test "two halves hang on one thin link" {
   report = found.report(2)
   expect found.order == [0, 1, 2, 3, 4, 5]
   expect ranges(report) == "0-2, 0-2, 1-2, 3-4, 3-5, 3-5"
+  expect joints(report) == "2 front at 1, 3 front at 2, 3 back at 2, 4 back at 1"
+  expect found.report(0).weak_joints == []
 }
 
 test "precedences interleave two pairs that share nothing" {
@@ -76,6 +88,7 @@ test "precedences interleave two pairs that share nothing" {
   report = found.report(0)
   expect found.order == [0, 2, 1, 3] and found.violation_count == 2
   expect ranges(report) == "0-0, 2-3, 1-1, 0-3"
+  expect joints(report) == "2 back at 0, 3 trade at 0"
 }
 
 test "nothing is firm if every pair is as alike as the rest" {
@@ -83,14 +96,36 @@ test "nothing is firm if every pair is as alike as the rest" {
   report = found.report(0)
   expect found.order == [0, 1, 2]
   expect ranges(report) == "0-2, 0-2, 0-2"
+  expect joints(report) == "1 back at 0, 1 trade at 0, 2 front at 0, 2 trade at 0"
+}
+
+test "a trade can find a better order than the search did" {
+  rows: List<List<Int>> = [
+    [0, 0, 2, 2, 1, 0],
+    [0, 0, 2, 1, 1, 2],
+    [2, 2, 0, 0, 0, 1],
+    [2, 1, 0, 0, 2, 1],
+    [1, 1, 0, 2, 0, 2],
+    [0, 2, 1, 1, 2, 0],
+  ]
+  similarities = Similarities.from_measure(6, (a, b) => F64(rows[a][b]))
+  found = seriate(similarities, samples.facts([(1, 3), (3, 4), (4, 5)]))
+  expect found.order == [1, 3, 4, 5, 0, 2]
+  expect found.report(0).weak_joints.has(WeakJoint { gap: 4, kind: :trade, cost: -2 })
+}
+
+test "two items can only be traded" {
+  expect joints(from_entries(2, []).report(0)) == "1 trade at 0"
 }
 
 test "a table may have one item" {
   report = from_entries(1, []).report(0)
   expect ranges(report) == "0-0"
+  expect report.weak_joints == []
 }
 
 test "a table may have no items" {
   report = from_entries(0, []).report(0)
   expect report.ranges == []
+  expect report.weak_joints == []
 }

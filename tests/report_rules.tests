@@ -29,3 +29,18 @@ test "the ranges are the model's" (size: SmallSize, seed: u32) {
   expect found.report(allowance).ranges.map(range => (Int(range.lowest), Int(range.highest)))
     == List.filled_by(size, item => model.range(rows, found.order, pairs, allowance, item))
 }
+
+test "the weak joints, and the orders that they give, are the model's" (
+  size: SmallSize,
+  seed: u32,
+) {
+  Sample { rows, pairs, found, allowance } = sample(size, seed)
+  moves = found.report(allowance).weak_joints.map(joint => model.Move {
+    gap: joint.gap,
+    kind: joint.kind.name,
+    cost: joint.cost,
+    order: joint.applied_to(found.order),
+  })
+
+  expect moves == model.weak_joints(rows, found.order, pairs, allowance)
+}
