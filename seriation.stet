@@ -8,6 +8,7 @@ must not panic
 import ./src/blocks
 import ./src/direction
 import ./src/exchanges
+import ./src/groups
 import ./src/joints
 import ./src/orders
 import ./src/precedences
@@ -62,6 +63,10 @@ pub data Report {
 
   // The affordable moves that hinge on one gap, by gap and then by kind.
   weak_joints: List<WeakJoint>,
+
+  // The items that are related, directly or through others, by a similarity above the table's
+  // lowest. Each group is listed by position, and the groups by their first positions.
+  groups: List<List<Item>>,
 }
 
 pub data NegativeAllowance { allowance: Int }
@@ -316,6 +321,7 @@ pub fn Seriation.report(self, allowance: Int) -> Report fails NegativeAllowance 
   Report {
     ranges: ranges.by_item(@similarities, @known, @order, allowance),
     weak_joints: joints.weak(@similarities, @known, @order, allowance),
+    groups: groups.of(@similarities, @order),
   }
 }
 

@@ -114,3 +114,20 @@ pub fn weak_joints(rows: Rows, order: [Int], pairs: Pairs, allowance: Int) -> Li
 
   found
 }
+
+// Grows a group from each item that has none yet, taking the items by position.
+pub fn groups(rows: Rows, order: [Int]) -> List<List<Int>> {
+  values = order.flat_map(a => order.filter(b => b != a).map(b => rows[a][b]))
+  var found = List<List<Int>>()
+  for first in order {
+    if found.any(group => group.has(first)) { continue }
+    var members: List<Int> = [first]
+    for _ in order {
+      members = order.filter(b => members.any(a => a == b or values.any(low => rows[a][b] > low)))
+    }
+
+    found.push(members)
+  }
+
+  found
+}

@@ -37,6 +37,7 @@ test "twins can each take the other's place" {
   expect found.order == [2, 3, 0, 1]
   expect ranges(report) == "1-2, 3-3, 0-0, 1-2"
   expect report.weak_joints == []
+  expect report.groups == [[2, 3, 0, 1]]
 }
 
 test "a line is firm until the allowance pays for a swap" {
@@ -71,6 +72,7 @@ test "an item that resembles none could go at either end" {
   expect found.order == [0, 1, 2, 3, 4]
   expect ranges(report) == "0-0, 1-1, 2-2, 3-3, 0-4"
   expect joints(report) == "4 trade at 0"
+  expect report.groups == [[0, 1, 2, 3], [4]]
 }
 
 test "two halves hang on one thin link" {
@@ -81,6 +83,7 @@ test "two halves hang on one thin link" {
   expect ranges(report) == "0-2, 0-2, 1-2, 3-4, 3-5, 3-5"
   expect joints(report) == "2 front at 1, 3 front at 2, 3 back at 2, 4 back at 1"
   expect found.report(0).weak_joints == []
+  expect report.groups == [[0, 1, 2, 3, 4, 5]]
 }
 
 test "precedences interleave two pairs that share nothing" {
@@ -89,6 +92,7 @@ test "precedences interleave two pairs that share nothing" {
   expect found.order == [0, 2, 1, 3] and found.violation_count == 2
   expect ranges(report) == "0-0, 2-3, 1-1, 0-3"
   expect joints(report) == "2 back at 0, 3 trade at 0"
+  expect report.groups == [[0, 1], [2, 3]]
 }
 
 test "nothing is firm if every pair is as alike as the rest" {
@@ -97,6 +101,7 @@ test "nothing is firm if every pair is as alike as the rest" {
   expect found.order == [0, 1, 2]
   expect ranges(report) == "0-2, 0-2, 0-2"
   expect joints(report) == "1 back at 0, 1 trade at 0, 2 front at 0, 2 trade at 0"
+  expect report.groups == [[0], [1], [2]]
 }
 
 test "a trade can find a better order than the search did" {
@@ -122,10 +127,12 @@ test "a table may have one item" {
   report = from_entries(1, []).report(0)
   expect ranges(report) == "0-0"
   expect report.weak_joints == []
+  expect report.groups == [[0]]
 }
 
 test "a table may have no items" {
   report = from_entries(0, []).report(0)
   expect report.ranges == []
   expect report.weak_joints == []
+  expect report.groups == []
 }

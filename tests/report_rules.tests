@@ -44,3 +44,20 @@ test "the weak joints, and the orders that they give, are the model's" (
 
   expect moves == model.weak_joints(rows, found.order, pairs, allowance)
 }
+
+test "the groups are the model's" (size: SmallSize, seed: u32) {
+  Sample { rows, found, allowance, .. } = sample(size, seed)
+  expect found.report(allowance).groups == model.groups(rows, found.order)
+}
+
+test "a few scattered links make the model's groups" (size: SmallSize, seed: u32) {
+  var rng = random.new(seed)
+  links = List.filled_by(size, _ => (rng.below(size), rng.below(size)))
+  rows = List.filled_by(size, a => {
+    List.filled_by(size, b => F64(links.count(link => link == (a, b) or link == (b, a))))
+  })
+
+  told = samples.shuffled(edit rng, size)
+  found = seriate(Similarities.from_rows(rows), samples.facts(samples.true_pairs(edit rng, told)))
+  expect found.report(0).groups == model.groups(rows, found.order)
+}
