@@ -5,6 +5,7 @@ pub module
 
 must not panic
 
+import ./src/blame
 import ./src/blocks
 import ./src/direction
 import ./src/exchanges
@@ -67,6 +68,9 @@ pub data Report {
   // The items that are related, directly or through others, by a similarity above the table's
   // lowest. Each group is listed by position, and the groups by their first positions.
   groups: List<List<Item>>,
+
+  // For each item, how many of the violations it's in.
+  blame: List<Int>,
 }
 
 pub data NegativeAllowance { allowance: Int }
@@ -322,6 +326,7 @@ pub fn Seriation.report(self, allowance: Int) -> Report fails NegativeAllowance 
     ranges: ranges.by_item(@similarities, @known, @order, allowance),
     weak_joints: joints.weak(@similarities, @known, @order, allowance),
     groups: groups.of(@similarities, @order),
+    blame: blame.by_item(@similarities, @order),
   }
 }
 

@@ -131,3 +131,7 @@ pub fn groups(rows: Rows, order: [Int]) -> List<List<Int>> {
 
   found
 }
+
+pub fn blame(rows: Rows, order: [Int], item: Int) -> Int {
+  violations(rows, order).count(((a, b, c)) => a == item or b == item or c == item)
+}

@@ -38,6 +38,7 @@ test "twins can each take the other's place" {
   expect ranges(report) == "1-2, 3-3, 0-0, 1-2"
   expect report.weak_joints == []
   expect report.groups == [[2, 3, 0, 1]]
+  expect report.blame == [0, 0, 0, 0]
 }
 
 test "a line is firm until the allowance pays for a swap" {
@@ -86,6 +87,14 @@ test "two halves hang on one thin link" {
   expect report.groups == [[0, 1, 2, 3, 4, 5]]
 }
 
+test "a stray value's two items get most of the blame" {
+  similarities =
+    Similarities.from_measure(6, (a, b) => if (a, b) == (1, 5) { 5.0 } else { F64(6 - (b - a)) })
+  found = seriate(similarities, samples.facts([(0, 5)]))
+  expect found.order == [0, 1, 2, 3, 4, 5] and found.violation_count == 3
+  expect found.report(each(0, Int.max_value())).blame == [0, 3, 1, 1, 1, 3]
+}
+
 test "precedences interleave two pairs that share nothing" {
   found = from_entries(4, [(0, 1, -1), (2, 3, -2)], [(0, 2), (2, 1)], -9)
   report = found.report(0)
@@ -93,6 +102,7 @@ test "precedences interleave two pairs that share nothing" {
   expect ranges(report) == "0-0, 2-3, 1-1, 0-3"
   expect joints(report) == "2 back at 0, 3 trade at 0"
   expect report.groups == [[0, 1], [2, 3]]
+  expect report.blame == [1, 2, 2, 1]
 }
 
 test "nothing is firm if every pair is as alike as the rest" {
@@ -128,6 +138,7 @@ test "a table may have one item" {
   expect ranges(report) == "0-0"
   expect report.weak_joints == []
   expect report.groups == [[0]]
+  expect report.blame == [0]
 }
 
 test "a table may have no items" {
@@ -135,4 +146,5 @@ test "a table may have no items" {
   expect report.ranges == []
   expect report.weak_joints == []
   expect report.groups == []
+  expect report.blame == []
 }

@@ -61,3 +61,9 @@ test "a few scattered links make the model's groups" (size: SmallSize, seed: u32
   found = seriate(Similarities.from_rows(rows), samples.facts(samples.true_pairs(edit rng, told)))
   expect found.report(0).groups == model.groups(rows, found.order)
 }
+
+test "the blame is the model's" (size: SmallSize, seed: u32) {
+  Sample { rows, found, allowance, .. } = sample(size, seed)
+  expect found.report(allowance).blame
+    == List.filled_by(size, item => model.blame(rows, found.order, item))
+}
