@@ -1,5 +1,5 @@
 // Times the search on large tables, and compares its count with that of the order behind each one.
-// Its argument is the number of items.
+// It also times a report on each result. Its argument is the number of items.
 
 import random
 import seriation { Precedence, Similarities, seriate }
@@ -31,12 +31,15 @@ fn time(shape: Shape, size: Size, fact_count: Size) {
   start = Clock.monotonic()
   found = seriate(similarities, facts)
   elapsed = Clock.monotonic() - start
+  report = found.report(found.violation_count / 20)
+  reporting = Clock.monotonic() - start - elapsed
 
   // A chain of facts leaves only the hidden order, and so gives its count.
   chain = List.filled_by(size - 1, at => Precedence { earlier: hidden[at], later: hidden[at + 1] })
   counts =
     "{found.violation_count} violations, against {seriate(similarities, chain).violation_count}"
   Console.print("{shape.name}, {fact_count} facts: {elapsed.ms()} ms, {counts}")
+  Console.print("  report: {reporting.ms()} ms, {report.weak_joints.size} weak joints")
 }
 
 fn main() -> u8 {

@@ -1,4 +1,4 @@
-// The search tries its starts on several threads. Its result mustn't depend on which finishes
+// The search and the report use several threads. Their results mustn't depend on which finishes
 // first, on how many cores there are, or on other calls that run at the same time.
 
 import cores
@@ -21,7 +21,7 @@ fn input(seed: Int) -> Input {
 fn answer(given: Input) -> Text {
   found = seriate(given.similarities, given.facts)
   "{found.order} {found.direction} {found.violation_count} {found.runs} {found.reversible}"
-    + " {found.exchanges}"
+    + " {found.exchanges} {found.report(2)}"
 }
 
 fn main() {
@@ -32,6 +32,12 @@ fn main() {
     if parallel.map(inputs, given => answer(given)) != first {
       panic("calls at the same time gave another result")
     }
+  }
+
+  found = seriate(inputs[0].similarities, inputs[0].facts)
+  reports = List.filled_by(100, allowance => found.report(allowance))
+  if parallel.filled_by(100, allowance => found.report(allowance)) != reports {
+    panic("reports on one result at the same time came out differently")
   }
 
   for limit in [2, 1] {

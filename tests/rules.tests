@@ -191,7 +191,7 @@ test "on any table, an ambiguous direction has a rival" (size: TinySize, seed: u
 
 fn summary(found: Seriation) -> Text {
   "{found.order} {found.direction} {found.violations()} {found.runs} {found.reversible}"
-    + " {found.exchanges}"
+    + " {found.exchanges} {found.report(3)}"
 }
 
 test "only comparisons and the set of facts decide the result" (size: SmallSize, seed: u32) {
