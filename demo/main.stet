@@ -21,7 +21,7 @@ fn shared_styles(a: Grave, b: Grave) -> Int {
 
 fn names(items: [Int]) -> Text { items.map(item => graves[item].name).join(", ") }
 
-fn report(found: Seriation) {
+fn show_order(found: Seriation) {
   Console.print("  order: {names(found.order)} (direction {found.direction.name})")
   for run in found.runs {
     Console.print("  could trade places: {names(found.order[run.start..run.end])}")
@@ -36,18 +36,37 @@ fn report(found: Seriation) {
   }
 }
 
+fn show_report(found: Seriation, allowance: Int) {
+  report = found.report(allowance)
+  Console.print("Putting up with {allowance} more violations:")
+  for at, item in found.order {
+    range = report.ranges[item]
+    place = "is at {at}, with the range {range.lowest} to {range.highest}"
+    Console.print("  {graves[item].name} {place} and blame {report.blame[item]}")
+  }
+
+  for joint in report.weak_joints {
+    other = names(joint.applied_to(found.order))
+    Console.print("  weak joint at gap {joint.gap} ({joint.kind.name}, cost {joint.cost}): {other}")
+  }
+
+  for group in report.groups { Console.print("  group: {names(group)}") }
+}
+
 fn main() {
   similarities =
     Similarities.from_measure(graves.size, (a, b) => F64(shared_styles(graves[a], graves[b])))
   Console.print("From the pottery alone:")
-  report(seriate(similarities))
+  show_order(seriate(similarities))
 
   found = seriate(similarities, [Precedence { earlier: 6, later: 5 }])
   Console.print("Knowing that Oak lies under Hazel:")
-  report(found)
+  show_order(found)
 
   Console.print("{found.violation_count} triples break the pattern:")
   for triple in found.violations() {
     Console.print("  {names([triple.first, triple.middle, triple.last])}")
   }
+
+  show_report(found, 2)
 }

@@ -1,6 +1,6 @@
 import system { FakeLog, FakeStdout }
 
-test "the graves come out in order, and the heirloom shows in the violations" {
+test "the graves come out in order, and the heirloom shows in the violations and the blame" {
   var stdout = FakeStdout.new()
   code = with Console = edit stdout, Log = FakeLog.new() { main() }
   expect code == 0
@@ -17,6 +17,17 @@ test "the graves come out in order, and the heirloom shows in the violations" {
       Fir, Ash, Cedar
       Fir, Elm, Cedar
       Fir, Hazel, Cedar
+    Putting up with 2 more violations:
+      Fir is at 0, with the range 0 to 1 and blame 5
+      Birch is at 1, with the range 0 to 1 and blame 1
+      Oak is at 2, with the range 2 to 2 and blame 1
+      Ash is at 3, with the range 3 to 4 and blame 1
+      Elm is at 4, with the range 3 to 4 and blame 1
+      Hazel is at 5, with the range 5 to 6 and blame 1
+      Cedar is at 6, with the range 5 to 6 and blame 5
+      weak joint at gap 2 (front, cost 2): Birch, Fir, Oak, Ash, Elm, Hazel, Cedar
+      weak joint at gap 5 (back, cost 1): Fir, Birch, Oak, Ash, Elm, Cedar, Hazel
+      group: Fir, Birch, Oak, Ash, Elm, Hazel, Cedar
 
     """
 }
