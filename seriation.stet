@@ -56,6 +56,8 @@ pub type Seriation {
 }
   claim orders.has_each_once(@order, @similarities.size())
   claim @violation_count == violations.total(@similarities, @order)
+  claim precedences.are_known_in_range(@known, @order.size)
+  claim precedences.none_broken(@known, @order)
 
 // How firm each part of an order is.
 pub data Report {
@@ -108,7 +110,11 @@ pub fn seriate(similarities: Similarities, facts: [Precedence] = []) -> Seriatio
     result.violation_count == violations.total(similarities, result.order.reversed())
   }
 
+  // The result keeps the table and the facts that it was made with.
   claim if succeeds { identical(result.similarities, similarities) }
+  claim if succeeds {
+    every fact: Precedence { result.known.has(fact) == facts.has(fact) }
+  }
 
   // No swap of neighbors lowers the count, unless a fact forbids it.
   claim if succeeds {
@@ -321,6 +327,16 @@ pub fn Seriation.violations_ending_at(self, position: Size) -> List<Violation> {
 // Says how firm the order is, to someone who'd put up with `allowance` more violations. Another
 // order is affordable if it obeys the facts, and adds no more than that to the count.
 pub fn Seriation.report(self, allowance: Int) -> Report fails NegativeAllowance {
+  claim terminates
+  claim fails == (allowance < 0)
+
+  // Each item can afford both ends of its range, and no position outside it.
+  claim if succeeds {
+    result.ranges.size == @order.size and every from, item in @order {
+      ranges.is_exact(@similarities, @known, @order, allowance, from, result.ranges[item])
+    }
+  }
+
   if allowance < 0 { fail NegativeAllowance { allowance } }
   Report {
     ranges: ranges.by_item(@similarities, @known, @order, allowance),

@@ -2,8 +2,9 @@
 
 part proofs/insertions
 
+import ./allowances { is_affordable }
 import ./orders { has_each_once }
-import ./precedences { Precedences, must_precede }
+import ./precedences { Precedences, must_precede, none_broken }
 import ./similarities { Item, Similarities }
 import ./swaps
 import ./violations { flip, middle_change, total, violates }
@@ -73,8 +74,37 @@ pub fn farthest(
 ) -> Size {
   require orders.is_order(order, similarities.size()), 0 <= from < order.size, allowance >= 0
 
+  claim result < order.size and if heading is :later { result >= from } else { result <= from }
+  claim if none_broken(known, order) {
+    is_affordable(similarities, known, order, allowance, moved(order, from, result))
+  }
+
+  claim if none_broken(known, order) {
+    every to in 0..order.size {
+      if is_affordable(similarities, known, order, allowance, moved(order, from, to)) {
+        if heading is :later { to <= result } else { to >= result }
+      }
+    }
+  }
+
   changes = walk(similarities, known, Lineup { order }, from, heading, order.size)
   steps = changes.find_last_where(change => change <= allowance) else panic("staying adds nothing")
+
+  // On its side of the item, the walk reaches just the positions that the precedences permit.
+  prove every to in 0..order.size {
+    if none_broken(known, order) and (to == from or (to > from) == (heading is :later)) {
+      none_broken(known, moved(order, from, to)) == ((to - from).abs() < changes.size)
+    }
+  } by {
+    moved_obeys(known, order, from, to)
+  }
+
+  prove every to in 0..order.size {
+    if (to > from) == (heading is :later) and (to - from).abs() < changes.size {
+      changes[(to - from).abs()] == effect(similarities, order, from, to)
+    }
+  }
+
   from + steps * heading.step
 }
 
@@ -115,6 +145,17 @@ fn walk(
     change == effect(similarities, lineup.order, from, heading.after(from, steps))
   }
 
+  // It passes no barrier, and only stops short at one or at the end of the order.
+  spec last = heading.after(from, result.size - 1)
+  spec next = heading.after(from, result.size)
+  claim every at in min(from, last)..max(from, last) + 1 {
+    not is_barrier(known, lineup.order, from, at)
+  }
+
+  claim if result.size <= reach and 0 <= next < similarities.size() {
+    is_barrier(known, lineup.order, from, next)
+  }
+
   order = lineup.order
   item = order[from]
   var sides = List.filled(order.size, Side(0))
@@ -134,7 +175,11 @@ fn walk(
     invariant has_each_once(current, order.size) and sides.size == order.size
     invariant every at, other in current { sides[other] == side_of(at, here, heading) }
     invariant change == effect(similarities, order, from, here)
-    invariant changes.size == distance
+    invariant changes.size == distance and changes[0] == 0
+    invariant every at in min(from, here)..max(from, here) + 1 {
+      not is_barrier(known, order, from, at)
+    }
+
     invariant every steps, added in changes {
       added == effect(similarities, order, from, heading.after(from, steps))
     }
@@ -185,6 +230,14 @@ simd fn passing_change(moving: [F64], passed: [F64], mutual: F64, sides: [Side])
   }
 
   change
+}
+
+// The order with the item at `from` taken out, and put back at `to`.
+pub spec fn moved(order: [Item], from: Int, to: Int) -> [Item] {
+  require 0 <= from < order.size, 0 <= to < order.size
+
+  rest = order.without(from)
+  rest[..to] + [order[from]] + rest[to..]
 }
 
 // The position that's this many steps on.

@@ -2,14 +2,6 @@
 
 part of insertions
 
-// The order with the item at `from` taken out, and put back at `to`.
-spec fn moved(order: [Item], from: Int, to: Int) -> [Item] {
-  require 0 <= from < order.size, 0 <= to < order.size
-
-  rest = order.without(from)
-  rest[..to] + [order[from]] + rest[to..]
-}
-
 spec fn effect(similarities: Similarities, order: [Item], from: Int, to: Int) -> Int {
   require 0 <= from < order.size, 0 <= to < order.size
 
@@ -49,6 +41,31 @@ proof fn moved_one_more(order: [Item], from: Int, at: Int, to: Int) {
 
   claim moved(order, from, to) == moved(order, from, at).swapped(at, to)
   claim moved(order, from, at)[at] == order[from] and moved(order, from, at)[to] == order[to]
+}
+
+// A precedence keeps the item at `from` from passing the one at `at`.
+spec fn is_barrier(known: Precedences, order: [Item], from: Int, at: Int) -> Bool {
+  require 0 <= from < order.size, 0 <= at < order.size
+
+  (at < from and must_precede(known, order[at], order[from]))
+    or (from < at and must_precede(known, order[from], order[at]))
+}
+
+// A move only breaks the precedences between its item and those that it passes.
+proof fn moved_obeys(known: Precedences, order: [Item], from: Int, to: Int) {
+  require 0 <= from < order.size, 0 <= to < order.size, none_broken(known, order)
+
+  claim none_broken(known, moved(order, from, to))
+    == every at in min(from, to)..max(from, to) + 1 { not is_barrier(known, order, from, at) }
+
+  other = moved(order, from, to)
+  prove other.size == order.size and other[to] == order[from]
+  prove every at in 0..min(from, to) { other[at] == order[at] }
+  prove every at in max(from, to) + 1..order.size { other[at] == order[at] }
+  prove every at in from..to { other[at] == order[at + 1] }
+  prove every at in to + 1..from + 1 { other[at] == order[at - 1] }
+  prove every at in from + 1..to + 1 { order[at] == other[at - 1] }
+  prove every at in to..from { order[at] == other[at + 1] }
 }
 
 proof fn weighed_terms(
