@@ -337,6 +337,25 @@ pub fn Seriation.report(self, allowance: Int) -> Report fails NegativeAllowance 
     }
   }
 
+  // The weak joints are just the affordable moves, each with its exact cost.
+  claim if succeeds {
+    every joint in result.weak_joints {
+      joints.is_exact(@similarities, @known, @order, allowance, joint)
+    }
+  }
+
+  claim if succeeds {
+    every gap in 1..@order.size {
+      every kind: JointKind {
+        if joints.is_weak(@similarities, @known, @order, allowance, gap, kind) {
+          joints.is_listed(result.weak_joints, gap, kind)
+        }
+      }
+    }
+  }
+
+  claim if succeeds { joints.are_in_sequence(result.weak_joints) }
+
   if allowance < 0 { fail NegativeAllowance { allowance } }
   Report {
     ranges: ranges.by_item(@similarities, @known, @order, allowance),

@@ -279,7 +279,7 @@ proof fn others_unaffected(similarities: Similarities, order: [Item], start: Int
   }
 }
 
-proof fn other_unaffected(
+pub proof fn other_unaffected(
   similarities: Similarities,
   order: [Item],
   start: Int,
@@ -310,7 +310,7 @@ proof fn other_unaffected(
   }
 }
 
-proof fn effect_is_bounded(similarities: Similarities, order: [Item], start: Int, end: Int) {
+pub proof fn effect_is_bounded(similarities: Similarities, order: [Item], start: Int, end: Int) {
   require 0 <= start <= end <= order.size <= max_items
 
   claim effect(similarities, order, start, end).abs() <= max_items * max_items * max_items
