@@ -356,6 +356,15 @@ pub fn Seriation.report(self, allowance: Int) -> Report fails NegativeAllowance 
 
   claim if succeeds { joints.are_in_sequence(result.weak_joints) }
 
+  // Every item is in exactly one group, which has just the items that are linked to it.
+  claim if succeeds {
+    every item in @order { groups.is_in_one(result.groups, item) }
+  }
+
+  claim if succeeds {
+    every group in result.groups { groups.is_group(@similarities, group) }
+  }
+
   if allowance < 0 { fail NegativeAllowance { allowance } }
   Report {
     ranges: ranges.by_item(@similarities, @known, @order, allowance),
