@@ -365,6 +365,12 @@ pub fn Seriation.report(self, allowance: Int) -> Report fails NegativeAllowance 
     every group in result.groups { groups.is_group(@similarities, group) }
   }
 
+  // Each item's blame is exact.
+  claim if succeeds {
+    result.blame.size == @order.size
+      and every at, item in @order { result.blame[item] == blame.share(@similarities, @order, at) }
+  }
+
   if allowance < 0 { fail NegativeAllowance { allowance } }
   Report {
     ranges: ranges.by_item(@similarities, @known, @order, allowance),
