@@ -16,6 +16,8 @@ pub fn by_item(similarities: Similarities, order: [Item]) -> List<Int> {
   claim every at, item in order { result[item] == share(similarities, order, at) }
 
   position = orders.positions(order)
+
+  // This is what each pass requires.
   prove every item in 0..order.size { position[item] < order.size }
   parallel.map(position, at => of_position(similarities, order, at))
 }

@@ -3,7 +3,7 @@
 part proofs/groups
 
 import ./orders
-import ./similarities as tables { Item, Similarities }
+import ./similarities { Item, Similarities }
 
 // Each group's items are listed by position, and the groups by their first positions.
 // allow(slow-guard): the work outweighs the check.
@@ -35,9 +35,6 @@ fn labels(similarities: Similarities) -> List<Item> {
   floor = lowest(similarities)
   var label = orders.as_given(similarities.size())
   for b in 0..similarities.size() {
-    invariant label.size == similarities.size() and are_linked_to(similarities, label)
-    invariant every done in 0..b { is_joined(similarities, label, done, done) }
-
     for a in 0..b {
       invariant label.size == similarities.size() and are_linked_to(similarities, label)
       invariant every done in 0..b { is_joined(similarities, label, done, done) }

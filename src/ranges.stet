@@ -28,6 +28,8 @@ pub fn by_item(
   }
 
   position = orders.positions(order)
+
+  // This is what each pass requires.
   prove every item in 0..order.size { position[item] < order.size }
   parallel.map(position, from => of_position(similarities, known, order, allowance, from))
 }

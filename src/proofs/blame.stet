@@ -17,8 +17,6 @@ proof fn one_more_behind(
       + between.count(middle => violates(similarities, item, middle, last))
 
   ending_with_item(similarities, ahead, item, between, last)
-  prove ahead + [item] + (between + [last]) == (ahead + [item] + between) + [last]
-  prove ahead + (between + [last]) == (ahead + between) + [last]
 }
 
 proof fn ending_with_item(

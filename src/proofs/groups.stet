@@ -22,8 +22,6 @@ spec fn is_joined(similarities: Similarities, label: [Item], b: Item, end: Int) 
 
 proof fn related_both_ways(similarities: Similarities, a: Item, b: Item) {
   claim is_related(similarities, a, b) == is_related(similarities, b, a)
-
-  tables.is_symmetric(similarities, a, b)
 }
 
 proof fn labeled_is_group(
@@ -40,7 +38,6 @@ proof fn labeled_is_group(
 
   claim is_group(similarities, group)
 
-  prove every item in 0..label.size { group.has(item) == (label[item] == key) }
   prove every a in 0..label.size {
     every b in 0..label.size {
       if is_related(similarities, a, b) { label[a] == label[b] }

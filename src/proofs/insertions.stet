@@ -58,14 +58,10 @@ proof fn moved_obeys(known: Precedences, order: [Item], from: Int, to: Int) {
   claim none_broken(known, moved(order, from, to))
     == every at in min(from, to)..max(from, to) + 1 { not is_barrier(known, order, from, at) }
 
+  // Each item that's passed shifts by one place.
   other = moved(order, from, to)
-  prove other.size == order.size and other[to] == order[from]
-  prove every at in 0..min(from, to) { other[at] == order[at] }
-  prove every at in max(from, to) + 1..order.size { other[at] == order[at] }
   prove every at in from..to { other[at] == order[at + 1] }
   prove every at in to + 1..from + 1 { other[at] == order[at - 1] }
-  prove every at in from + 1..to + 1 { order[at] == other[at - 1] }
-  prove every at in to..from { order[at] == other[at + 1] }
 }
 
 proof fn weighed_terms(
