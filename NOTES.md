@@ -1,7 +1,7 @@
 # Notes
 
 ## Open questions about the spec
-None.
+- **Should a weak joint count as a rival?** A trade that costs nothing can turn most of the pairs round while the direction is `:known`. That happened for 5 of 178,000 small random tables with a known direction. We leave the direction as it is, since ordering has to give the same answers, and take rule 8 to be about the result's own `reversible` and `exchanges`. The alternative is for `seriate` to try the trades too, which would change a few directions and orders.
 
 ## Rules that must always hold
 1. Every item is in my order exactly once.

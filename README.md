@@ -41,6 +41,63 @@ The precedences are optional. `seriate` fails with a `Cycle`, which lists its `i
 
 A stretch is a `start` and an `end`, and its items are `order[start..end]`. If there are no violations, an item that's in no run, reversible stretch or exchange can't be anywhere else, except by reversing the whole order. With violations, there may be other orders that fit as well: among random tables of 5 to 7 items whose results report nothing, 5 to 13% have one. A precedence between two neighbors splits a run, though items on either side of the split may still be able to pass each other.
 
+## How firm the order is
+Runs, reversals and exchanges only show exact ties, and a noisy table has few. `found.report(allowance)` shows the near misses too. The allowance is the number of extra violations that you'd put up with. Another order is *affordable* if it obeys the precedences that the result was made with, and its *cost*, which is its count minus the result's, is no more than the allowance. You can ask one result for many reports. A negative allowance fails with `NegativeAllowance`.
+
+In this table, items 0 to 2 and items 3 to 5 are only held together by one thin link, between 2 and 3, and item 6 shares nothing.
+
+```stet
+import local/seriation { Precedence, Similarities, seriate }
+
+fn main() {
+  similarities = Similarities.from_rows([
+    [9.0, 3.0, 2.0, 0.0, 0.0, 0.0, 0.0],
+    [3.0, 9.0, 3.0, 0.0, 0.0, 0.0, 0.0],
+    [2.0, 3.0, 9.0, 1.0, 0.0, 0.0, 0.0],
+    [0.0, 0.0, 1.0, 9.0, 3.0, 2.0, 0.0],
+    [0.0, 0.0, 0.0, 3.0, 9.0, 3.0, 0.0],
+    [0.0, 0.0, 0.0, 2.0, 3.0, 9.0, 0.0],
+    [0.0, 0.0, 0.0, 0.0, 0.0, 0.0, 9.0],
+  ])
+
+  found = seriate(similarities, [Precedence { earlier: 3, later: 5 }])
+  report = found.report(2)
+  Console.print("order {found.order}, groups {report.groups}, blame {report.blame}")
+  for item in [2, 6] {
+    Console.print("item {item}: {report.ranges[item].lowest} to {report.ranges[item].highest}")
+  }
+
+  for joint in report.weak_joints {
+    other = joint.applied_to(found.order)
+    Console.print("gap {joint.gap}, {joint.kind.name}, cost {joint.cost}: {other}")
+  }
+}
+```
+```text
+order [0, 1, 2, 3, 4, 5, 6], groups [[0, 1, 2, 3, 4, 5], [6]], blame [0, 0, 0, 0, 0, 0, 0]
+item 2: 1 to 2
+item 6: 0 to 6
+gap 2, front, cost 1: [1, 0, 2, 3, 4, 5, 6]
+gap 3, front, cost 2: [2, 1, 0, 3, 4, 5, 6]
+gap 5, back, cost 2: [0, 1, 2, 3, 4, 6, 5]
+gap 6, trade, cost 0: [6, 0, 1, 2, 3, 4, 5]
+```
+
+| The report's | Is |
+|-|-|
+| `ranges` | For each item, the `lowest` and `highest` position, from 0, that it can have in an affordable order where only it has moved. Its own position always counts. Those between the two needn't be affordable. |
+| `weak_joints` | The affordable moves at each gap, where gap g lies between positions g − 1 and g. Each has a `gap`, a `kind` and a `cost`, and `applied_to(order)` gives its order. `:front` turns round all that's before the gap, `:back` all that's after it, and `:trade` swaps the two sides without turning them. Turning one item is no move. They're listed by gap, and then in that sequence. |
+| `groups` | The items that are related, directly or through others. Two are related if their similarity is above the lowest in the table, leaving out the diagonal. Each group is listed by position, and the groups by their first positions. Precedences may interleave groups, but don't join them. |
+| `blame` | For each item, how many of the violating triples it's in. Look again at the items with the most. |
+
+Groups and blame don't depend on the allowance.
+
+**A range isn't a confidence interval.** It only moves one item, so it must be read with the joints and groups. Above, item 2's range starts at position 1, but turning the front at gap 3 takes it to position 0 within the same allowance.
+
+A twentieth of `violation_count` is a fair first allowance. On drawn cemeteries that were well linked and had no heirlooms, those ranges held the true position for over nine graves in ten.
+
+The search doesn't try every trade, so once in a while a weak joint has a negative cost, and gives a better order. As rarely, one gives a rival that the search missed, though the direction is `:known`.
+
 demo/main.stet is a fuller example. Build it with `stet build demo/main.stet -o tmp/demo`, and run `tmp/demo`.
 
 ## How it searches
@@ -48,7 +105,7 @@ Repeated nearest-first sweeps give starting orders. Local moves then shift singl
 
 The search for a rival is complete if the order has no violations, unless more than 12 items or groups are free to go in any order and have precedences among them. In that case, or if there are violations, it can miss one, and `:known` only says that none was found. It misses about 1% of the rivals on small tables with violations, and missed 6 to 10% among 13 to 16 tied items with many precedences. A margin of one violation is enough for `:known`.
 
-Time grows at least as the cube of the number of items, and memory as its square. On four cores, 1,000 items take 1 to 5 seconds if the table is clean, 6 to 15 if it's noisy, and 30 to 70 if it's pure noise, in about 70 MB. A sparse table with a stray value can take as long as pure noise, or longer. bench/main.stet measures the times.
+Time grows at least as the cube of the number of items, and memory as its square. On four cores, 1,000 items take 1 to 5 seconds if the table is clean, 6 to 15 if it's noisy, and 30 to 70 if it's pure noise, in about 70 MB. A sparse table with a stray value can take as long as pure noise, or longer. A report takes about as long on any table of a given size: for 1,000 items, a fifth as long as ordering a noisy one. bench/main.stet measures the times.
 
 ## What's proved, and what's tested
 Proved of the table:
@@ -67,9 +124,17 @@ Proved of `seriate`, for every table and every list of precedences:
 - Each exchange, applied to the order, gives one that holds every item once, obeys every precedence and has the same count.
 - The direction is `:unknown` exactly when there are no precedences. It's only `:ambiguous` if a rival exists.
 
+Proved of `report`, for every result and every allowance:
+- It ends, doesn't panic, and fails just when the allowance is negative.
+- It goes by the table and the precedences that you gave `seriate`.
+- Each item's range holds its position. Both ends are affordable, and no position outside it is.
+- The weak joints are just the affordable moves, each listed once with its exact cost, by gap and then by kind. `applied_to` gives the order that was costed.
+- Every item is in exactly one group, once. No item is related to one outside its group, and no group could be split without parting two related items.
+- Each item's blame is the number of violations that would go if it were left out of the order, which are those that it's in.
+
 Checked at run time, with a panic if your call is wrong:
 - The items that you give `between` and `row` are in the table, and the position that you give `violations_ending_at` is in the order.
-- An exchange fits in the order that you apply it to.
+- An exchange or a weak joint fits in the order that you apply it to.
 - A table has at most 1,000,000 items.
 
 Nothing else in the package can panic. `stet add` still mentions a few loops that may not end, since it doesn't run the proofs that they do. The proofs take Stet's own library on trust, including that a parallel loop gives a plain loop's result.
@@ -80,7 +145,8 @@ Only tested:
 - `:known` means that no rival exists, for an order with no violations. That's compared with every other order, for up to 6 items. For an order with violations, it's compared for every table of 4 items with no ties and one precedence, and beyond that there are only fixed examples.
 - The direction isn't `:known` if a listed reversal or exchange gives a rival.
 - An exchange's parts make up its stretch, and `applied_to` puts them in the opposite sequence. No stretch or exchange is listed twice.
-- The same input gives the same result, on any number of cores and with other calls running.
-- Only comparisons between the values matter. The diagonal doesn't, and nor does the order in which the precedences are listed.
-- A project that adds the package can run the example above, and has nothing of the package's to prove again. That's slow/importer.sh, which the gate doesn't run.
+- A group's items are listed by position, and the groups by their first positions.
+- The same input gives the same result and the same report, on any number of cores and with other calls running.
+- Only comparisons between the values matter, to a result or a report. The diagonal doesn't, and nor does the order in which the precedences are listed.
+- A project that adds the package can run the examples above, and has nothing of the package's to prove again. That's slow/importer.sh, which the gate doesn't run.
 - On fixed examples: how well noisy tables are ordered, and that `from_measure` asks about each pair once.

@@ -14,9 +14,15 @@ rm -f src/*.tests
 stet add "$package" local/seriation > added.txt 2>&1
 if grep -E 'panic|unproved guard' added.txt; then exit 1; fi
 
-# The program is the README's example, and has to print what the README says.
-block() { awk -v start="\`\`\`$1" '/^```/ { inside = $0 == start; next } inside' "$package/README.md"; }
-block stet > src/main.stet
-stet prove
-stet run src/main.stet > printed.txt
-block text | diff - printed.txt
+# Each of the README's examples is the program in turn, and has to print what the README says.
+block() {
+  awk -v start="\`\`\`$1" -v wanted="$2" \
+    '/^```/ { inside = $0 == start && ++seen == wanted; next } inside' "$package/README.md"
+}
+
+for example in 1 2; do
+  block stet $example > src/main.stet
+  stet prove
+  stet run src/main.stet > printed.txt
+  block text $example | diff - printed.txt
+done
