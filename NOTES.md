@@ -1,7 +1,7 @@
 # Notes
 
 ## Open questions about the spec
-- **Should a weak joint count as a rival?** A trade that costs nothing can turn most of the pairs round while the direction is `:known`. That happened for 5 of 178,000 small random tables with a known direction. We leave the direction as it is, since ordering has to give the same answers, and take rule 8 to be about the result's own `reversible` and `exchanges`. The alternative is for `seriate` to try the trades too, which would change a few directions and orders.
+None.
 
 ## Rules that must always hold
 1. Every item is in my order exactly once.
@@ -17,13 +17,16 @@
 11. An item's range is exact: both ends are affordable, and no position outside it is. An order is affordable if it obeys every precedence that my result was made with, and its count exceeds my result's by no more than my allowance.
 12. The weak joints are just the affordable moves, each with its exact cost.
 13. Every item is in exactly one group, and each item's blame is exact.
+14. In every run that I'm shown, the item numbers rise from its first position to its last.
 
 ## Other rules
 - A triple is one violation if its outer pair is more alike than either inner pair, even if it beats both. Ties are no violation.
 - If the precedences form a cycle, there's no order. The call fails and names one cycle.
 - A run promises that any one swap of two neighbors in it is permitted and keeps the count, and says nothing of other shuffles. A precedence between two neighbors splits a run.
+- Only runs go by item number. A reversible stretch or an exchange needn't. The rest of the result, and any report on it, describes the order as it's returned.
 - With violations, a result reports the free swaps and reversals, and the exchanges that were found. It needn't report every order that fits as well.
 - With precedences, the direction is `:ambiguous` if a rival is found: an order that obeys them, has no more violations, and has more than half of the pairs the other way round. Otherwise it's `:known`, even by a margin of one violation.
+- A weak joint isn't counted as a rival, and asking for a report never changes the direction.
 - With violations, the order is a local optimum, and needn't be the best.
 - The same table and precedences always give the same result, and with the same allowance, the same report.
 - The order in which the precedences are listed doesn't matter, except to which unknown item is reported.
