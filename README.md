@@ -21,8 +21,8 @@ fn main() {
 }
 ```
 ```text
-[2, 3, 0, 1], with 0 violations
-[3, 0] could trade places
+[2, 0, 3, 1], with 0 violations
+[0, 3] could trade places
 ```
 
 The table has to be square and symmetric, with no NaN, or it's refused with a `TableError`. Larger means more alike, so negate distances. Only comparisons matter, and the diagonal is ignored. `Similarities.from_measure(size, (a, b) => …)` builds a table by asking about each pair once.
@@ -35,9 +35,11 @@ The precedences are optional. `seriate` fails with a `Cycle`, which lists its `i
 | `direction` | `:unknown` without a precedence, since the reverse fits as well. With any, it's `:known`, or `:ambiguous` if a rival was found: an order that obeys them, fits as well, and has more than half of the pairs the other way round. |
 | `violation_count` | How many triples have an outer pair that's more alike than one of their inner pairs. |
 | `violations()` | Those triples, as `first`, `middle` and `last`. A large, noisy table has many millions, so `violations_ending_at(position)` gives them in parts. |
-| `runs` | The stretches in which any two neighbors could trade places, without changing the count or breaking a precedence. That's true of one trade at a time. |
+| `runs` | The stretches in which any two neighbors could trade places, without changing the count or breaking a precedence. That's true of one trade at a time. Each run's items rise by number. |
 | `reversible` | The other stretches that could be turned round on those terms, apart from the whole order. |
 | `exchanges` | Groups that could trade places on those terms, where a precedence inside one rules out a reversal. Each has a `stretch`, whose `parts` could go in the opposite sequence, and `applied_to(order)` gives that order. |
+
+Ties go by catalog number: in every run, the item numbers rise from its first position to its last, whichever way round the order lies. **The sequence within a run is no evidence of which came first.** Above, the table says nothing about whether 0 or 3 is earlier. A reversible stretch or an exchange needn't go by number. The rest of the result, and any report on it, describes the order as it's returned.
 
 A stretch is a `start` and an `end`, and its items are `order[start..end]`. If there are no violations, an item that's in no run, reversible stretch or exchange can't be anywhere else, except by reversing the whole order. With violations, there may be other orders that fit as well: among random tables of 5 to 7 items whose results report nothing, 5 to 13% have one. A precedence between two neighbors splits a run, though items on either side of the split may still be able to pass each other.
 

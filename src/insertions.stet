@@ -61,6 +61,30 @@ pub fn improve(
   change
 }
 
+// Moves one item earlier, for as long as each swap is permitted, and either lowers the count or
+// keeps it and passes a higher item.
+// allow(slow-guard): the work outweighs the check.
+pub fn advance(similarities: Similarities, known: Precedences, edit order: List<Item>, from: Int) {
+  require orders.is_order(order, similarities.size()), 0 < from < order.size
+
+  item = order[from]
+  var sides = sides_from(Lineup { order }, from, :earlier)
+  for at in reverse 0..from {
+    passed = order[at]
+    if must_precede(known, passed, item) { return }
+    sides[passed] = 0
+    change = passing_change(
+      similarities.row(item),
+      similarities.row(passed),
+      similarities.between(item, passed),
+      sides,
+    )
+    if change > 0 or (change == 0 and passed < item) { return }
+    sides[passed] = 1
+    order.swap(at, at + 1)
+  }
+}
+
 // The farthest position that one item can move to, without breaking a precedence or adding more
 // than the allowance to the count. The positions on the way may add more.
 // allow(slow-guard): the work outweighs the check.
@@ -158,14 +182,7 @@ fn walk(
 
   order = lineup.order
   item = order[from]
-  var sides = List.filled(order.size, Side(0))
-  for at, other in order {
-    invariant sides.size == order.size
-    invariant every done in 0..at { sides[order[done]] == side_of(done, from, heading) }
-
-    sides[other] = (from - at).sign() * heading.step
-  }
-
+  var sides = sides_from(lineup, from, heading)
   var changes: List<Int> = [0], change = 0
   spec var current = order[..], here = from
   prove current == moved(order, from, here)
@@ -210,6 +227,25 @@ fn walk(
   }
 
   changes
+}
+
+// Where each item is, as seen from the one that's about to move.
+fn sides_from(lineup: Lineup, from: Int, heading: Heading) -> List<Side> {
+  require 0 <= from < lineup.order.size
+
+  claim result.size == lineup.order.size
+  claim every at, other in lineup.order { result[other] == side_of(at, from, heading) }
+
+  order = lineup.order
+  var sides = List.filled(order.size, Side(0))
+  for at, other in order {
+    invariant sides.size == order.size
+    invariant every done in 0..at { sides[order[done]] == side_of(done, from, heading) }
+
+    sides[other] = (from - at).sign() * heading.step
+  }
+
+  sides
 }
 
 // What it adds to the count when one item passes another, given their rows of the table and their

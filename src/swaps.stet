@@ -2,12 +2,15 @@
 
 part proofs/swaps
 
+import ./insertions
 import ./orders { Stretch, has_each_once }
 import ./precedences { Precedences, must_precede, none_broken }
 import ./similarities { Item, Similarities }
 import ./violations { count_firsts, total, total_ending_in, violates }
 
-// Makes permitted swaps for as long as one lowers the count.
+// Makes permitted swaps for as long as one lowers the count, or keeps it and puts the lower item
+// first. Sorting each run wouldn't do, since a run only promises one swap at a time: the next may
+// break a precedence or change the count, and a swap can join two runs or split one.
 // allow(slow-guard): the work outweighs the check.
 pub fn settle(similarities: Similarities, known: Precedences, edit order: List<Item>) {
   require orders.is_order(order, similarities.size())
@@ -17,29 +20,11 @@ pub fn settle(similarities: Similarities, known: Precedences, edit order: List<I
   claim is_settled(similarities, known, order)
   claim terminates
 
-  while first_improvement(similarities, known, order) is some(at) {
-    decreases total(similarities, order)
-
-    order.swap(at, at + 1)
+  loop {
+    before = copy order
+    for from in 1..order.size { insertions.advance(similarities, known, edit order, from) }
+    if order == before { return }
   }
-}
-
-// allow(slow-guard): the work outweighs the check.
-fn first_improvement(similarities: Similarities, known: Precedences, order: [Item]) -> Int? {
-  require similarities.has_items(order)
-
-  claim if result is none { is_settled(similarities, known, order) }
-  claim if result is some(at) {
-    0 <= at < order.size - 1
-      and is_permitted(known, order, at)
-      and effect(similarities, order, at) < 0
-  }
-
-  for at in 0..order.size - 1 {
-    if is_permitted(known, order, at) and change(similarities, order, at) < 0 { return at }
-  }
-
-  none
 }
 
 // The longest stretches in which every swap is permitted and leaves the count as it is.

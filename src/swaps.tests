@@ -20,6 +20,28 @@ test "settling leaves no permitted swap that helps" (size: samples.SmallSize, se
   settle(Similarities.from_rows(rows), Set.of(samples.facts(pairs)), edit order)
   expect model.has_each_once(order, size) and model.obeys(order, pairs)
   expect not model.has_better_swap(rows, order, pairs)
+  expect not model.has_falling_tie(rows, order, pairs)
+}
+
+test "settling only changes an order that needs it" (size: samples.TinySize, seed: u32) {
+  var rng = random.new(seed)
+  rows = samples.arbitrary_rows(edit rng, size)
+  (similarities, hidden) = (Similarities.from_rows(rows), samples.shuffled(edit rng, size))
+  pairs = samples.true_pairs(edit rng, hidden)
+
+  for given in model.every_order(size).filter(order => model.obeys(order, pairs)) {
+    var order = copy given
+    settle(similarities, Set.of(samples.facts(pairs)), edit order)
+    expect model.count(rows, order) <= model.count(rows, given)
+    expect (order != given)
+      == (model.has_better_swap(rows, given, pairs) or model.has_falling_tie(rows, given, pairs))
+  }
+}
+
+test "a run isn't sorted past a precedence between two items that weren't neighbors" {
+  var order: List<Item> = [2, 1, 0]
+  settle(Similarities.from_measure(3, (_, _) => 1.0), Set.of(samples.facts([(2, 0)])), edit order)
+  expect order == [1, 2, 0]
 }
 
 test "another order is as good just when the model says so" (size: samples.TinySize, seed: u32) {

@@ -53,6 +53,13 @@ pub fn is_free(rows: Rows, order: [Int], pairs: Pairs, start: Int, end: Int) -> 
   obeys(other, pairs) and count(rows, other) == count(rows, order)
 }
 
+// Whether two neighbors that could trade places have the higher number first.
+pub fn has_falling_tie(rows: Rows, order: [Int], pairs: Pairs) -> Bool {
+  any at in 0..order.size - 1 {
+    order[at] > order[at + 1] and is_free(rows, order, pairs, at, at + 2)
+  }
+}
+
 pub fn every_order(size: Size) -> List<List<Int>> {
   if size == 0 { return [[]] }
   every_order(size - 1).flat_map(order => {

@@ -34,10 +34,10 @@ test "twins can each take the other's place" {
   found =
     from_entries(4, [(0, 1, 5), (0, 2, 4), (0, 3, 8), (1, 2, 1), (1, 3, 5), (2, 3, 4)], [(2, 1)])
   report = found.report(0)
-  expect found.order == [2, 3, 0, 1]
+  expect found.order == [2, 0, 3, 1]
   expect ranges(report) == "1-2, 3-3, 0-0, 1-2"
   expect report.weak_joints == []
-  expect report.groups == [[2, 3, 0, 1]]
+  expect report.groups == [[2, 0, 3, 1]]
   expect report.blame == [0, 0, 0, 0]
 }
 
