@@ -103,7 +103,7 @@ The search doesn't try every trade, so once in a while a weak joint has a negati
 demo/main.stet is a fuller example. Build it with `stet build demo/main.stet -o tmp/demo`, and run `tmp/demo`.
 
 ## How it searches
-Repeated nearest-first sweeps give starting orders. Local moves then shift single items and reverse stretches for as long as that lowers the count. The precedences first decide what the table leaves open, and then override it where they must. If that leaves violations, both directions are tried. On a noisy table the result is a local optimum, and a better order may exist. If each item only resembles a few neighbors, one stray value can be enough to fold part of the order. That gave a worse order than the true one in 8 to 29% of trials with 100 items.
+Repeated nearest-first sweeps give starting orders. Local moves then shift single items and reverse stretches for as long as that lowers the count. The precedences first decide what the table leaves open, and then override it where they must. If that leaves violations, both directions are tried. Last, neighbors that could trade places are put in number order, one trade at a time. With violations, that can change which items share a run, or open the way for another move, and then the search goes on. On a noisy table the result is a local optimum, and a better order may exist. If each item only resembles a few neighbors, one stray value can be enough to fold part of the order. That gave a worse order than the true one in 8 to 29% of trials with 100 items.
 
 The search for a rival is complete if the order has no violations, unless more than 12 items or groups are free to go in any order and have precedences among them. In that case, or if there are violations, it can miss one, and `:known` only says that none was found. It misses about 1% of the rivals on small tables with violations, and missed 6 to 10% among 13 to 16 tied items with many precedences. A margin of one violation is enough for `:known`.
 

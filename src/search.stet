@@ -8,6 +8,7 @@ import ./orders { has_each_once }
 import ./precedences { Cycle, Precedences }
 import ./reversals
 import ./similarities { Item, Similarities }
+import ./swaps
 import ./sweeps
 import ./violations
 
@@ -29,7 +30,34 @@ pub fn propose(similarities: Similarities, known: Precedences) -> Proposal fails
 
   // The table goes first, since a rough order that's tied down by precedences tends to get stuck.
   unguided = lower_end_first(best_for_table(similarities))
-  if known.is_empty() { Proposal { best: unguided } } else { guided(similarities, known, unguided) }
+  var proposal = if known.is_empty() {
+    Proposal { best: unguided }
+  } else {
+    guided(similarities, known, unguided)
+  }
+
+  number_runs(similarities, known, edit proposal.best)
+  proposal
+}
+
+// Puts the items of each run in number order. With violations, that can open the way for a local
+// move, so the search goes on from there.
+// allow(slow-guard): the work outweighs the check.
+fn number_runs(similarities: Similarities, known: Precedences, edit order: List<Item>) {
+  require orders.is_order(order, similarities.size())
+
+  claim has_each_once(order, similarities.size())
+  claim terminates
+
+  before = copy order
+  swaps.settle(similarities, known, edit order)
+  if order == before { return }
+  while improve(similarities, known, edit order) {
+    invariant has_each_once(order, similarities.size())
+    decreases violations.total(similarities, order)
+
+    swaps.settle(similarities, known, edit order)
+  }
 }
 
 fn best_for_table(similarities: Similarities) -> List<Item> {
@@ -111,7 +139,7 @@ fn each_improved(
   parallel.map(starts, start => improved(similarities, known, start))
 }
 
-// Makes permitted local moves until none lowers the count, trying the cheaper kinds first.
+// Makes permitted local moves until none lowers the count.
 // allow(slow-guard): the work outweighs the check.
 fn improved(similarities: Similarities, known: Precedences, take order: List<Item>) -> List<Item> {
   require orders.is_order(order, similarities.size())
@@ -120,17 +148,29 @@ fn improved(similarities: Similarities, known: Precedences, take order: List<Ite
   claim violations.total(similarities, result) <= violations.total(similarities, old order)
   claim terminates
 
-  while not sweeps.is_perfect(similarities, order) {
+  while improve(similarities, known, edit order) {
     // The moves only rearrange the items, and each pass but the last lowers the count.
     invariant has_each_once(order, similarities.size())
     decreases violations.total(similarities, order)
-
-    if insertions.improve(similarities, known, edit order, short_reach) < 0 { continue }
-    if insertions.improve(similarities, known, edit order, order.size) < 0 { continue }
-    if reversals.improve(similarities, known, edit order) == 0 { break }
   }
 
   order
+}
+
+// Makes a pass of the cheapest kind of move that lowers the count. Returns false if there's none.
+// allow(slow-guard): the work outweighs the check.
+fn improve(similarities: Similarities, known: Precedences, edit order: List<Item>) -> Bool {
+  require orders.is_order(order, similarities.size())
+
+  claim has_each_once(order, similarities.size())
+  claim violations.total(similarities, order) <= violations.total(similarities, old order)
+  claim result
+    == (violations.total(similarities, order) < violations.total(similarities, old order))
+
+  if sweeps.is_perfect(similarities, order) { return false }
+  insertions.improve(similarities, known, edit order, short_reach) < 0
+    or insertions.improve(similarities, known, edit order, order.size) < 0
+    or reversals.improve(similarities, known, edit order) < 0
 }
 
 // Each of its orders has this many items, once each.

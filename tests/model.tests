@@ -47,6 +47,20 @@ pub fn has_better_swap(rows: Rows, order: [Int], pairs: Pairs) -> Bool {
   }
 }
 
+// Whether shifting one item, or turning one stretch round, is permitted and lowers the count.
+pub fn has_better_move(rows: Rows, order: [Int], pairs: Pairs) -> Bool {
+  least = count(rows, order)
+  any from in 0..order.size {
+    any to in 0..order.size {
+      rest = order[..from] + order[from + 1..]
+      [
+        rest[..to] + [order[from]] + rest[to..],
+        turned(order, min(from, to), max(from, to) + 1),
+      ].any(other => obeys(other, pairs) and count(rows, other) < least)
+    }
+  }
+}
+
 // Whether turning this stretch round is permitted, and leaves the count as it is.
 pub fn is_free(rows: Rows, order: [Int], pairs: Pairs, start: Int, end: Int) -> Bool {
   other = turned(order, start, end)

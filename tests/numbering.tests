@@ -2,7 +2,7 @@
 
 import random
 import seriation { Seriation, Similarities, seriate }
-import ./model { Pairs }
+import ./model { Pairs, Rows }
 import ./samples { MediumSize }
 
 fn runs(found: Seriation) -> List<List<Int>> {
@@ -71,6 +71,30 @@ test "items that are all alike make one run, if there are two or more" {
   found = dated([0, 0, 0, 0], 7)
   expect found.order == [0, 1, 2, 3] and runs(found) == [[0, 1, 2, 3]]
   expect dated([0], 7).runs == [] and dated([], 7).runs == []
+}
+
+fn as_rows(values: [List<Int>]) -> Rows { values.map(row => row.map(value => F64(value))) }
+
+test "the search goes on if numbering a run opens the way for a shift or a reversal" {
+  shift: List<List<Int>> = [
+    [0, 1, 2, 3, 2],
+    [1, 0, 3, 2, 0],
+    [2, 3, 0, 2, 2],
+    [3, 2, 2, 0, 0],
+    [2, 0, 2, 0, 0],
+  ]
+  reversal: List<List<Int>> = [
+    [0, 2, 4, 1, 1, 2],
+    [2, 0, 0, 1, 0, 4],
+    [4, 0, 0, 3, 0, 3],
+    [1, 1, 3, 0, 1, 3],
+    [1, 0, 0, 1, 0, 1],
+    [2, 4, 3, 3, 1, 0],
+  ]
+  rows = as_rows(each(shift, reversal))
+  found = seriate(Similarities.from_rows(rows))
+  expect not model.has_better_move(rows, found.order, [])
+  expect not model.has_falling_tie(rows, found.order, [])
 }
 
 test "every run rises, whatever the table and the facts" (size: MediumSize, seed: u32) {

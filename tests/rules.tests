@@ -17,6 +17,7 @@ test "the result agrees with the model on any table" (size: SmallSize, seed: u32
   expect found.violations().map(triple => (triple.first, triple.middle, triple.last)).sorted()
     == model.violations(rows, found.order)
   expect not model.has_better_swap(rows, found.order, pairs)
+  expect not model.has_better_move(rows, found.order, pairs)
   expect not model.has_falling_tie(rows, found.order, pairs)
   expect (found.direction is :unknown) == pairs.is_empty()
 }
