@@ -2,6 +2,7 @@
 
 part proofs/insertions
 
+import parallel
 import ./allowances { is_affordable }
 import ./orders { has_each_once }
 import ./precedences { Precedences, must_precede, none_broken }
@@ -39,8 +40,9 @@ pub fn improve(
   claim has_each_once(order, similarities.size())
   claim result <= 0 and total(similarities, order) == total(similarities, old order) + result
 
+  first = first_to_move(similarities, known, Lineup { order }, reach) else return 0
   var change = 0
-  for item in copy order {
+  for item in copy order[first..] {
     invariant is_permutation(order, old order)
     invariant change <= 0 and total(similarities, order) == total(similarities, old order) + change
 
@@ -59,6 +61,24 @@ pub fn improve(
   }
 
   change
+}
+
+// The first position whose item has a move that helps. Until one does, the order stays as it is, so
+// this part of a pass can use every core. That's the whole of a pass that finds nothing.
+fn first_to_move(
+  similarities: Similarities,
+  known: Precedences,
+  lineup: Lineup,
+  reach: Size,
+) -> Int? {
+  require lineup.order.size == similarities.size()
+
+  claim if result is some(at) { 0 <= at < lineup.order.size }
+
+  parallel.find_where(orders.as_given(lineup.order.size), from => {
+    best_move(similarities, known, lineup, from, :earlier, reach).change < 0
+      or best_move(similarities, known, lineup, from, :later, reach).change < 0
+  })
 }
 
 // Moves one item earlier, for as long as each swap is permitted, and either lowers the count or
