@@ -36,7 +36,10 @@ pub fn propose(similarities: Similarities, known: Precedences) -> Proposal fails
     guided(similarities, known, unguided)
   }
 
+  // Numbering can hide a rival that's easy to reach from the order as it was.
+  unnumbered = copy proposal.best
   number_runs(similarities, known, edit proposal.best)
+  if proposal.best != unnumbered { proposal.others += [unnumbered.reversed(), unnumbered] }
   proposal
 }
 

@@ -153,6 +153,13 @@ test "on a noisy table, the mended reverse can be a rival" {
   expect direction_of(plain, [(3, 2)]) == :ambiguous
 }
 
+test "numbering the runs doesn't hide a rival" {
+  first: List<List<Int>> = [[0, 3, 3, 3], [3, 0, 0, 0], [3, 0, 0, 1], [3, 0, 1, 0]]
+  second: List<List<Int>> = [[0, 2, 1, 2], [2, 0, 0, 0], [1, 0, 0, 0], [2, 0, 0, 0]]
+  expect direction_of(first, [(3, 2)]) == :ambiguous
+  expect direction_of(second, [(3, 1)]) == :ambiguous
+}
+
 test "a precedence about an item that's like all the others doesn't settle the direction" {
   // Item 3 belongs in the middle, and the others can go on either side of it.
   similarities = Similarities.from_measure(7, (a, b) => if a == 3 or b == 3 { 1.0 } else { 0.0 })
