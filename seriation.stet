@@ -18,6 +18,7 @@ import ./src/reversals { Reversals }
 import ./src/search
 import ./src/similarities as tables
 import ./src/swaps
+import ./src/sweeps
 import ./src/violations
 
 pub type Item = tables.Item
@@ -191,7 +192,12 @@ pub fn seriate(similarities: Similarities, facts: [Precedence] = []) -> Seriatio
   var order = precedences.arrange(known, similarities.size(), proposal.best)
   swaps.settle(similarities, known, edit order)
   runs = swaps.free_runs(similarities, known, order)
-  violation_count = violations.count(similarities, order)
+  violation_count = if sweeps.is_perfect(similarities, order) {
+    0
+  } else {
+    violations.count(similarities, order)
+  }
+
   changes = Reversals.of(similarities, order)
   reversible = reversible_stretches(similarities, known, order, changes, runs)
   free = free_exchanges(similarities, known, order, changes, runs, reversible)

@@ -58,9 +58,8 @@ pub fn of(
   for candidate in candidates {
     rival = precedences.enforce(known, candidate)
     if not runs_against(rival, order) { continue }
-    if sweeps.is_perfect(similarities, rival) or violations.count(similarities, rival) <= count {
-      return :ambiguous
-    }
+    if sweeps.is_perfect(similarities, rival) { return :ambiguous }
+    if count > 0 and violations.count(similarities, rival) <= count { return :ambiguous }
   }
 
   :known
