@@ -122,6 +122,7 @@ Proved of `seriate`, for every table and every list of precedences:
 - The violation count is exact. `violations()` has that many triples: every violating one, and no other. `violations_ending_at` has just those that end at its position.
 - No swap of neighbors that the precedences permit lowers the count.
 - Two neighbors share a run exactly when their swap is permitted and leaves the count as it is. Runs lie within the order, have two items or more, don't overlap, and are listed by position.
+- In every run, the item numbers rise from its first position to its last.
 - A stretch is in `reversible` exactly when reversing it breaks no precedence and keeps the count, and it's neither the whole order nor within one run. They're listed by start and then by end.
 - Each exchange, applied to the order, gives one that holds every item once, obeys every precedence and has the same count.
 - The direction is `:unknown` exactly when there are no precedences. It's only `:ambiguous` if a rival exists.

@@ -145,6 +145,13 @@ pub fn seriate(similarities: Similarities, facts: [Precedence] = []) -> Seriatio
     }
   }
 
+  // In every run, the item numbers rise.
+  claim if succeeds {
+    every run in result.runs {
+      every at in run.start..run.end - 1 { result.order[at] < result.order[at + 1] }
+    }
+  }
+
   // A stretch is listed as reversible just when it could be turned round at no cost, and neither
   // the direction nor a run says so already.
   claim if succeeds {

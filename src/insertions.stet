@@ -87,12 +87,29 @@ fn first_to_move(
 pub fn advance(similarities: Similarities, known: Precedences, edit order: List<Item>, from: Int) {
   require orders.is_order(order, similarities.size()), 0 < from < order.size
 
+  claim has_each_once(order, similarities.size())
+  claim if none_broken(known, old order) { none_broken(known, order) }
+  claim swaps.is_better(similarities, order, old order)
+    or (order == old order and swaps.is_settled(similarities, known, old order, from - 1))
+
   item = order[from]
   var sides = sides_from(Lineup { order }, from, :earlier)
   for at in reverse 0..from {
+    invariant has_each_once(order, similarities.size()) and sides.size == order.size
+    invariant order[at] == item
+    invariant every position, other in order { sides[other] == side_of(position, at, :earlier) }
+    invariant if none_broken(known, old order) { none_broken(known, order) }
+    invariant if at == from {
+      order == old order
+    } else {
+      swaps.is_better(similarities, order, old order)
+    }
+
     passed = order[at]
     if must_precede(known, passed, item) { return }
     sides[passed] = 0
+    proof passing_is_swap(similarities, order, sides, at + 1, at, :earlier)
+    prove order.swapped(at + 1, at) == order.swapped(at, at + 1)
     change = passing_change(
       similarities.row(item),
       similarities.row(passed),
@@ -100,6 +117,12 @@ pub fn advance(similarities: Similarities, known: Precedences, edit order: List<
       sides,
     )
     if change > 0 or (change == 0 and passed < item) { return }
+    prove if passed > item {
+      swaps.inversions(order.swapped(at, at + 1)) < swaps.inversions(order)
+    } by {
+      swaps.inversions_after_swap(order, at)
+    }
+
     sides[passed] = 1
     order.swap(at, at + 1)
   }

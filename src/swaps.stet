@@ -17,12 +17,29 @@ pub fn settle(similarities: Similarities, known: Precedences, edit order: List<I
 
   claim has_each_once(order, similarities.size())
   claim if none_broken(known, old order) { none_broken(known, order) }
-  claim is_settled(similarities, known, order)
+  claim total(similarities, order) <= total(similarities, old order)
+  claim every at in 0..order.size - 1 { is_settled(similarities, known, order, at) }
   claim terminates
 
   loop {
+    invariant has_each_once(order, similarities.size())
+    invariant if none_broken(known, old order) { none_broken(known, order) }
+    invariant total(similarities, order) <= total(similarities, old order)
+    decreases (total(similarities, order), inversions(order))
+
     before = copy order
-    for from in 1..order.size { insertions.advance(similarities, known, edit order, from) }
+    for from in 1..order.size {
+      invariant has_each_once(order, similarities.size())
+      invariant if none_broken(known, before) { none_broken(known, order) }
+
+      // Either something has moved, or every swap so far was tried on the order as it is.
+      invariant is_better(similarities, order, before)
+        or (order == before
+          and every at in 0..from - 1 { is_settled(similarities, known, before, at) })
+
+      insertions.advance(similarities, known, edit order, from)
+    }
+
     if order == before { return }
   }
 }
@@ -132,10 +149,34 @@ pub spec fn effect(similarities: Similarities, order: [Item], at: Int) -> Int {
   total(similarities, order.swapped(at, at + 1)) - total(similarities, order)
 }
 
-pub spec fn is_settled(similarities: Similarities, known: Precedences, order: [Item]) -> Bool {
-  every at in 0..order.size - 1 {
-    must_precede(known, order[at], order[at + 1]) or effect(similarities, order, at) >= 0
-  }
+// The swap is forbidden, or raises the count, or keeps it and would put the higher item first.
+pub spec fn is_settled(
+  similarities: Similarities,
+  known: Precedences,
+  order: [Item],
+  at: Int,
+) -> Bool {
+  require 0 <= at < order.size - 1
+
+  must_precede(known, order[at], order[at + 1])
+    or effect(similarities, order, at) > 0
+    or (effect(similarities, order, at) == 0 and order[at] < order[at + 1])
+}
+
+// It has a lower count than the other, or the same count and fewer pairs that are out of sequence.
+pub spec fn is_better(similarities: Similarities, order: [Item], other: [Item]) -> Bool {
+  total(similarities, order) < total(similarities, other)
+    or (total(similarities, order) == total(similarities, other)
+      and inversions(order) < inversions(other))
+}
+
+// How many pairs have the higher item first.
+pub spec fn inversions(order: [Item]) -> Int {
+  claim result >= 0
+
+  last = order.last() else return 0
+  earlier = order[..order.size - 1]
+  inversions(earlier) + earlier.count(item => item > last)
 }
 
 spec fn is_free(similarities: Similarities, known: Precedences, order: [Item], at: Int) -> Bool {
