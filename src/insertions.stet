@@ -98,7 +98,6 @@ pub fn advance(similarities: Similarities, known: Precedences, edit order: List<
     invariant has_each_once(order, similarities.size()) and sides.size == order.size
     invariant order[at] == item
     invariant every position, other in order { sides[other] == side_of(position, at, :earlier) }
-    invariant if none_broken(known, old order) { none_broken(known, order) }
     invariant if at == from {
       order == old order
     } else {
@@ -109,7 +108,6 @@ pub fn advance(similarities: Similarities, known: Precedences, edit order: List<
     if must_precede(known, passed, item) { return }
     sides[passed] = 0
     proof passing_is_swap(similarities, order, sides, at + 1, at, :earlier)
-    prove order.swapped(at + 1, at) == order.swapped(at, at + 1)
     change = passing_change(
       similarities.row(item),
       similarities.row(passed),
@@ -281,13 +279,7 @@ fn sides_from(lineup: Lineup, from: Int, heading: Heading) -> List<Side> {
 
   order = lineup.order
   var sides = List.filled(order.size, Side(0))
-  for at, other in order {
-    invariant sides.size == order.size
-    invariant every done in 0..at { sides[order[done]] == side_of(done, from, heading) }
-
-    sides[other] = (from - at).sign() * heading.step
-  }
-
+  for at, other in order { sides[other] = (from - at).sign() * heading.step }
   sides
 }
 

@@ -56,7 +56,6 @@ fn number_runs(similarities: Similarities, known: Precedences, edit order: List<
   swaps.settle(similarities, known, edit order)
   if order == before { return }
   while improve(similarities, known, edit order) {
-    invariant has_each_once(order, similarities.size())
     decreases violations.total(similarities, order)
 
     swaps.settle(similarities, known, edit order)

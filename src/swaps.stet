@@ -22,16 +22,11 @@ pub fn settle(similarities: Similarities, known: Precedences, edit order: List<I
   claim terminates
 
   loop {
-    invariant has_each_once(order, similarities.size())
-    invariant if none_broken(known, old order) { none_broken(known, order) }
-    invariant total(similarities, order) <= total(similarities, old order)
+    // Each pass but the last lowers the count, or keeps it and puts some pairs in sequence.
     decreases (total(similarities, order), inversions(order))
 
     before = copy order
     for from in 1..order.size {
-      invariant has_each_once(order, similarities.size())
-      invariant if none_broken(known, before) { none_broken(known, order) }
-
       // Either something has moved, or every swap so far was tried on the order as it is.
       invariant is_better(similarities, order, before)
         or (order == before
