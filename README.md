@@ -98,7 +98,7 @@ Groups and blame don't depend on the allowance.
 
 A twentieth of `violation_count` is a fair first allowance. On drawn cemeteries that were well linked and had no heirlooms, those ranges held the true position for over nine graves in ten.
 
-The search doesn't try every trade, so once in a while a weak joint has a negative cost, and gives a better order. As rarely, one gives a rival that the search missed, though the direction is `:known`.
+The search doesn't try every trade, so once in a while a weak joint has a negative cost, and gives a better order. As rarely, one gives a rival that the search missed, though the direction is `:known`. A weak joint isn't counted as a rival, and asking for a report never changes the direction.
 
 demo/main.stet is a fuller example. Build it with `stet build demo/main.stet -o tmp/demo`, and run `tmp/demo`.
 
@@ -146,6 +146,8 @@ Only tested:
 - If some order obeys the precedences and has no violations, the result has none. The tests try every such table of 4 items with 6 values, 5 with 4 and 6 with 2, with its rows in every order. They also draw five kinds of table of up to 30 items, and have a few of 400.
 - If the order has no violations, every item that could be somewhere else is in a reported stretch. That's compared with every other order, for up to 6 items. With no precedences, the test only asks that something is reported.
 - `:known` means that no rival exists, for an order with no violations. That's compared with every other order, for up to 6 items. For an order with violations, it's compared for every table of 4 items with no ties and one precedence, and beyond that there are only fixed examples.
+- No permitted shift of one item, or reversal of a stretch, lowers the count. That's compared with every such move, on drawn tables of up to 12 items.
+- Numbering leaves the order that the search found alone, if its runs already rise.
 - The direction isn't `:known` if a listed reversal or exchange gives a rival.
 - An exchange's parts make up its stretch, and `applied_to` puts them in the opposite sequence. No stretch or exchange is listed twice.
 - A group's items are listed by position, and the groups by their first positions.
