@@ -105,19 +105,21 @@ demo/main.stet is a fuller example. Build it with `stet build demo/main.stet -o 
 ## How it searches
 Repeated nearest-first sweeps give starting orders. Local moves then shift single items and reverse stretches for as long as that lowers the count. The precedences first decide what the table leaves open, and then override it where they must. If that leaves violations, both directions are tried. Last, neighbors that could trade places are put in number order, one trade at a time. With violations, that can change which items share a run, or open the way for another move, and then the search goes on. On a noisy table the result is a local optimum, and a better order may exist. If each item only resembles a few neighbors, one stray value can be enough to fold part of the order. That gave a worse order than the true one in 8 to 29% of trials with 100 items.
 
-The search for a rival is complete if the order has no violations, unless more than 12 items or groups are free to go in any order and have precedences among them. In that case, or if there are violations, it can miss one, and `:known` only says that none was found. It misses about 1% of the rivals on small tables with violations, and missed 6 to 10% among 13 to 16 tied items with many precedences. A margin of one violation is enough for `:known`.
+The search for a rival is complete if the order has no violations, unless more than 12 items or groups are free to go in any order and have precedences among them. In that case, or if there are violations, it can miss one, and `:known` only says that none was found. It missed 3 to 4% of the rivals on random tables of 4 to 6 items with violations, and 6 to 10% among 13 to 16 tied items with many precedences. Once in a while, a missed rival fits better than the result. A margin of one violation is enough for `:known`.
 
 Time grows at least as the cube of the number of items, and memory as its square. On four cores, 1,000 items take 1 to 5 seconds if the table is clean, 6 to 15 if it's noisy, and 30 to 70 if it's pure noise, in about 70 MB. A sparse table with a stray value can take as long as pure noise, or longer. A report takes about as long on any table of a given size: for 1,000 items, a fifth as long as ordering a noisy one. bench/main.stet measures the times.
 
 ## What's proved, and what's tested
+The proofs don't say how good the search is. That it finds a perfect order, the exchanges or a rival is only tested, and "How it searches" says when it can miss. So `:ambiguous` is proved to be right, and `:known` isn't.
+
 Proved of the table:
 - `from_rows` refuses just the tables that aren't square, or that have a NaN or two different values for a pair. Its error names a real fault. Otherwise the table holds the values that you gave.
 - Every `Similarities` is symmetric, with no NaN off its diagonal. So an order and its reverse have the same count.
-- `from_measure` holds what the measure gave, both ways round, and only refuses a NaN. The prover checks this for each measure that the demo and the scripts pass, apart from those that change something, such as a random generator.
+- `from_measure` holds what the measure gave, both ways round, and only refuses a NaN. That isn't proved for every measure, but just for those in the demo and the scripts that have no side effects.
 
 Proved of `seriate`, for every table and every list of precedences:
 - It ends, and doesn't panic or recurse. Running out of memory isn't covered.
-- It only fails if a precedence names an item that isn't in the table, which it reports, or with a cycle that the precedences really have.
+- It only fails if a precedence names an item that isn't in the table, or if the precedences form a cycle. The item or the cycle that it reports is a real one.
 - The order holds every item once, and obeys every precedence.
 - The violation count is exact. `violations()` has that many triples: every violating one, and no other. `violations_ending_at` has just those that end at its position.
 - No swap of neighbors that the precedences permit lowers the count.
@@ -133,7 +135,7 @@ Proved of `report`, for every result and every allowance:
 - Each item's range holds its position. Both ends are affordable, and no position outside it is.
 - The weak joints are just the affordable moves, each listed once with its exact cost, by gap and then by kind. `applied_to` gives the order that was costed.
 - Every item is in exactly one group, once. No item is related to one outside its group, and no group could be split without parting two related items.
-- Each item's blame is the number of violations that would go if it were left out of the order, which are those that it's in.
+- Each item's blame is the number of violations that it's in.
 
 Checked at run time, with a panic if your call is wrong:
 - The items that you give `between` and `row` are in the table, and the position that you give `violations_ending_at` is in the order.
@@ -145,7 +147,8 @@ Nothing else in the package can panic. `stet add` still mentions a few loops tha
 Only tested:
 - If some order obeys the precedences and has no violations, the result has none. The tests try every such table of 4 items with 6 values, 5 with 4 and 6 with 2, with its rows in every order. They also draw five kinds of table of up to 30 items, and have a few of 400.
 - If the order has no violations, every item that could be somewhere else is in a reported stretch. That's compared with every other order, for up to 6 items. With no precedences, the test only asks that something is reported.
-- `:known` means that no rival exists, for an order with no violations. That's compared with every other order, for up to 6 items. For an order with violations, it's compared for every table of 4 items with no ties and one precedence, and beyond that there are only fixed examples.
+- If an order with no violations is `:known`, it has no rival. That's compared with every other order, for up to 6 items. It can be false if more than 12 items or groups are free to go in any order.
+- With violations, `:known` is right for every table of 4 items with no ties and one precedence, and for some fixed examples. On other tables it's sometimes wrong.
 - No permitted shift of one item, or reversal of a stretch, lowers the count. That's compared with every such move, on drawn tables of up to 12 items.
 - Numbering leaves the order that the search found alone, if its runs already rise.
 - The direction isn't `:known` if a listed reversal or exchange gives a rival.
