@@ -112,6 +112,16 @@ pub fn seriate(similarities: Similarities, facts: [Precedence] = []) -> Seriatio
     result.violation_count == violations.total(similarities, result.order.reversed())
   }
 
+  // It fits as well as the rows' own order, and as well as their reverse, if that obeys the facts.
+  spec own = range_list(0, similarities.size())
+  claim if succeeds and every fact in facts { fact.earlier < fact.later } {
+    result.violation_count <= violations.total(similarities, own)
+  }
+
+  claim if succeeds and every fact in facts { fact.earlier > fact.later } {
+    result.violation_count <= violations.total(similarities, own.reversed())
+  }
+
   // The result keeps the table and the facts that it was made with.
   claim if succeeds { identical(result.similarities, similarities) }
   claim if succeeds {

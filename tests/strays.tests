@@ -1,5 +1,6 @@
 // One stray value mustn't fold the order.
 
+import random
 import seriation { Similarities, seriate }
 import ./model { Pairs }
 import ./samples
@@ -20,4 +21,22 @@ test "a narrow chain whose rows are in order fits as well as they do" {
 
 test "a shuffled chain fits as well as its true order" {
   expect count(100, each(3, 7, 11, 13), 3, (14, 86)) <= 71
+}
+
+test "no result fits worse than the rows' own order, if that obeys the facts" (seed: u32) {
+  var rng = random.new(seed)
+  size = 9 + rng.below(22)
+  own = List.filled_by(size, item => item)
+
+  // The rows are in a good order, which is hard to find again once a few values are wrong.
+  var rows = samples.rows_in_order(edit rng, each(samples.Kind.all), size)
+  for _ in 0..1 + rng.below(size) {
+    (a, b) = (rng.below(size), rng.below(size))
+    rows[a][b] = rows[rng.below(size)][rng.below(size)]
+    rows[b][a] = rows[a][b]
+  }
+
+  pairs = each([], samples.true_pairs(edit rng, own), samples.true_pairs(edit rng, own.reversed()))
+  found = seriate(Similarities.from_rows(rows), samples.facts(pairs))
+  expect found.violation_count <= model.count(rows, own)
 }
