@@ -18,6 +18,7 @@ None.
 12. The weak joints are just the affordable moves, each with its exact cost.
 13. Every item is in exactly one group, and each item's blame is exact.
 14. In every run that I'm shown, the item numbers rise from its first position to its last.
+15. My result never has more violations than my rows' own order or its reverse, if that order obeys my precedences.
 
 ## Other rules
 - A triple is one violation if its outer pair is more alike than either inner pair, even if it beats both. Ties are no violation.

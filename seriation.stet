@@ -206,7 +206,7 @@ pub fn seriate(similarities: Similarities, facts: [Precedence] = []) -> Seriatio
 
   known = precedences.checked(facts, similarities.size())
   proposal = search.propose(similarities, known)
-  var order = precedences.arrange(known, similarities.size(), proposal.best)
+  var order = copy proposal.best
   swaps.settle(similarities, known, edit order)
   runs = swaps.free_runs(similarities, known, order)
   violation_count = if sweeps.is_perfect(similarities, order) {
@@ -220,6 +220,7 @@ pub fn seriate(similarities: Similarities, facts: [Precedence] = []) -> Seriatio
   free = free_exchanges(similarities, known, order, changes, runs, reversible)
   candidates = direction.rivals_among(order, reversible, free) + proposal.others
   proof violations.mirrored_total(similarities, order)
+  proof violations.mirrored_total(similarities, own)
   proof reversible_is_neutral(similarities, facts, known, order)
 
   // This is what makes a rival obey the facts as the caller gave them.

@@ -38,12 +38,14 @@ pub fn improve(
   require orders.is_order(order, similarities.size())
 
   claim has_each_once(order, similarities.size())
+  claim if none_broken(known, old order) { none_broken(known, order) }
   claim result <= 0 and total(similarities, order) == total(similarities, old order) + result
 
   first = first_to_move(similarities, known, Lineup { order }, reach) else return 0
   var change = 0
   for item in copy order[first..] {
     invariant is_permutation(order, old order)
+    invariant if none_broken(known, old order) { none_broken(known, order) }
     invariant change <= 0 and total(similarities, order) == total(similarities, old order) + change
 
     proof orders.still_each_once(old order, order, similarities.size())
@@ -186,6 +188,11 @@ fn best_move(
 
   claim 0 <= result.to < similarities.size()
   claim result.change <= 0 and result.change == effect(similarities, lineup.order, from, result.to)
+  claim if none_broken(known, lineup.order) {
+    none_broken(known, moved(lineup.order, from, result.to))
+  } by {
+    moved_obeys(known, lineup.order, from, result.to)
+  }
 
   changes = walk(similarities, known, lineup, from, heading, reach)
   steps = changes.find_min_by(change => change) else panic("an item can always stay")

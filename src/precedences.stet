@@ -35,6 +35,9 @@ pub fn checked(facts: [Precedence], size: Size) -> Precedences fails UnknownItem
     every fact: Precedence { result.has(fact) == facts.has(fact) }
   }
 
+  claim if succeeds and every fact in facts { fact.earlier < fact.later } { all_rise(result) }
+  claim if succeeds and every fact in facts { fact.earlier > fact.later } { all_fall(result) }
+
   for fact in facts {
     if not (0 <= fact.earlier < size) { fail UnknownItem { item: fact.earlier } }
     if not (0 <= fact.later < size) { fail UnknownItem { item: fact.later } }
@@ -46,6 +49,12 @@ pub fn checked(facts: [Precedence], size: Size) -> Precedences fails UnknownItem
 pub fn must_precede(known: Precedences, earlier: Item, later: Item) -> Bool {
   known.has(Precedence { earlier, later })
 }
+
+// Whether the rows' own order obeys them.
+pub fn all_rise(known: Precedences) -> Bool { known.all(fact => fact.earlier < fact.later) }
+
+// Whether the reverse of the rows' own order obeys them.
+pub fn all_fall(known: Precedences) -> Bool { known.all(fact => fact.earlier > fact.later) }
 
 // Returns the preferred order, with each item that comes too late pulled forward to just before the
 // first one that waits for it.
@@ -108,7 +117,10 @@ pub fn arrange(known: Precedences, size: Size, preferred: [Item]) -> List<Item> 
 pub fn enforce_by_delay(known: Precedences, preferred: [Item]) -> List<Item> fails Cycle {
   require every item in preferred { 0 <= item < preferred.size }
 
-  claim if succeeds { orders.has_each_once(result, preferred.size) }
+  claim if succeeds {
+    orders.has_each_once(result, preferred.size) and none_broken(known, result)
+  }
+
   claim if fails cycle { is_cycle(known, cycle.items) }
 
   opposite = Set.of(known.map(fact => Precedence { earlier: fact.later, later: fact.earlier }))

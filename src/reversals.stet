@@ -4,7 +4,7 @@
 part proofs/reversals
 
 import ./orders { Stretch }
-import ./precedences { Precedences }
+import ./precedences { Precedences, none_broken }
 import ./similarities { Item, Similarities, max_items }
 import ./violations { flip, middle_change, total, total_ending_in, violates }
 
@@ -223,6 +223,7 @@ pub fn improve(similarities: Similarities, known: Precedences, edit order: List<
 
   claim is_permutation(order, old order)
   claim if orders.has_each_once(old order, order.size) { orders.has_each_once(order, order.size) }
+  claim if none_broken(known, old order) { none_broken(known, order) }
   claim result <= 0 and total(similarities, order) == total(similarities, old order) + result
 
   reversals = Reversals.of(similarities, order)
@@ -235,6 +236,7 @@ pub fn improve(similarities: Similarities, known: Precedences, edit order: List<
   prove every stretch in helpful {
     stretch.start < stretch.end <= order.size
       and effect(similarities, order, stretch.start, stretch.end) < 0
+      and is_permitted(known, order, stretch.start, stretch.end)
   }
 
   for stretch in helpful {
@@ -246,8 +248,15 @@ pub fn improve(similarities: Similarities, known: Precedences, edit order: List<
           == effect(similarities, old order, later.start, later.end)
     }
 
+    invariant if none_broken(known, old order) { none_broken(known, order) }
+    invariant every at in 0..order.size {
+      order[at] == (old order)[at] or any other in done { other.start <= at < other.end }
+    }
+
     if done.any(other => other.start < stretch.end and stretch.start < other.end) { continue }
     proof others_unaffected(similarities, order, stretch.start, stretch.end)
+    prove order[stretch.start..stretch.end] == (old order)[stretch.start..stretch.end]
+    proof turned_obeys(known, order, old order, stretch.start, stretch.end)
     spec expected = turned(order, stretch.start, stretch.end)
     order[stretch.start..stretch.end].reverse()
     prove order == expected

@@ -1,11 +1,10 @@
-// The search for a good order. It only proposes one. What `seriate` claims of its result doesn't
-// depend on how good that is.
+// The search for a good order. It's only proved to do as well as the rows' own order.
 
 import parallel
 import ./blocks
 import ./insertions
 import ./orders { has_each_once }
-import ./precedences { Cycle, Precedences }
+import ./precedences { Cycle, Precedences, none_broken }
 import ./reversals
 import ./similarities { Item, Similarities }
 import ./swaps
@@ -22,7 +21,11 @@ pub data Proposal { best: List<Item>, others: List<List<Item>> = [] }
 pub fn propose(similarities: Similarities, known: Precedences) -> Proposal fails Cycle {
   require precedences.are_known_in_range(known, similarities.size())
 
-  claim if succeeds { result.is_of(similarities.size()) }
+  claim if succeeds {
+    result.is_of(similarities.size()) and none_broken(known, result.best)
+  }
+
+  claim if succeeds { fits_as_well_as_rows(similarities, known, result.best) }
   claim if fails cycle { precedences.is_cycle(known, cycle.items) }
 
   // This reports a cycle before any of the slow work.
@@ -36,11 +39,39 @@ pub fn propose(similarities: Similarities, known: Precedences) -> Proposal fails
     guided(similarities, known, unguided)
   }
 
+  if better_from_rows(similarities, known, proposal.best) is some(better) {
+    proposal.others.push(replace(edit proposal.best, better))
+  }
+
   // Numbering can hide a rival that's easy to reach from the order as it was.
   unnumbered = copy proposal.best
   number_runs(similarities, known, edit proposal.best)
   if proposal.best != unnumbered { proposal.others += [unnumbered.reversed(), unnumbered] }
   proposal
+}
+
+// Searches from the rows' own order or its reverse, if that obeys the precedences and fits better
+// than the order that was found. Otherwise it's a poor start, since the rows are often shuffled.
+// allow(slow-guard): the work outweighs the check.
+fn better_from_rows(similarities: Similarities, known: Precedences, found: [Item]) -> List<Item>? {
+  require orders.is_order(found, similarities.size())
+
+  claim fits_as_well_as_rows(similarities, known, result else found)
+  claim if result is some(order) {
+    has_each_once(order, similarities.size()) and none_broken(known, order)
+  }
+
+  if sweeps.is_perfect(similarities, found) { return none }
+  var own = orders.as_given(found.size)
+  prove own == range_list(0, found.size)
+  proof violations.mirrored_total(similarities, own)
+  if not precedences.all_rise(known) {
+    if not precedences.all_fall(known) { return none }
+    own.reverse()
+  }
+
+  if violations.count(similarities, own) >= violations.count(similarities, found) { return none }
+  improved(similarities, known, own)
 }
 
 // Puts the items of each run in number order. With violations, that can open the way for a local
@@ -50,6 +81,8 @@ fn number_runs(similarities: Similarities, known: Precedences, edit order: List<
   require orders.is_order(order, similarities.size())
 
   claim has_each_once(order, similarities.size())
+  claim if none_broken(known, old order) { none_broken(known, order) }
+  claim violations.total(similarities, order) <= violations.total(similarities, old order)
   claim terminates
 
   before = copy order
@@ -89,7 +122,10 @@ fn guided(similarities: Similarities, known: Precedences, unguided: [Item]) -> P
   require orders.is_order(unguided, similarities.size())
   require precedences.are_known_in_range(known, similarities.size())
 
-  claim if succeeds { result.is_of(similarities.size()) }
+  claim if succeeds {
+    result.is_of(similarities.size()) and none_broken(known, result.best)
+  }
+
   claim if fails cycle { precedences.is_cycle(known, cycle.items) }
 
   aligned = blocks.align(similarities, known, unguided)
@@ -116,6 +152,7 @@ fn best_from(similarities: Similarities, known: Precedences, starts: [List<Item>
   require every start in starts { orders.is_order(start, similarities.size()) }
 
   claim result.is_of(similarities.size())
+  claim if every start in starts { none_broken(known, start) } { none_broken(known, result.best) }
 
   var results = each_improved(similarities, known, Set.of(starts).keys())
   at = results.find_min_by(order => violations.count(similarities, order))
@@ -135,6 +172,9 @@ fn each_improved(
 
   claim result.size == starts.size
   claim every order in result { has_each_once(order, similarities.size()) }
+  claim every at, order in result {
+    if none_broken(known, starts[at]) { none_broken(known, order) }
+  }
 
   // This is what each pass requires.
   prove every at in 0..starts.size { orders.is_order(starts[at], similarities.size()) }
@@ -147,6 +187,7 @@ fn improved(similarities: Similarities, known: Precedences, take order: List<Ite
   require orders.is_order(order, similarities.size())
 
   claim has_each_once(result, similarities.size())
+  claim if none_broken(known, old order) { none_broken(known, result) }
   claim violations.total(similarities, result) <= violations.total(similarities, old order)
   claim terminates
 
@@ -165,6 +206,7 @@ fn improve(similarities: Similarities, known: Precedences, edit order: List<Item
   require orders.is_order(order, similarities.size())
 
   claim has_each_once(order, similarities.size())
+  claim if none_broken(known, old order) { none_broken(known, order) }
   claim violations.total(similarities, order) <= violations.total(similarities, old order)
   claim result
     == (violations.total(similarities, order) < violations.total(similarities, old order))
@@ -173,6 +215,18 @@ fn improve(similarities: Similarities, known: Precedences, edit order: List<Item
   insertions.improve(similarities, known, edit order, short_reach) < 0
     or insertions.improve(similarities, known, edit order, order.size) < 0
     or reversals.improve(similarities, known, edit order) < 0
+}
+
+// If the rows' own order or its reverse obeys the precedences, this one has no more violations.
+pub spec fn fits_as_well_as_rows(
+  similarities: Similarities,
+  known: Precedences,
+  order: [Item],
+) -> Bool {
+  if precedences.all_rise(known) or precedences.all_fall(known) {
+    violations.total(similarities, order)
+      <= violations.total(similarities, range_list(0, similarities.size()))
+  }
 }
 
 // Each of its orders has this many items, once each.

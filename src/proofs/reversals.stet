@@ -317,3 +317,16 @@ pub proof fn effect_is_bounded(similarities: Similarities, order: [Item], start:
 
   violations.total_is_bounded(similarities, order)
 }
+
+// A stretch that was permitted in an earlier order still is, if it hasn't changed since.
+proof fn turned_obeys(known: Precedences, order: [Item], earlier: [Item], start: Int, end: Int) {
+  require 0 <= start <= end <= order.size, earlier.size == order.size
+  require is_permitted(known, earlier, start, end), order[start..end] == earlier[start..end]
+
+  claim if none_broken(known, order) { none_broken(known, turned(order, start, end)) }
+
+  prove every at in start..end { order[at] == earlier[at] }
+  prove every at, item in turned(order, start, end) {
+    item == order[if start <= at < end { start + end - 1 - at } else { at }]
+  }
+}
