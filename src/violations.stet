@@ -26,6 +26,11 @@ pub fn count(similarities: Similarities, order: [Item]) -> Int {
 
   claim result == total(similarities, order)
 
+  // For each position, how alike its item is to each of those ahead of it.
+  rows = List.filled_by(order.size, at => {
+    order[..at].map(first => similarities.between(order[at], first))
+  })
+
   var found = 0
   for end, last in order {
     for at, middle in order[..end] {
@@ -34,15 +39,27 @@ pub fn count(similarities: Similarities, order: [Item]) -> Int {
 
       proof ending_is_bounded(similarities, order[..at], last)
       proof total_is_bounded(similarities, order[..end])
-      for start, first in order[..at] {
-        invariant found
-          == total(similarities, order[..end])
-            + total_ending_in(similarities, order[..at], last)
-            + order[..start].count(item => violates(similarities, item, middle, last))
-
-        found += Int(is_violation(similarities, first, middle, last))
-      }
+      proof breaks_are_violations(similarities, order[..at], middle, last, rows[at], rows[end], at)
+      found += count_breaks(rows[at], rows[end], rows[end][at])
     }
+  }
+
+  found
+}
+
+// How many items begin a violation, given how alike each is to the middle item and to the last one.
+// `inner` is the similarity of those two.
+simd fn count_breaks(to_middle: [F64], to_last: [F64], inner: F64) -> Int {
+  require to_middle.size <= to_last.size
+
+  claim result == breaks_among(to_middle, to_last, inner, to_middle.size)
+
+  var found = 0
+  for first in 0..to_middle.size {
+    invariant 0 <= found <= first and found == breaks_among(to_middle, to_last, inner, first)
+
+    // Nothing wraps, and an overflow guard would stop this being vectorized.
+    found = found +% Int(breaks_pattern(to_last[first], to_middle[first], inner))
   }
 
   found

@@ -136,3 +136,39 @@ proof fn none_ending_in(similarities: Similarities, earlier: [Item], last: Item)
     none_ending_in(similarities, earlier[..earlier.size - 1], last)
   }
 }
+
+// The sum in `count_breaks`, over the first few items.
+spec fn breaks_among(to_middle: [F64], to_last: [F64], inner: F64, end: Int) -> Int {
+  require 0 <= end <= to_middle.size <= to_last.size
+  decreases end
+
+  if end == 0 { return 0 }
+  breaks_among(to_middle, to_last, inner, end - 1)
+    + Int(breaks_pattern(to_last[end - 1], to_middle[end - 1], inner))
+}
+
+proof fn breaks_are_violations(
+  similarities: Similarities,
+  firsts: [Item],
+  middle: Item,
+  last: Item,
+  to_middle: [F64],
+  to_last: [F64],
+  end: Int,
+) {
+  require 0 <= end <= firsts.size, firsts.size == to_middle.size, firsts.size < to_last.size
+  require identical(to_last[firsts.size], similarities.value(last, middle))
+  require every at, first in firsts {
+    identical(to_middle[at], similarities.value(middle, first))
+      and identical(to_last[at], similarities.value(last, first))
+  }
+
+  decreases end
+
+  claim breaks_among(to_middle, to_last, to_last[firsts.size], end)
+    == firsts[..end].count(first => violates(similarities, first, middle, last))
+
+  if end > 0 {
+    breaks_are_violations(similarities, firsts, middle, last, to_middle, to_last, end - 1)
+  }
+}
