@@ -90,7 +90,7 @@ pub proof fn is_rearranged_range(order: [Item]) {
   }
 }
 
-proof fn counted_once(items: [Item], item: Item) {
+pub proof fn counted_once(items: [Item], item: Item) {
   require items.all_distinct(other => other)
   decreases items.size
 

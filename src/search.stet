@@ -5,6 +5,7 @@ import ./blocks
 import ./insertions
 import ./orders { has_each_once }
 import ./precedences { Cycle, Precedences, none_broken }
+import ./profiles
 import ./reversals
 import ./similarities { Item, Similarities }
 import ./swaps
@@ -14,8 +15,14 @@ import ./violations
 // Most insertions are short, and a pass that looks only this far costs much less than a full one.
 const short_reach = 16
 
+// Improving a start takes most of the time, so only this many are tried for the table alone.
+const start_limit = 3
+
 // The best order that was found, and those that other starts led to.
 pub data Proposal { best: List<Item>, others: List<List<Item>> = [] }
+
+// An order, and how many violations it has.
+data Counted { order: List<Item>, count: Int }
 
 // allow(slow-guard): the work outweighs the check.
 pub fn propose(similarities: Similarities, known: Precedences) -> Proposal fails Cycle {
@@ -105,7 +112,12 @@ fn best_for_table(similarities: Similarities) -> List<Item> {
   rechained = sweeps.chain(similarities, chained.reversed())
   proof orders.still_each_once(swept, chained, similarities.size())
   proof orders.still_each_once(chained, rechained, similarities.size())
-  best_from(similarities, Set(), [swept, chained, rechained]).best
+  starts = counted(similarities, [swept, chained, rechained, profiles.linked(similarities)])
+  best_from(
+    similarities,
+    Set(),
+    starts.sorted_by(start => start.count).first_items(start_limit),
+  ).best
 }
 
 // Either direction fits the table as well, so this picks the one that a caller can predict.
@@ -137,24 +149,41 @@ fn guided(similarities: Similarities, known: Precedences, unguided: [Item]) -> P
   // Either item of a broken precedence may be the misplaced one. And the other direction may fit as
   // well or better, even if all of the precedences favor this one.
   mirrored = aligned.reversed()
-  best_from(similarities, known, [
+  starts = counted(similarities, [
     pulled_forward,
     precedences.enforce_by_delay(known, aligned),
     precedences.enforce(known, mirrored),
     precedences.enforce_by_delay(known, mirrored),
   ])
+
+  best_from(similarities, known, starts)
+}
+
+// Each different order, with its count.
+// allow(slow-guard): the work outweighs the check.
+fn counted(similarities: Similarities, starts: [List<Item>]) -> List<Counted> {
+  require every start in starts { orders.is_order(start, similarities.size()) }
+
+  claim result.is_empty() == starts.is_empty()
+  claim every start in result { starts.has(start.order) }
+
+  Set.of(starts)
+    .keys()
+    .map(order => Counted { order, count: violations.count(similarities, order) })
 }
 
 // Improves each starting order. The best result is the first that has the fewest violations.
 // allow(slow-guard): the work outweighs the check.
-fn best_from(similarities: Similarities, known: Precedences, starts: [List<Item>]) -> Proposal {
+fn best_from(similarities: Similarities, known: Precedences, starts: [Counted]) -> Proposal {
   require starts.size > 0
-  require every start in starts { orders.is_order(start, similarities.size()) }
+  require every start in starts { orders.is_order(start.order, similarities.size()) }
 
   claim result.is_of(similarities.size())
-  claim if every start in starts { none_broken(known, start) } { none_broken(known, result.best) }
+  claim if every start in starts { none_broken(known, start.order) } {
+    none_broken(known, result.best)
+  }
 
-  var results = each_improved(similarities, known, Set.of(starts).keys())
+  var results = each_improved(similarities, known, starts.map(start => start.order))
   at = results.find_min_by(order => violations.count(similarities, order))
     else panic("there's always a start")
   best = results.remove(at)
