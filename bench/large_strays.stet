@@ -1,6 +1,6 @@
-// Orders a chain of 1,000 items that has one stray value, and compares the time with that of an
-// ordinary noisy table. Its argument is how many times as long the chain may take.
-// test/large_strays.sh runs it.
+// Orders chains of 1,000 items that have one stray value, and compares each time with that of an
+// ordinary noisy table. Its arguments are how many times as long a chain may take, and how many
+// stray pairs to try. test/large_strays.sh and slow/strays.sh run it.
 
 import random
 import seriation { Precedence, Similarities, seriate }
@@ -37,6 +37,21 @@ fn check(early: Int, late: Int, facts: [Precedence], limit: Duration) {
 }
 
 fn main() {
-  factor = Env.args().first()?.to_int() else panic("give the factor")
-  check(200, 750, [], noisy_time([]) * factor)
+  [factor, count] = Env.args().filter_map(arg => arg.to_int()) else panic("give two numbers")
+
+  // After the pairs that are at the ends or close together, they're drawn at random.
+  var rng = random.new(1)
+  var strays: List<(Int, Int)> = [(200, 750), (0, 999), (0, 500), (1, 998), (500, 504), (40, 80)]
+  while strays.size < count {
+    (a, b) = (rng.below(size), rng.below(size))
+    if a < b { strays.push((a, b)) }
+  }
+
+  // Item 1 is dated 387, and item 2 is dated 774.
+  for fact_count in [0, 1] {
+    facts = List.filled(fact_count, Precedence { earlier: 1, later: 2 })
+    limit = noisy_time(facts) * factor
+    Console.print("the limit is {limit.ms()} ms")
+    for at in 0..count { check(strays[at].0, strays[at].1, facts, limit) }
+  }
 }

@@ -3,4 +3,4 @@
 set -eu
 
 stet build bench/large_strays.stet -o tmp/large_strays
-tmp/large_strays 4
+tmp/large_strays 4 1
