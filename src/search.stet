@@ -18,11 +18,18 @@ const short_reach = 16
 // Improving a start takes most of the time, so only this many are tried for the table alone.
 const start_limit = 3
 
+// How much effort goes into a start while it's behind. That's one full pass on a large table, and
+// on a small one it's as many as it's likely to need.
+const patience = 512
+
 // The best order that was found, and those that other starts led to.
 pub data Proposal { best: List<Item>, others: List<List<Item>> = [] }
 
 // An order, and how many violations it has.
 data Counted { order: List<Item>, count: Int }
+
+// What a pass of local moves added to the count, and about how many places it tried for each item.
+data Pass { change: Int, effort: Size }
 
 // allow(slow-guard): the work outweighs the check.
 pub fn propose(similarities: Similarities, known: Precedences) -> Proposal fails Cycle {
@@ -77,8 +84,9 @@ fn better_from_rows(similarities: Similarities, known: Precedences, found: [Item
     own.reverse()
   }
 
-  if violations.count(similarities, own) >= violations.count(similarities, found) { return none }
-  improved(similarities, known, own)
+  count = violations.count(similarities, own)
+  if count >= violations.count(similarities, found) { return none }
+  improved(similarities, known, Counted { order: own, count }, count).order
 }
 
 // Puts the items of each run in number order. With violations, that can open the way for a local
@@ -95,7 +103,7 @@ fn number_runs(similarities: Similarities, known: Precedences, edit order: List<
   before = copy order
   swaps.settle(similarities, known, edit order)
   if order == before { return }
-  while improve(similarities, known, edit order) {
+  while improve(similarities, known, edit order).change < 0 {
     decreases violations.total(similarities, order)
 
     swaps.settle(similarities, known, edit order)
@@ -113,11 +121,8 @@ fn best_for_table(similarities: Similarities) -> List<Item> {
   proof orders.still_each_once(swept, chained, similarities.size())
   proof orders.still_each_once(chained, rechained, similarities.size())
   starts = counted(similarities, [swept, chained, rechained, profiles.linked(similarities)])
-  best_from(
-    similarities,
-    Set(),
-    starts.sorted_by(start => start.count).first_items(start_limit),
-  ).best
+    .sorted_by(start => start.count)
+  best_from(similarities, Set(), starts.first_items(start_limit), starts[0].count).best
 }
 
 // Either direction fits the table as well, so this picks the one that a caller can predict.
@@ -156,7 +161,9 @@ fn guided(similarities: Similarities, known: Precedences, unguided: [Item]) -> P
     precedences.enforce_by_delay(known, mirrored),
   ])
 
-  best_from(similarities, known, starts)
+  // If the precedences go against the table, no start is a good one, so none is given up.
+  lead = if pulled_forward == aligned { starts[0].count } else { Int.max_value() }
+  best_from(similarities, known, starts, lead)
 }
 
 // Each different order, with its count.
@@ -174,7 +181,12 @@ fn counted(similarities: Similarities, starts: [List<Item>]) -> List<Counted> {
 
 // Improves each starting order. The best result is the first that has the fewest violations.
 // allow(slow-guard): the work outweighs the check.
-fn best_from(similarities: Similarities, known: Precedences, starts: [Counted]) -> Proposal {
+fn best_from(
+  similarities: Similarities,
+  known: Precedences,
+  starts: [Counted],
+  lead: Int,
+) -> Proposal {
   require starts.size > 0
   require every start in starts { orders.is_order(start.order, similarities.size()) }
 
@@ -183,11 +195,10 @@ fn best_from(similarities: Similarities, known: Precedences, starts: [Counted]) 
     none_broken(known, result.best)
   }
 
-  var results = each_improved(similarities, known, starts.map(start => start.order))
-  at = results.find_min_by(order => violations.count(similarities, order))
-    else panic("there's always a start")
+  var results = each_improved(similarities, known, starts, lead)
+  at = results.find_min_by(end => end.count) else panic("there's always a start")
   best = results.remove(at)
-  Proposal { best, others: results }
+  Proposal { best: best.order, others: results.map(end => end.order) }
 }
 
 // This is apart from `best_from`, since a parallel loop is easier to prove by itself.
@@ -195,55 +206,66 @@ fn best_from(similarities: Similarities, known: Precedences, starts: [Counted]) 
 fn each_improved(
   similarities: Similarities,
   known: Precedences,
-  starts: [List<Item>],
-) -> List<List<Item>> {
-  require every start in starts { orders.is_order(start, similarities.size()) }
+  starts: [Counted],
+  lead: Int,
+) -> List<Counted> {
+  require every start in starts { orders.is_order(start.order, similarities.size()) }
 
   claim result.size == starts.size
-  claim every order in result { has_each_once(order, similarities.size()) }
-  claim every at, order in result {
-    if none_broken(known, starts[at]) { none_broken(known, order) }
+  claim every end in result { has_each_once(end.order, similarities.size()) }
+  claim every at, end in result {
+    if none_broken(known, starts[at].order) { none_broken(known, end.order) }
   }
 
   // This is what each pass requires.
-  prove every at in 0..starts.size { orders.is_order(starts[at], similarities.size()) }
-  parallel.map(starts, start => improved(similarities, known, start))
+  prove every at in 0..starts.size { orders.is_order(starts[at].order, similarities.size()) }
+  parallel.map(starts, start => improved(similarities, known, start, lead))
 }
 
-// Makes permitted local moves until none lowers the count.
+// Makes permitted local moves until none lowers the count. It gives up if it's slow to get down to
+// `lead`, a count that another start already has. A sparse table that's folded can take a pass for
+// each item, as the fold creeps along one place at a time.
 // allow(slow-guard): the work outweighs the check.
-fn improved(similarities: Similarities, known: Precedences, take order: List<Item>) -> List<Item> {
-  require orders.is_order(order, similarities.size())
+fn improved(similarities: Similarities, known: Precedences, start: Counted, lead: Int) -> Counted {
+  require orders.is_order(start.order, similarities.size())
 
-  claim has_each_once(result, similarities.size())
-  claim if none_broken(known, old order) { none_broken(known, result) }
-  claim violations.total(similarities, result) <= violations.total(similarities, old order)
+  claim has_each_once(result.order, similarities.size())
+  claim if none_broken(known, start.order) { none_broken(known, result.order) }
+  claim violations.total(similarities, result.order) <= violations.total(similarities, start.order)
   claim terminates
 
-  while improve(similarities, known, edit order) {
+  var order = copy start.order, count = start.count, effort = 0
+  while count > 0 and (count <= lead or effort < patience) {
     // The moves only rearrange the items, and each pass but the last lowers the count.
     invariant has_each_once(order, similarities.size())
-    decreases violations.total(similarities, order)
+    decreases count
+
+    pass = improve(similarities, known, edit order)
+    if pass.change == 0 { break }
+    count += pass.change
+    if count > lead { effort += pass.effort }
   }
 
-  order
+  Counted { order, count }
 }
 
-// Makes a pass of the cheapest kind of move that lowers the count. Returns false if there's none.
+// Makes a pass of the cheapest kind of move that lowers the count. The change is 0 if there's none.
 // allow(slow-guard): the work outweighs the check.
-fn improve(similarities: Similarities, known: Precedences, edit order: List<Item>) -> Bool {
+fn improve(similarities: Similarities, known: Precedences, edit order: List<Item>) -> Pass {
   require orders.is_order(order, similarities.size())
 
   claim has_each_once(order, similarities.size())
   claim if none_broken(known, old order) { none_broken(known, order) }
-  claim violations.total(similarities, order) <= violations.total(similarities, old order)
-  claim result
-    == (violations.total(similarities, order) < violations.total(similarities, old order))
+  claim result.change <= 0
+  claim violations.total(similarities, order)
+    == violations.total(similarities, old order) + result.change
 
-  if sweeps.is_perfect(similarities, order) { return false }
-  insertions.improve(similarities, known, edit order, short_reach) < 0
-    or insertions.improve(similarities, known, edit order, order.size) < 0
-    or reversals.improve(similarities, known, edit order) < 0
+  if sweeps.is_perfect(similarities, order) { return Pass { change: 0, effort: 0 } }
+  near = insertions.improve(similarities, known, edit order, short_reach)
+  if near < 0 { return Pass { change: near, effort: 2 * short_reach } }
+  far = insertions.improve(similarities, known, edit order, order.size)
+  if far < 0 { return Pass { change: far, effort: order.size } }
+  Pass { change: reversals.improve(similarities, known, edit order), effort: 2 * order.size }
 }
 
 // If the rows' own order or its reverse obeys the precedences, this one has no more violations.
