@@ -31,6 +31,11 @@ pub fn arbitrary_rows(edit rng: Rng, size: Size) -> Rows {
 // The table of items that stand at these points on a line.
 pub fn rows_on_line(points: [Int]) -> Rows { points.map(a => points.map(b => -F64((a - b).abs()))) }
 
+// Each digit is one value.
+pub fn rows_of_digits(rows: [Str]) -> Rows {
+  rows.map(row => row.bytes.map(digit => F64(digit - '0')))
+}
+
 // A pair's similarity is the width less the difference of their dates, and at least 0. But the
 // pair with the stray dates, the lower first, is as alike as neighbors are.
 pub fn chain_with_stray(dates: [Int], width: Int, stray: (Int, Int)) -> Rows {

@@ -1,0 +1,34 @@
+// With up to 8 items, the order is the best there is, and the direction is exact.
+
+import seriation { Seriation, Similarities, Stretch, seriate }
+import ./model { Pairs }
+import ./samples
+
+fn ordered(digits: [Str], pairs: Pairs = []) -> Seriation {
+  seriate(Similarities.from_rows(samples.rows_of_digits(digits)), samples.facts(pairs))
+}
+
+test "six drafts come back the right way round" {
+  found = ordered(["011100", "101111", "110100", "111001", "010000", "010100"], [(5, 2)])
+  expect found.order == [4, 5, 1, 3, 0, 2] and found.violation_count == 1
+  expect found.direction == :known and found.runs == [Stretch { start: 4, end: 6 }]
+}
+
+test "eight items get the best order, though no local move leads to it" {
+  found = ordered([
+    "01101011", "10001100", "10010111", "00101011", "11010001", "01100010", "10110100", "10111000",
+  ])
+
+  best: List<Int> = [1, 4, 0, 7, 3, 2, 6, 5]
+  expect found.violation_count == 10 and (found.order == best or found.order == best.reversed())
+  expect found.runs == [] and found.direction == :unknown
+}
+
+test "a rival is found, though no local move leads to it" {
+  expect ordered(["00532", "00553", "55012", "35103", "23230"], [(1, 0)]).direction == :ambiguous
+}
+
+test "the direction is ambiguous if each of the best orders has a rival" {
+  found = ordered(["00322", "00332", "33003", "23001", "22310"], [(1, 0)])
+  expect found.violation_count == 4 and found.direction == :ambiguous
+}
