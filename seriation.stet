@@ -122,6 +122,15 @@ pub fn seriate(similarities: Similarities, facts: [Precedence] = []) -> Seriatio
     result.violation_count <= violations.total(similarities, own.reversed())
   }
 
+  // With up to 8 items, no order that obeys the facts has fewer violations.
+  claim if succeeds and similarities.size() <= 8 {
+    every other: List<Item> {
+      if orders.has_each_once(other, similarities.size()) and obeys(facts, other) {
+        result.violation_count <= violations.total(similarities, other)
+      }
+    }
+  }
+
   // The result keeps the table and the facts that it was made with.
   claim if succeeds { identical(result.similarities, similarities) }
   claim if succeeds {
@@ -199,8 +208,14 @@ pub fn seriate(similarities: Similarities, facts: [Precedence] = []) -> Seriatio
   // It's only ambiguous if an order that runs mostly the other way obeys them and fits as well.
   claim if succeeds and result.direction is :ambiguous {
     any rival: List<Item> {
-      direction.is_rival(similarities, result.order, rival)
-        and every fact in facts { orders.comes_before(rival, fact.earlier, fact.later) }
+      direction.is_rival(similarities, result.order, rival) and obeys(facts, rival)
+    }
+  }
+
+  // With up to 8 items, it's only known if there's no such order.
+  claim if succeeds and result.direction is :known and similarities.size() <= 8 {
+    every rival: List<Item> {
+      not (direction.is_rival(similarities, result.order, rival) and obeys(facts, rival))
     }
   }
 
@@ -403,6 +418,10 @@ pub fn Seriation.report(self, allowance: Int) -> Report fails NegativeAllowance 
     groups: groups.of(@similarities, @order),
     blame: blame.by_item(@similarities, @order),
   }
+}
+
+spec fn obeys(facts: [Precedence], order: [Item]) -> Bool {
+  every fact in facts { orders.comes_before(order, fact.earlier, fact.later) }
 }
 
 // A fact says that the item at this position comes before the next one.

@@ -1,8 +1,9 @@
 // With up to 8 items, the order is the best there is, and the direction is exact.
 
+import random
 import seriation { Seriation, Similarities, Stretch, seriate }
 import ./model { Pairs }
-import ./samples
+import ./samples { TinySize }
 
 fn ordered(digits: [Str], pairs: Pairs = []) -> Seriation {
   seriate(Similarities.from_rows(samples.rows_of_digits(digits)), samples.facts(pairs))
@@ -32,3 +33,23 @@ test "the direction is ambiguous if each of the best orders has a rival" {
   found = ordered(["00322", "00332", "33003", "23001", "22310"], [(1, 0)])
   expect found.violation_count == 4 and found.direction == :ambiguous
 }
+
+fn expect_exact(size: Size, seed: Int) {
+  var rng = random.new(seed)
+  rows = samples.arbitrary_rows(edit rng, size)
+  told = samples.shuffled(edit rng, size)
+  pairs = samples.true_pairs(edit rng, told)
+
+  found = seriate(Similarities.from_rows(rows), samples.facts(pairs))
+  expect found.violation_count == model.fewest(rows, pairs)
+  if pairs.is_empty() { return }
+  expect (found.direction is :ambiguous) == model.has_rival(rows, found.order, pairs)
+}
+
+test "the count and the direction are those of trying every order" (size: TinySize, seed: u32) {
+  // The search alone is nearly always right, so it takes many tables to catch it out.
+  for draw in 0..20 { expect_exact(size, 20 * Int(seed) + draw) }
+}
+
+// These have too many orders to try for each of many drawn tables.
+test "so they are for seven items, and for eight" { expect_exact(each(7, 8), each(0..50)) }

@@ -81,6 +81,11 @@ pub fn every_order(size: Size) -> List<List<Int>> {
   })
 }
 
+// The lowest count of any order that obeys the pairs.
+pub fn fewest(rows: Rows, pairs: Pairs) -> Int? {
+  every_order(rows.size).filter(order => obeys(order, pairs)).map(order => count(rows, order)).min()
+}
+
 // How many pairs of items are one way round in one order, and the other way in the other.
 pub fn opposed(order: [Int], other: [Int]) -> Int {
   var count = 0
