@@ -3,7 +3,7 @@
 
 import ./blocks
 import ./exchanges { Exchange }
-import ./orders { Stretch }
+import ./orders { Stretch, opposed_pairs }
 import ./precedences { Cycle, Precedences }
 import ./reversals { Reversals }
 import ./similarities { Item, Similarities, max_items }
@@ -118,10 +118,4 @@ pub spec fn is_rival(similarities: Similarities, order: [Item], rival: [Item]) -
   orders.has_each_once(rival, order.size)
     and violations.total(similarities, rival) <= violations.total(similarities, order)
     and 4 * opposed_pairs(rival, order) > order.size * (order.size - 1)
-}
-
-spec fn opposed_pairs(rival: [Item], order: [Item]) -> Int {
-  last = rival.last() else return 0
-  earlier = rival[..rival.size - 1]
-  opposed_pairs(earlier, order) + earlier.count(item => orders.comes_before(order, last, item))
 }

@@ -99,6 +99,16 @@ pub proof fn counted_once(items: [Item], item: Item) {
   if items.size > 0 { counted_once(items[..items.size - 1], item) }
 }
 
+pub proof fn positions_compare(order: [Item], position: [Size], earlier: Item, later: Item) {
+  require has_each_once(order, position.size), every at, item in order { position[item] == at }
+  require 0 <= earlier < position.size, 0 <= later < position.size
+
+  claim comes_before(order, earlier, later) == (position[earlier] < position[later])
+
+  prove position[earlier] < order.size and order[position[earlier]] == earlier
+  prove position[later] < order.size and order[position[later]] == later
+}
+
 // This is meant for an order that has both items.
 pub spec fn comes_before(order: [Item], earlier: Item, later: Item) -> Bool {
   every i in 0..order.size {
@@ -106,4 +116,11 @@ pub spec fn comes_before(order: [Item], earlier: Item, later: Item) -> Bool {
       if order[i] == earlier and order[j] == later { i < j }
     }
   }
+}
+
+// How many pairs of the rival's items are the other way round in the order.
+pub spec fn opposed_pairs(rival: [Item], order: [Item]) -> Int {
+  last = rival.last() else return 0
+  earlier = rival[..rival.size - 1]
+  opposed_pairs(earlier, order) + earlier.count(item => comes_before(order, last, item))
 }
