@@ -19,6 +19,7 @@ None.
 13. Every item is in exactly one group, and each item's blame is exact.
 14. In every run that I'm shown, the item numbers rise from its first position to its last.
 15. My result never has more violations than my rows' own order or its reverse, if that order obeys my precedences.
+16. With up to 8 items, no order that obeys my precedences has fewer violations, and the direction is never known if my order has a rival.
 
 ## Other rules
 - A triple is one violation if its outer pair is more alike than either inner pair, even if it beats both. Ties are no violation.
@@ -26,9 +27,10 @@ None.
 - A run promises that any one swap of two neighbors in it is permitted and keeps the count, and says nothing of other shuffles. A precedence between two neighbors splits a run.
 - Only runs go by item number. A reversible stretch or an exchange needn't. The rest of the result, and any report on it, describes the order as it's returned.
 - With violations, a result reports the free swaps and reversals, and the exchanges that were found. It needn't report every order that fits as well.
-- With precedences, the direction is `:ambiguous` if a rival is found: an order that obeys them, has no more violations, and has more than half of the pairs the other way round. Otherwise it's `:known`, even by a margin of one violation.
+- With precedences, the direction is `:ambiguous` if a rival is found: an order that obeys them, has no more violations, and has more than half of the pairs the other way round. With up to 8 items, a rival is always found if there is one. Otherwise it's `:known`, even by a margin of one violation.
 - A weak joint isn't counted as a rival, and asking for a report never changes the direction.
-- With violations, the order is a local optimum, and needn't be the best.
+- With violations and more than 8 items, the order is a local optimum, and needn't be the best.
+- Of shuffled chains of width 3 that have one stray value, fewer than 1 in 500 come back worse than their true order. A large one takes no longer than an ordinary noisy table of its size.
 - The same table and precedences always give the same result, and with the same allowance, the same report.
 - The order in which the precedences are listed doesn't matter, except to which unknown item is reported.
 - Values are compared exactly, with no tolerance. That goes for a table's symmetry too. To have near values count as ties, round them first.

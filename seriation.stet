@@ -8,6 +8,7 @@ must not panic
 import ./src/blame
 import ./src/blocks
 import ./src/direction
+import ./src/exact
 import ./src/exchanges
 import ./src/groups
 import ./src/joints
@@ -219,8 +220,18 @@ pub fn seriate(similarities: Similarities, facts: [Precedence] = []) -> Seriatio
     }
   }
 
+  seriate_with(similarities, facts, exact.limit)
+}
+
+// A table of up to `exact_limit` items gets an exact answer. The tests lower that, so that they can
+// compare what a larger table gets with every other order.
+internal inline fn seriate_with(
+  similarities: Similarities,
+  facts: [Precedence],
+  exact_limit: exact.Limit,
+) -> Seriation fails UnknownItem | Cycle {
   known = precedences.checked(facts, similarities.size())
-  proposal = search.propose(similarities, known)
+  proposal = search.propose(similarities, known, exact_limit)
   var order = copy proposal.best
   swaps.settle(similarities, known, edit order)
   runs = swaps.free_runs(similarities, known, order)
@@ -233,21 +244,20 @@ pub fn seriate(similarities: Similarities, facts: [Precedence] = []) -> Seriatio
   changes = Reversals.of(similarities, order)
   reversible = reversible_stretches(similarities, known, order, changes, runs)
   free = free_exchanges(similarities, known, order, changes, runs, reversible)
-  candidates = direction.rivals_among(order, reversible, free) + proposal.others
   proof violations.mirrored_total(similarities, order)
-  proof violations.mirrored_total(similarities, own)
+  proof violations.mirrored_total(similarities, range_list(0, order.size))
   proof reversible_is_neutral(similarities, facts, known, order)
-
-  // This is what makes a rival obey the facts as the caller gave them.
-  prove every rival: List<Item> {
-    if orders.has_each_once(rival, order.size) and precedences.none_broken(known, rival) {
-      every fact in facts { orders.comes_before(rival, fact.earlier, fact.later) }
-    }
+  proof obeying_breaks_none(facts, known, order.size)
+  found_direction = if order.size <= exact_limit {
+    direction.exactly(similarities, known, order)
+  } else {
+    candidates = direction.rivals_among(order, reversible, free) + proposal.others
+    direction.of(similarities, known, order, violation_count, changes, candidates)
   }
 
   Seriation {
     order,
-    direction: direction.of(similarities, known, order, violation_count, changes, candidates),
+    direction: found_direction,
     violation_count,
     runs,
     reversible,
@@ -479,6 +489,17 @@ proof fn reversible_is_neutral(
     every end in start..order.size + 1 {
       is_reversible(similarities, facts, order, start, end)
         == reversals.is_neutral(similarities, known, order, start, end)
+    }
+  }
+}
+
+// This ties other orders to the facts as the caller gave them.
+proof fn obeying_breaks_none(facts: [Precedence], known: precedences.Precedences, size: Int) {
+  require every fact: Precedence { known.has(fact) == facts.has(fact) }
+
+  claim every order: List<Item> {
+    if orders.has_each_once(order, size) {
+      obeys(facts, order) == precedences.none_broken(known, order)
     }
   }
 }

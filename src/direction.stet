@@ -2,6 +2,7 @@
 // can tell.
 
 import ./blocks
+import ./exact
 import ./exchanges { Exchange }
 import ./orders { Stretch, opposed_pairs }
 import ./precedences { Cycle, Precedences }
@@ -13,12 +14,40 @@ import ./violations
 pub type Direction =
   // There are no precedences.
   | unknown
-  // The reverse order would break the precedences, and no other way to run backward was found.
+  // The reverse order would break the precedences, and no other way to run backward was found. With
+  // up to 8 items there's none. Among tied items, that can hang on how they're numbered.
   | known
   // There are precedences, but an order that runs mostly the other way obeys them and fits as well.
   // That happens if they're only about items that the table can't tell apart, or if they disagree
   // with each other about the direction.
   | ambiguous
+
+// Judges an order of a few items that obeys the precedences and has the fewest violations. If any
+// order that's as good is a rival, then so is the one that's most opposed to it.
+// allow(slow-guard): the work outweighs the check.
+pub fn exactly(similarities: Similarities, known: Precedences, order: [Item]) -> Direction {
+  require orders.is_order(order, similarities.size()), order.size <= exact.limit
+
+  claim (result is :unknown) == known.is_empty()
+  claim if result is :ambiguous and precedences.none_broken(known, order) {
+    any rival: List<Item> {
+      is_rival(similarities, order, rival) and precedences.none_broken(known, rival)
+    }
+  }
+
+  claim if result is :known and exact.has_fewest(similarities, known, order) {
+    every rival: List<Item> {
+      not (is_rival(similarities, order, rival) and precedences.none_broken(known, rival))
+    }
+  }
+
+  if known.is_empty() { return :unknown }
+  if exact.best(similarities, known, order) is some(rival) and runs_against(rival, order) {
+    return :ambiguous
+  }
+
+  :known
+}
 
 // Judges an order that obeys the precedences, given its count of violations and its reversals. The
 // others are further candidates for a rival.

@@ -139,3 +139,12 @@ pub spec fn is_as_good(
     or (total(similarities, order) == total(similarities, other)
       and opposed_pairs(order, against) >= opposed_pairs(other, against))
 }
+
+// No order that obeys the precedences has fewer violations.
+pub spec fn has_fewest(similarities: Similarities, known: Precedences, order: [Item]) -> Bool {
+  every other: List<Item> {
+    if has_each_once(other, similarities.size()) and none_broken(known, other) {
+      total(similarities, order) <= total(similarities, other)
+    }
+  }
+}

@@ -1,7 +1,9 @@
-// The search for a good order. It's only proved to do as well as the rows' own order.
+// The search for a good order. With more than a few items, it's only proved to do as well as the
+// rows' own order.
 
 import parallel
 import ./blocks
+import ./exact
 import ./insertions
 import ./orders { has_each_once }
 import ./precedences { Cycle, Precedences, none_broken }
@@ -32,7 +34,8 @@ data Counted { order: List<Item>, count: Int }
 data Pass { change: Int, effort: Size }
 
 // allow(slow-guard): the work outweighs the check.
-pub fn propose(similarities: Similarities, known: Precedences) -> Proposal fails Cycle {
+pub fn propose(similarities: Similarities, known: Precedences, exact_limit: exact.Limit) -> Proposal
+    fails Cycle {
   require precedences.are_known_in_range(known, similarities.size())
 
   claim if succeeds {
@@ -40,6 +43,10 @@ pub fn propose(similarities: Similarities, known: Precedences) -> Proposal fails
   }
 
   claim if succeeds { fits_as_well_as_rows(similarities, known, result.best) }
+  claim if succeeds and similarities.size() <= exact_limit {
+    exact.has_fewest(similarities, known, result.best)
+  }
+
   claim if fails cycle { precedences.is_cycle(known, cycle.items) }
 
   // This reports a cycle before any of the slow work.
@@ -57,8 +64,12 @@ pub fn propose(similarities: Similarities, known: Precedences) -> Proposal fails
     proposal.others.push(replace(edit proposal.best, better))
   }
 
+  if similarities.size() <= exact_limit { make_exact(similarities, known, edit proposal.best) }
+
   // Numbering can hide a rival that's easy to reach from the order as it was.
   unnumbered = copy proposal.best
+  prove proposal.is_of(similarities.size())
+  proof orders.still_each_once(unnumbered, unnumbered.reversed(), similarities.size())
   number_runs(similarities, known, edit proposal.best)
   if proposal.best != unnumbered { proposal.others += [unnumbered.reversed(), unnumbered] }
   proposal
@@ -87,6 +98,25 @@ fn better_from_rows(similarities: Similarities, known: Precedences, found: [Item
   count = violations.count(similarities, own)
   if count >= violations.count(similarities, found) { return none }
   improved(similarities, known, Counted { order: own, count }, count).order
+}
+
+// Changes an order of a few items to the nearest of those that have the fewest violations.
+// allow(slow-guard): the work outweighs the check.
+fn make_exact(similarities: Similarities, known: Precedences, edit order: List<Item>) {
+  require orders.is_order(order, similarities.size()), order.size <= exact.limit
+
+  claim has_each_once(order, similarities.size())
+  claim if none_broken(known, old order) {
+    none_broken(known, order)
+      and exact.has_fewest(similarities, known, order)
+      and violations.total(similarities, order) <= violations.total(similarities, old order)
+  }
+
+  if sweeps.is_perfect(similarities, order) { return }
+  if exact.best(similarities, known, order.reversed()) is some(best) {
+    proof violations.mirrored_total(similarities, best)
+    order = if known.is_empty() { lower_end_first(best) } else { best }
+  }
 }
 
 // Puts the items of each run in number order. With violations, that can open the way for a local
@@ -128,6 +158,7 @@ fn best_for_table(similarities: Similarities) -> List<Item> {
 // Either direction fits the table as well, so this picks the one that a caller can predict.
 fn lower_end_first(take order: List<Item>) -> List<Item> {
   claim is_permutation(result, old order)
+  claim result == old order or result == (old order).reversed()
 
   if order.size > 1 and order[0] > order[order.size - 1] { order.reverse() }
   order

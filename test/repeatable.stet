@@ -12,7 +12,7 @@ data Input { similarities: Similarities, facts: List<Precedence> }
 // different orders with the same count.
 fn input(seed: Int) -> Input {
   var rng = random.new(seed)
-  size = if seed % 20 == 0 { 60 } else { 5 + rng.below(8) }
+  size = if seed % 20 == 0 { 60 } else { 5 + rng.below(12) }
   similarities = Similarities.from_measure(size, (_, _) => F64(rng.below(2)))
   facts = List.filled_by(rng.below(4), item => Precedence { earlier: item + 1, later: item })
   Input { similarities, facts }
@@ -25,7 +25,7 @@ fn answer(given: Input) -> Text {
 }
 
 fn main() {
-  inputs = List.filled_by(400, seed => input(seed))
+  inputs = List.filled_by(600, seed => input(seed))
   first = inputs.map(given => answer(given))
   for _ in 0..5 {
     if inputs.map(given => answer(given)) != first { panic("a later call gave another result") }

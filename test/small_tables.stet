@@ -1,7 +1,7 @@
 // Tries every small table that has a perfect order, with its rows in every order.
 
 import parallel
-import seriation { Precedence, Similarities, seriate }
+import /seriation { Precedence, Similarities, seriate_with }
 
 type Rows = List<List<Int>>
 
@@ -44,7 +44,8 @@ fn recover(rows: Rows, place: [Int], fact_count: Size) {
     Precedence { earlier, later }
   })
 
-  if seriate(similarities, facts).violation_count != 0 {
+  // An exact answer would hide a fault in the search that larger tables rely on.
+  if seriate_with(similarities, facts, 0).violation_count != 0 {
     panic("no perfect order was found for {rows}, placed as {place}, with {fact_count} facts")
   }
 }

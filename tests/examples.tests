@@ -1,14 +1,12 @@
 // Small cases, worked out by hand, that use the package as a caller would.
 
 import random
-import seriation {
-  Cycle, Direction, Seriation, Similarities, Stretch, UnknownItem, Violation, seriate,
-}
+import seriation { Cycle, Direction, Seriation, Similarities, Stretch, UnknownItem, Violation }
 import ./model { Pairs }
-import ./samples
+import ./samples { seriate_each_way }
 
 fn on_line(points: [Int], pairs: Pairs = []) -> Seriation {
-  seriate(Similarities.from_rows(samples.rows_on_line(points)), samples.facts(pairs))
+  seriate_each_way(Similarities.from_rows(samples.rows_on_line(points)), samples.facts(pairs))
 }
 
 fn alternatives(found: Seriation) -> List<List<Int>> {
@@ -55,7 +53,7 @@ test "noisy tables get an order that fits as well as the true one" {
 
   hidden = points.sorted_indexes((a, b) => a < b)
   pairs: Pairs = [(hidden[5], hidden[30]), (hidden[11], hidden[12])]
-  found = seriate(Similarities.from_rows(rows), samples.facts(pairs[..each(0, 2)]))
+  found = seriate_each_way(Similarities.from_rows(rows), samples.facts(pairs[..each(0, 2)]))
   expect found.violation_count <= model.count(rows, hidden)
 }
 
@@ -68,18 +66,18 @@ test "items that the table can't tell apart form a run" {
 test "groups with nothing in common are reversible, until a precedence orients one" {
   similarities =
     Similarities.from_measure(6, (a, b) => if a / 3 == b / 3 { F64(3 - (b - a)) } else { 0.0 })
-  found = seriate(similarities)
+  found = seriate_each_way(similarities)
   expect found.runs == []
   expect found.reversible == [Stretch { start: 0, end: 3 }, Stretch { start: 3, end: 6 }]
 
-  guided = seriate(similarities, samples.facts([(5, 3)]))
+  guided = seriate_each_way(similarities, samples.facts([(5, 3)]))
   expect guided.order == [0, 1, 2, 5, 4, 3] and guided.reversible == [Stretch { start: 0, end: 3 }]
 }
 
 test "groups with nothing in common could trade places, though a precedence orients each" {
   similarities =
     Similarities.from_measure(10, (a, b) => if (a < 3) == (b < 3) { F64(a - b) } else { -99.0 })
-  found = seriate(similarities, samples.facts([(0, 2), (3, 9)]))
+  found = seriate_each_way(similarities, samples.facts([(0, 2), (3, 9)]))
   expect found.order == [0, 1, 2, 3, 4, 5, 6, 7, 8, 9] and found.direction == :known
   expect found.runs == [] and found.reversible == []
   expect alternatives(found) == [[3, 4, 5, 6, 7, 8, 9, 0, 1, 2]]
@@ -102,15 +100,15 @@ test "a precedence between twins doesn't settle the direction" {
 
 test "a precedence among items that are all alike doesn't settle the direction" {
   similarities = Similarities.from_measure(each(6, 40), (_, _) => 1.0)
-  expect seriate(similarities, samples.facts([(1, 2)])).direction == :ambiguous
+  expect seriate_each_way(similarities, samples.facts([(1, 2)])).direction == :ambiguous
 }
 
 test "a chain of precedences settles the direction once it holds half of the pairs" {
   // Of 21 items' 210 pairs, a chain of 14 holds 91, and one of 15 holds 105.
   similarities = Similarities.from_measure(21, (_, _) => 1.0)
   chain = samples.facts(List.filled_by(14, item => (item, item + 1)))
-  expect seriate(similarities, chain[..13]).direction == :ambiguous
-  expect seriate(similarities, chain).direction == :known
+  expect seriate_each_way(similarities, chain[..13]).direction == :ambiguous
+  expect seriate_each_way(similarities, chain).direction == :known
 }
 
 test "precedences that disagree settle the direction only if one side costs more" {
@@ -120,7 +118,7 @@ test "precedences that disagree settle the direction only if one side costs more
 }
 
 fn direction_of(rows: [List<Int>], pairs: Pairs) -> Direction {
-  seriate(
+  seriate_each_way(
     Similarities.from_measure(rows.size, (a, b) => F64(rows[a][b])),
     samples.facts(pairs),
   ).direction
@@ -163,19 +161,19 @@ test "numbering the runs doesn't hide a rival" {
 test "a precedence about an item that's like all the others doesn't settle the direction" {
   // Item 3 belongs in the middle, and the others can go on either side of it.
   similarities = Similarities.from_measure(7, (a, b) => if a == 3 or b == 3 { 1.0 } else { 0.0 })
-  expect seriate(similarities, samples.facts([(0, 3)])).direction == :ambiguous
+  expect seriate_each_way(similarities, samples.facts([(0, 3)])).direction == :ambiguous
 }
 
 test "the direction isn't known if most of the order is listed as reversible" {
   // All of the items are alike, apart from two pairs.
   unlike: Pairs = [(1, 6), (4, 5)]
   similarities = Similarities.from_measure(8, (a, b) => if unlike.has((a, b)) { -1.0 } else { 0.0 })
-  found = seriate(similarities, samples.facts([(0, 6)]))
+  found = seriate_each_way(similarities, samples.facts([(0, 6)]))
   expect found.reversible == [Stretch { start: 1, end: 7 }]
   expect found.direction == :ambiguous
 }
 
 test "a stray item that could go at either end doesn't unsettle the direction" {
   similarities = Similarities.from_measure(6, (a, b) => if b == 5 { -99.0 } else { F64(a - b) })
-  expect seriate(similarities, samples.facts([(0, 4)])).direction == :known
+  expect seriate_each_way(similarities, samples.facts([(0, 4)])).direction == :known
 }

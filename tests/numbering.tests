@@ -1,9 +1,9 @@
 // The items of each run rise by number.
 
 import random
-import seriation { Seriation, Similarities, seriate }
+import seriation { Seriation, Similarities }
 import ./model { Pairs, Rows }
-import ./samples { MediumSize }
+import ./samples { MediumSize, seriate_each_way }
 
 fn runs(found: Seriation) -> List<List<Int>> {
   found.runs.map(run => copy found.order[run.start..run.end])
@@ -13,7 +13,7 @@ fn runs(found: Seriation) -> List<List<Int>> {
 fn dated(dates: [Int], most: Int, pairs: Pairs = []) -> Seriation {
   similarities =
     Similarities.from_measure(dates.size, (a, b) => F64(most - (dates[a] - dates[b]).abs()))
-  seriate(similarities, samples.facts(pairs))
+  seriate_each_way(similarities, samples.facts(pairs))
 }
 
 fn readme_table(pairs: Pairs) -> Seriation {
@@ -24,7 +24,7 @@ fn readme_table(pairs: Pairs) -> Seriation {
     [8.0, 5.0, 4.0, 9.0],
   ])
 
-  seriate(similarities, samples.facts(pairs))
+  seriate_each_way(similarities, samples.facts(pairs))
 }
 
 test "twins go by number, whichever way round the order lies" {
@@ -51,8 +51,8 @@ test "a run goes by number in an order with violations" {
     if (a, b) == (1, 5) { 5.0 } else { F64(6 - (dates[a] - dates[b]).abs()) }
   })
 
-  forward = seriate(similarities, samples.facts([(0, 5)]))
-  backward = seriate(similarities, samples.facts([(5, 0)]))
+  forward = seriate_each_way(similarities, samples.facts([(0, 5)]))
+  backward = seriate_each_way(similarities, samples.facts([(5, 0)]))
   expect forward.order == [0, 1, 2, 6, 3, 4, 5] and backward.order == [5, 4, 3, 2, 6, 1, 0]
   expect forward.violations().map(triple => (triple.first, triple.middle, triple.last))
     == [(1, 2, 5), (1, 6, 5), (1, 3, 5), (1, 4, 5)]
@@ -92,7 +92,7 @@ test "the search goes on if numbering a run opens the way for a shift or a rever
     [2, 4, 3, 3, 1, 0],
   ]
   rows = as_rows(each(shift, reversal))
-  found = seriate(Similarities.from_rows(rows))
+  found = seriate_each_way(Similarities.from_rows(rows))
   expect not model.has_better_move(rows, found.order, [])
   expect not model.has_falling_tie(rows, found.order, [])
 }
@@ -103,6 +103,6 @@ test "every run rises, whatever the table and the facts" (size: MediumSize, seed
   rows = each(samples.perfect_rows(edit rng, hidden), samples.arbitrary_rows(edit rng, size))
   pairs = each([], samples.true_pairs(edit rng, hidden), samples.true_pairs(edit rng, told))
 
-  found = seriate(Similarities.from_rows(rows), samples.facts(pairs))
+  found = seriate_each_way(Similarities.from_rows(rows), samples.facts(pairs))
   expect model.obeys(found.order, pairs) and runs(found).all(items => items.is_sorted())
 }

@@ -1,6 +1,8 @@
 // Reports on small cases, worked out by hand.
 
-import seriation { NegativeAllowance, Report, Seriation, Similarities, WeakJoint, seriate }
+import /seriation {
+  NegativeAllowance, Report, Seriation, Similarities, WeakJoint, seriate, seriate_with,
+}
 import ./model { Pairs }
 import ./samples
 
@@ -124,7 +126,9 @@ test "a trade can find a better order than the search did" {
     [0, 2, 1, 1, 2, 0],
   ]
   similarities = Similarities.from_measure(6, (a, b) => F64(rows[a][b]))
-  found = seriate(similarities, samples.facts([(1, 3), (3, 4), (4, 5)]))
+
+  // Only a larger table could really get this result.
+  found = seriate_with(similarities, samples.facts([(1, 3), (3, 4), (4, 5)]), 0)
   expect found.order == [1, 3, 4, 5, 0, 2]
   expect found.report(0).weak_joints.has(WeakJoint { gap: 4, kind: :trade, cost: -2 })
 }

@@ -2,6 +2,8 @@
 
 import random { Rng }
 import ./model { Pairs, Rows }
+import /seriation { Seriation, Similarities, seriate_with }
+import /src/exact
 import /src/precedences { Precedence }
 
 pub type TinySize = Int where 0 <= it <= 6
@@ -57,6 +59,14 @@ pub fn true_pairs(edit rng: Rng, order: [Int]) -> Pairs {
 
 pub fn facts(pairs: Pairs) -> List<Precedence> {
   pairs.map(((earlier, later)) => Precedence { earlier, later })
+}
+
+// A small table gets an exact answer, which would hide a fault in the search that a larger one
+// relies on. So a test runs once with the real limit for that, and once with none.
+pub fn each_limit() -> exact.Limit { each(exact.limit, 0) }
+
+pub fn seriate_each_way(similarities: Similarities, given: [Precedence] = []) -> Seriation {
+  seriate_with(similarities, given, each_limit())
 }
 
 // The kinds of table that have a perfect order.

@@ -24,6 +24,7 @@ test "a shuffled chain fits as well as its true order" {
 }
 
 test "no result fits worse than the rows' own order, if that obeys the facts" (seed: u32) {
+  set_time_limit(120s)
   var rng = random.new(seed)
   size = 9 + rng.below(22)
   own = List.filled_by(size, item => item)
