@@ -7,7 +7,7 @@ import seriation { Precedence, Similarities, seriate }
 
 const size = 1000
 
-fn date_of(item: Int) -> Int { 387 * item % size }
+fn date_of(item: Int) -> Int { 387 * (item % size) % size }
 
 fn timed(similarities: Similarities, facts: [Precedence]) -> (Int, Duration) {
   start = Clock.monotonic()

@@ -1,5 +1,6 @@
 // Times the search on large tables, and compares its count with that of the order behind each one.
-// It also times a report on each result. Its argument is the number of items.
+// It also times a report on each result, and the search with facts that contradict the table.
+// Its argument is the number of items.
 
 import random
 import seriation { Precedence, Similarities, seriate }
@@ -15,7 +16,8 @@ table Shape    | span: F64 | noise: F64 {
   pure_noise   | 0.0       | 1.0
 }
 
-fn time(shape: Shape, size: Size, fact_count: Size) {
+// False facts are true of a random order, and not of the hidden one.
+fn time(shape: Shape, size: Size, fact_count: Size, are_true: Bool) {
   var rng = random.new(1)
   points = List.filled_by(size, _ => rng.float())
   similarities = Similarities.from_measure(size, (a, b) => {
@@ -23,9 +25,11 @@ fn time(shape: Shape, size: Size, fact_count: Size) {
   })
 
   hidden = points.sorted_indexes((a, b) => a < b)
+  var told = copy hidden
+  if not are_true { rng.shuffle(edit told) }
   facts = List.filled_by(fact_count, _ => {
     at = rng.below(size - 1)
-    Precedence { earlier: hidden[at], later: hidden[at + 1 + rng.below(size - 1 - at)] }
+    Precedence { earlier: told[at], later: told[at + 1 + rng.below(size - 1 - at)] }
   })
 
   start = Clock.monotonic()
@@ -38,7 +42,7 @@ fn time(shape: Shape, size: Size, fact_count: Size) {
   chain = List.filled_by(size - 1, at => Precedence { earlier: hidden[at], later: hidden[at + 1] })
   counts =
     "{found.violation_count} violations, against {seriate(similarities, chain).violation_count}"
-  Console.print("{shape.name}, {fact_count} facts: {elapsed.ms()} ms, {counts}")
+  Console.print("{shape.name}, {fact_count} {are_true} facts: {elapsed.ms()} ms, {counts}")
   Console.print("  report: {reporting.ms()} ms, {report.weak_joints.size} weak joints")
 }
 
@@ -50,7 +54,8 @@ fn main() -> u8 {
   }
 
   for shape in Shape.all {
-    for fact_count in [0, 20] { time(shape, size, fact_count) }
+    for fact_count in [0, 20] { time(shape, size, fact_count, true) }
+    for fact_count in [3, 500] { time(shape, size, fact_count, false) }
   }
 
   0

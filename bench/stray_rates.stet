@@ -5,9 +5,11 @@ import parallel
 import random
 import seriation { Precedence, Similarities, seriate }
 
+type Width = Int where 2 <= it <= 3
+
 // One chain in three has a true precedence.
-fn is_folded(width: Int, size: Size, seed: Int) -> Bool {
-  var rng = random.new(seed), dates = List.filled_by(size, item => item)
+fn is_folded(width: Width, size: Size, seed: Int) -> Bool {
+  var rng = random.new(seed), dates = List.filled_by(size, item => Size(item))
   rng.shuffle(edit dates)
 
   // The dates are shuffled, so items 0 and 1 are a random pair.
