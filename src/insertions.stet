@@ -232,6 +232,7 @@ fn walk(
   item = order[from]
   var sides = sides_from(lineup, from, heading)
   var changes: List<Int> = [0], change = 0
+  changes.reserve(reach)
   spec var current = order[..], here = from
   prove current == moved(order, from, here)
   for distance in 1..=reach {

@@ -292,8 +292,13 @@ fn improve(similarities: Similarities, known: Precedences, edit order: List<Item
     == violations.total(similarities, old order) + result.change
 
   if sweeps.is_perfect(similarities, order) { return Pass { change: 0, effort: 0 } }
-  near = insertions.improve(similarities, known, edit order, short_reach)
-  if near < 0 { return Pass { change: near, effort: 2 * short_reach } }
+
+  // On a small table, a short pass costs nearly as much as a full one.
+  if order.size > 3 * short_reach {
+    near = insertions.improve(similarities, known, edit order, short_reach)
+    if near < 0 { return Pass { change: near, effort: 2 * short_reach } }
+  }
+
   far = insertions.improve(similarities, known, edit order, order.size)
   if far < 0 { return Pass { change: far, effort: order.size } }
   Pass { change: reversals.improve(similarities, known, edit order), effort: 2 * order.size }
