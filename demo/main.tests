@@ -1,4 +1,5 @@
 import system { FakeLog, FakeStdout }
+import /tests/samples
 
 test "the graves come out in order, and the heirloom shows in the violations and the blame" {
   var stdout = FakeStdout.new()
@@ -30,4 +31,19 @@ test "the graves come out in order, and the heirloom shows in the violations and
       group: Fir, Birch, Oak, Ash, Elm, Hazel, Cedar
 
     """
+}
+
+// The items on each line that says that they could trade places.
+fn promised_trades(found: Seriation) -> List<List<Int>> {
+  var stdout = FakeStdout.new()
+  with Console = edit stdout { show_order(found) }
+  stdout.out.utf8_lossy()
+    .lines()
+    .filter(line => line.contains("could trade places"))
+    .map(line => { found.order.filter(item => line.contains(graves[item].name)) })
+}
+
+test "a run of three is shown as two trades of neighbors, since its ends can't trade" {
+  rows = samples.rows_of_digits(["0120", "1011", "2102", "0120"])
+  expect promised_trades(seriate(Similarities.from_rows(rows))) == [[0, 1], [1, 2]]
 }
