@@ -17,12 +17,16 @@ fn main() {
 
   found = seriate(similarities, [Precedence { earlier: 2, later: 1 }])
   Console.print("{found.order}, with {found.violation_count} violations")
-  for run in found.runs { Console.print("{found.order[run.start..run.end]} could trade places") }
+  for run in found.runs {
+    for at in run.start..run.end - 1 {
+      Console.print("neighbors {found.order[at..at + 2]} could trade places, if no others do")
+    }
+  }
 }
 ```
 ```text
 [2, 0, 3, 1], with 0 violations
-[0, 3] could trade places
+neighbors [0, 3] could trade places, if no others do
 ```
 
 The table has to be square and symmetric, with no NaN, or it's refused with a `TableError`. Larger means more alike, so negate distances. Only comparisons matter, and the diagonal is ignored. `Similarities.from_measure(size, (a, b) => …)` builds a table by asking about each pair once.
@@ -35,11 +39,13 @@ The precedences are optional. `seriate` fails with a `Cycle`, which lists its `i
 | `direction` | `:unknown` without a precedence, since the reverse fits as well. With any, it's `:known`, or `:ambiguous` if a rival was found: an order that obeys them, fits as well, and has more than half of the pairs the other way round. |
 | `violation_count` | How many triples have an outer pair that's more alike than one of their inner pairs. |
 | `violations()` | Those triples, as `first`, `middle` and `last`. A large, noisy table has many millions, so `violations_ending_at(position)` gives them in parts. |
-| `runs` | The stretches in which any two neighbors could trade places, without changing the count or breaking a precedence. That's true of one trade at a time. Each run's items rise by number. |
+| `runs` | The stretches in which any two neighbors could trade places, without changing the count or breaking a precedence. That's only true of one trade at a time. Each run's items rise by number. |
 | `reversible` | The other stretches that could be turned round on those terms, apart from the whole order. |
 | `exchanges` | Groups that could trade places on those terms, where a precedence inside one rules out a reversal. Each has a `stretch`, whose `parts` could go in the opposite sequence, and `applied_to(order)` gives that order. |
 
-Ties go by catalog number: in every run, the item numbers rise from its first position to its last, whichever way round the order lies. **The sequence within a run is no evidence of which came first.** Above, the table says nothing about whether 0 or 3 is earlier. A reversible stretch or an exchange needn't go by number. The rest of the result, and any report on it, describes the order as it's returned.
+Ties go by catalog number: in every run, the item numbers rise from its first position to its last, whichever way round the order lies. A reversible stretch or an exchange needn't go by number. The rest of the result, and any report on it, describes the order as it's returned.
+
+**A run only promises that two neighbors could trade places, one trade at a time.** Its items needn't be free to go in any sequence. The rows `0120`, `1011`, `2102` and `0120`, with one digit for each value, give the run 0, 1, 2 and 1 violation, but turning that run round gives 4. A run can even hold pairs that your precedences order: four tied items, with 0 before 2, 0 before 3 and 1 before 3, are one run.
 
 A stretch is a `start` and an `end`, and its items are `order[start..end]`. If there are no violations, an item that's in no run, reversible stretch or exchange can't be anywhere else, except by reversing the whole order. With violations, there may be other orders that fit as well: among random tables of 5 to 7 items whose results report nothing, 5 to 13% have one. A precedence between two neighbors splits a run, though items on either side of the split may still be able to pass each other.
 

@@ -43,8 +43,8 @@ pub type Seriation {
   pub readonly violation_count: Int,
 
   // In each of these, any two neighbors could trade places without changing the count or breaking a
-  // precedence. That's true of one trade at a time. A run's items rise by number, which is no
-  // evidence of which came first.
+  // precedence. That's only true of one trade at a time, so the table or the precedences may still
+  // order items that are further apart. A run's items rise by number.
   pub readonly runs: List<Stretch>,
 
   // Any one of these could be reversed without changing the count or breaking a precedence. They

@@ -23,8 +23,13 @@ fn names(items: [Int]) -> Text { items.map(item => graves[item].name).join(", ")
 
 fn show_order(found: Seriation) {
   Console.print("  order: {names(found.order)} (direction {found.direction.name})")
+
+  // A run only promises a trade of two neighbors, and only one such trade at a time.
   for run in found.runs {
-    Console.print("  could trade places: {names(found.order[run.start..run.end])}")
+    for at in run.start..run.end - 1 {
+      pair = names(found.order[at..at + 2])
+      Console.print("  neighbors that could trade places, if no others do: {pair}")
+    }
   }
 
   for stretch in found.reversible {

@@ -10,10 +10,10 @@ test "the graves come out in order, and the heirloom shows in the violations and
   expect stdout.out.utf8_lossy() == """
     From the pottery alone:
       order: Cedar, Hazel, Ash, Elm, Oak, Birch, Fir (direction unknown)
-      could trade places: Ash, Elm
+      neighbors that could trade places, if no others do: Ash, Elm
     Knowing that Oak lies under Hazel:
       order: Fir, Birch, Oak, Ash, Elm, Hazel, Cedar (direction known)
-      could trade places: Ash, Elm
+      neighbors that could trade places, if no others do: Ash, Elm
     5 triples break the pattern:
       Fir, Birch, Cedar
       Fir, Oak, Cedar

@@ -73,6 +73,17 @@ test "items that are all alike make one run, if there are two or more" {
   expect dated([0], 7).runs == [] and dated([], 7).runs == []
 }
 
+test "turning a run round can raise the count" {
+  rows = samples.rows_of_digits(["0120", "1011", "2102", "0120"])
+  found = seriate_each_way(Similarities.from_rows(rows))
+  expect found.order == [0, 1, 2, 3] and runs(found) == [[0, 1, 2]] and found.violation_count == 1
+  expect model.count(rows, [2, 1, 0, 3]) == 4
+}
+
+test "a run can hold pairs that the facts order" {
+  expect runs(dated([0, 0, 0, 0], 7, [(0, 2), (0, 3), (1, 3)])) == [[0, 1, 2, 3]]
+}
+
 fn as_rows(values: [List<Int>]) -> Rows { values.map(row => row.map(value => F64(value))) }
 
 test "the search goes on if numbering a run opens the way for a shift or a reversal" {
