@@ -27,7 +27,7 @@ None.
 - A run promises that any one swap of two neighbors in it is permitted and keeps the count, and says nothing of other shuffles. A precedence between two neighbors splits a run.
 - Only runs go by item number. A reversible stretch or an exchange needn't. The rest of the result, and any report on it, describes the order as it's returned.
 - With violations, a result reports the free swaps and reversals, and the exchanges that were found. It needn't report every order that fits as well.
-- With precedences, the direction is `:ambiguous` if a rival is found: an order that obeys them, has no more violations, and has more than half of the pairs the other way round. With up to 8 items, a rival is always found if there is one. Otherwise it's `:known`, even by a margin of one violation.
+- With precedences, the direction is `:ambiguous` if a rival is found: an order that obeys them, has no more violations, and has more than half of the pairs the other way round. Otherwise it's `:known`, even by a margin of one violation. Above 8 items, a rival can be missed. Among tied items, whether there's one can hang on the numbering.
 - A weak joint isn't counted as a rival, and asking for a report never changes the direction.
 - With violations and more than 8 items, the order is a local optimum, and needn't be the best.
 - Of shuffled chains of width 3 that have one stray value, fewer than 1 in 500 come back worse than their true order. A large one takes no longer than an ordinary noisy table of its size.

@@ -47,6 +47,10 @@ Ties go by catalog number: in every run, the item numbers rise from its first po
 
 **A run only promises that two neighbors could trade places, one trade at a time.** Its items needn't be free to go in any sequence. The rows `0120`, `1011`, `2102` and `0120`, with one digit for each value, give the run 0, 1, 2 and 1 violation, but turning that run round gives 4. A run can even hold pairs that your precedences order: four tied items, with 0 before 2, 0 before 3 and 1 before 3, are one run.
 
+**`:known` only says that no rival to this order was found.** It can say less about the evidence than it seems to:
+- Among tied items, the direction can hang on the numbering, since a rival is measured against the order that's returned. Three items with every pair at 0 are `:known` with 0 before 2, but `:ambiguous` with 0 before 1.
+- Above 8 items, a rival can be missed, so conflicting precedences can still give `:known`. Take items 0 to 19, where only consecutive ones are alike, with 2 before 15 and 17 before 4. That's `:known`, though nothing favors either direction.
+
 A stretch is a `start` and an `end`, and its items are `order[start..end]`. If there are no violations, an item that's in no run, reversible stretch or exchange can't be anywhere else, except by reversing the whole order. With violations, there may be other orders that fit as well: among random tables of 5 to 7 items whose results report nothing, 5 to 13% have one. A precedence between two neighbors splits a run, though items on either side of the split may still be able to pass each other.
 
 ## How firm the order is

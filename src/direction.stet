@@ -15,7 +15,8 @@ pub type Direction =
   // There are no precedences.
   | unknown
   // The reverse order would break the precedences, and no other way to run backward was found. With
-  // up to 8 items there's none. Among tied items, that can hang on how they're numbered.
+  // up to 8 items there's none. With more, one can be missed, even if the precedences conflict.
+  // Among tied items, it can hang on how they're numbered.
   | known
   // There are precedences, but an order that runs mostly the other way obeys them and fits as well.
   // That happens if they're only about items that the table can't tell apart, or if they disagree

@@ -103,6 +103,13 @@ test "a precedence among items that are all alike doesn't settle the direction" 
   expect seriate_each_way(similarities, samples.facts([(1, 2)])).direction == :ambiguous
 }
 
+test "among tied items, the direction can hang on the numbering" {
+  similarities = Similarities.from_measure(3, (_, _) => 0.0)
+  (later, expected) = each((2, Direction.known), (1, Direction.ambiguous))
+  found = seriate_each_way(similarities, samples.facts([(0, later)]))
+  expect found.order == [0, 1, 2] and found.direction == expected
+}
+
 test "a chain of precedences settles the direction once it holds half of the pairs" {
   // Of 21 items' 210 pairs, a chain of 14 holds 91, and one of 15 holds 105.
   similarities = Similarities.from_measure(21, (_, _) => 1.0)
@@ -176,4 +183,10 @@ test "the direction isn't known if most of the order is listed as reversible" {
 test "a stray item that could go at either end doesn't unsettle the direction" {
   similarities = Similarities.from_measure(6, (a, b) => if b == 5 { -99.0 } else { F64(a - b) })
   expect seriate_each_way(similarities, samples.facts([(0, 4)])).direction == :known
+}
+
+// README.md warns of this. If the search learns to find the rival, the warning needs a new example.
+test "above 8 items, precedences that conflict can still give a known direction" {
+  similarities = Similarities.from_measure(20, (a, b) => if b == a + 1 { 1.0 } else { 0.0 })
+  expect seriate_each_way(similarities, samples.facts([(2, 15), (17, 4)])).direction == :known
 }
