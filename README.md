@@ -51,7 +51,7 @@ Ties go by catalog number: in every run, the item numbers rise from its first po
 - Among tied items, the direction can hang on the numbering, since a rival is measured against the order that's returned. Three items with every pair at 0 are `:known` with 0 before 2, but `:ambiguous` with 0 before 1.
 - Above 8 items, a rival can be missed, so conflicting precedences can still give `:known`. Take items 0 to 19, where only consecutive ones are alike, with 2 before 15 and 17 before 4. That's `:known`, though nothing favors either direction.
 
-A stretch is a `start` and an `end`, and its items are `order[start..end]`. If there are no violations, an item that's in no run, reversible stretch or exchange can't be anywhere else, except by reversing the whole order. With violations, there may be other orders that fit as well: among random tables of 5 to 7 items whose results report nothing, 5 to 13% have one. A precedence between two neighbors splits a run, though items on either side of the split may still be able to pass each other.
+A stretch is a `start` and an `end`, and its items are `order[start..end]`. If there are no violations, an item that's in no run, reversible stretch or exchange can't be anywhere else, except by reversing the whole order. With violations, there may be other orders that fit as well: among random tables of 5 to 7 items with precedences, whose results report nothing, 13 to 19% have one. A precedence between two neighbors splits a run, though items on either side of the split may still be able to pass each other.
 
 ## How firm the order is
 Runs, reversals and exchanges only show exact ties, and a noisy table has few. `found.report(allowance)` shows the near misses too. The allowance is the number of extra violations that you'd put up with. Another order is *affordable* if it obeys the precedences that the result was made with, and its *cost*, which is its count minus the result's, is no more than the allowance. You can ask one result for many reports. A negative allowance fails with `NegativeAllowance`.
@@ -108,19 +108,41 @@ Groups and blame don't depend on the allowance.
 
 A twentieth of `violation_count` is a fair first allowance. On drawn cemeteries that were well linked and had no heirlooms, those ranges held the true position for over nine graves in ten.
 
-The search doesn't try every trade, so once in a while a weak joint has a negative cost, and gives a better order. As rarely, one gives a rival that the search missed, though the direction is `:known`. A weak joint isn't counted as a rival, and asking for a report never changes the direction.
+Above 8 items, the search doesn't try every trade, so once in a while a weak joint has a negative cost, and gives a better order. As rarely, one gives a rival that the search missed, though the direction is `:known`. A weak joint isn't counted as a rival, and asking for a report never changes the direction.
 
 demo/main.stet is a fuller example. Build it with `stet build demo/main.stet -o tmp/demo`, and run `tmp/demo`.
 
 ## How it searches
-Repeated nearest-first sweeps give starting orders. Local moves then shift single items and reverse stretches for as long as that lowers the count. The precedences first decide what the table leaves open, and then override it where they must. If that leaves violations, both directions are tried. Last, neighbors that could trade places are put in number order, one trade at a time. With violations, that can change which items share a run, or open the way for another move, and then the search goes on. On a noisy table the result is a local optimum, and a better order may exist. If each item only resembles a few neighbors, one stray value can be enough to fold part of the order. That gave a worse order than the true one in 8 to 29% of trials with 100 items.
+Repeated nearest-first sweeps give starting orders. Another start links the items whose whole rows are most alike, which one stray value hardly affects. Local moves then shift single items and reverse stretches for as long as that lowers the count, and a start that's slow to catch up with a better one is given up. The precedences first decide what the table leaves open, and then override it where they must. If that leaves violations, both directions are tried. If the rows' own order or its reverse obeys the precedences and fits better, the search goes on from there, so the result is never worse than that. Last, neighbors that could trade places are put in number order, one trade at a time. With violations, that can change which items share a run, or open the way for another move, and then the search goes on.
 
-The search for a rival is complete if the order has no violations, unless more than 12 items or groups are free to go in any order and have precedences among them. In that case, or if there are violations, it can miss one, and `:known` only says that none was found. It missed 3 to 4% of the rivals on random tables of 4 to 6 items with violations, and 6 to 10% among 13 to 16 tied items with many precedences. Once in a while, a missed rival fits better than the result. A margin of one violation is enough for `:known`.
+**With up to 8 items, the answer is exact.** No order that obeys the precedences has fewer violations, and given any precedence, the direction is `:ambiguous` exactly when a rival exists.
 
-Time grows at least as the cube of the number of items, and memory as its square. On four cores, 1,000 items take 1 to 5 seconds if the table is clean, 6 to 15 if it's noisy, and 30 to 70 if it's pure noise, in about 70 MB. A sparse table with a stray value can take as long as pure noise, or longer. A report takes about as long on any table of a given size: for 1,000 items, a fifth as long as ordering a noisy one. bench/main.stet measures the times.
+**Above 8 items, it has these limits.** The rates are for random tables with 2 to 6 different values and up to 3 precedences, unless they say otherwise.
+- A result with violations is a local optimum. A better order existed for 6% of tables with 9 items, 9% with 10 and 17% with 12.
+- If there are violations, a rival can be missed, and it may even fit better than the result. Where the result was a best order and had a rival, that was missed 21% of the time with 9 items, 27% with 10 and 34% with 12.
+- If there are none, the search for a rival is complete, unless more than 12 items or groups are free to go in any order and have precedences among them. It missed 6 to 10% of the rivals among 13 to 16 tied items with many precedences.
+- Stray values can fold the order of a sparse table, though that's rare. In a *chain of width w*, a pair's similarity is w less the difference of their dates, and at least 0. These are the shuffled chains that came back worse than their true order, when pairs drawn at random were made as alike as neighbors:
+
+| Stray pairs | Items | Width 3 | Width 2 |
+|-|-|-|-|
+| 1 | 10, 30 and 100 | 0 of 30,000 | 0 of 30,000 |
+| 5 | 100 | 0 of 1,000 | 4 of 1,000 |
+
+At any size, a margin of one violation is enough for `:known`.
+
+Time grows at least as the cube of the number of items, and memory as its square. On four cores, 1,000 items take about 70 MB, and this many seconds:
+
+| The table | No precedences | Some true ones | 3 random ones | 500 random ones |
+|-|-|-|-|-|
+| Clean | 1 | 1 to 2 | 2 to 6 | 45 to 60 |
+| A chain with one stray value | 2 to 4 | 6 to 8 | 6 to 8 | |
+| Noisy | 4 to 6 | 9 | 9 | 25 to 40 |
+| Pure noise | 40 | 70 | 70 | 90 |
+
+Random precedences mostly contradict the table. On a sparse table, such as a chain, even a few of those will now and then take minutes. A report takes about 2 seconds on any table of that size. bench/ has the programs that measure the times, and the rates for one stray pair.
 
 ## What's proved, and what's tested
-The proofs don't say how good the search is. That it finds a perfect order, the exchanges or a rival is only tested, and "How it searches" says when it can miss. So `:ambiguous` is proved to be right, and `:known` isn't.
+Above 8 items, the proofs only say that the search does as well as the rows' own order. That it finds a perfect order, the exchanges or a rival is only tested, and "How it searches" says when it can miss. So `:ambiguous` is proved to be right at any size, and `:known` only for up to 8 items.
 
 Proved of the table:
 - `from_rows` refuses just the tables that aren't square, or that have a NaN or two different values for a pair. Its error names a real fault. Otherwise the table holds the values that you gave.
@@ -132,12 +154,14 @@ Proved of `seriate`, for every table and every list of precedences:
 - It only fails if a precedence names an item that isn't in the table, or if the precedences form a cycle. The item or the cycle that it reports is a real one.
 - The order holds every item once, and obeys every precedence.
 - The violation count is exact. `violations()` has that many triples: every violating one, and no other. `violations_ending_at` has just those that end at its position.
+- It has no more violations than the rows' own order, or than their reverse, if that order obeys the precedences.
+- With up to 8 items, no order that obeys the precedences has fewer violations.
 - No swap of neighbors that the precedences permit lowers the count.
 - Two neighbors share a run exactly when their swap is permitted and leaves the count as it is. Runs lie within the order, have two items or more, don't overlap, and are listed by position.
 - In every run, the item numbers rise from its first position to its last.
 - A stretch is in `reversible` exactly when reversing it breaks no precedence and keeps the count, and it's neither the whole order nor within one run. They're listed by start and then by end.
 - Each exchange, applied to the order, gives one that holds every item once, obeys every precedence and has the same count.
-- The direction is `:unknown` exactly when there are no precedences. It's only `:ambiguous` if a rival exists.
+- The direction is `:unknown` exactly when there are no precedences. It's only `:ambiguous` if a rival exists. With up to 8 items, it's only `:known` if none does.
 
 Proved of `report`, for every result and every allowance:
 - It ends, doesn't panic, and fails just when the allowance is negative.
@@ -154,11 +178,13 @@ Checked at run time, with a panic if your call is wrong:
 
 Nothing else in the package can panic. `stet add` still mentions a few loops that may not end, since it doesn't run the proofs that they do. The proofs take Stet's own library on trust, including that a parallel loop gives a plain loop's result.
 
-Only tested:
-- If some order obeys the precedences and has no violations, the result has none. The tests try every such table of 4 items with 6 values, 5 with 4 and 6 with 2, with its rows in every order. They also draw five kinds of table of up to 30 items, and have a few of 400.
+Only tested, and where a test uses small tables to check the search, it also runs with the exact answer turned off:
+- Above 8 items, if some order obeys the precedences and has no violations, the result has none. The tests try every such table of 4 items with 6 values, 5 with 4 and 6 with 2, with its rows in every order. They also draw five kinds of table of up to 30 items, and have a few of 400.
 - If the order has no violations, every item that could be somewhere else is in a reported stretch. That's compared with every other order, for up to 6 items. With no precedences, the test only asks that something is reported.
-- If an order with no violations is `:known`, it has no rival. That's compared with every other order, for up to 6 items. It can be false if more than 12 items or groups are free to go in any order.
-- With violations, `:known` is right for every table of 4 items with no ties and one precedence, and for some fixed examples. On other tables it's sometimes wrong.
+- Above 8 items, if an order with no violations is `:known`, it has no rival. That's compared with every other order, for up to 6 items. It can be false if more than 12 items or groups are free to go in any order.
+- With violations, the search for a rival is right for every table of 4 items with no ties and one precedence, and for some fixed examples. On other tables it's sometimes wrong.
+- Fewer than 1 in 500 shuffled chains with one stray value come back worse than their true order. That's 1,000 chains of each width and size in the table above.
+- A chain of 1,000 items with one stray value takes no longer than a noisy table. That's slow/strays.sh, which the gate doesn't run. The gate tries one stray pair, and allows four times as long.
 - No permitted shift of one item, or reversal of a stretch, lowers the count. That's compared with every such move, on drawn tables of up to 12 items.
 - Numbering leaves the order that the search found alone, if its runs already rise.
 - The direction isn't `:known` if a listed reversal or exchange gives a rival.
