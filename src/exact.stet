@@ -45,6 +45,7 @@ pub fn best(similarities: Similarities, known: Precedences, against: [Item]) -> 
   var openings: List<Opening?> = [Opening { items: [], count: 0, opposed: 0 }]
   proof empty_is_best(similarities, known, against, openings[0])
   for subset in 1..1 << size {
+    // Each subset so far has its best opening, or none if the precedences permit none.
     invariant openings.size == subset
     invariant every done in 0..subset {
       is_best(similarities, known, against, done, size, openings[done])
@@ -72,11 +73,12 @@ pub fn best(similarities: Similarities, known: Precedences, against: [Item]) -> 
 
       count = start.count + count_around(similarities, start.items, last, subset)
       opposed = start.opposed + start.items.count(item => position[item] > position[last])
+
+      // Those are what a recount of the longer opening would give.
       prove count == decided(similarities, start.items + [last])
       prove opposed == opposed_pairs(start.items + [last], against)
       if found is some(other) and (other.count, -other.opposed) <= (count, -opposed) { continue }
       found = Opening { items: start.items + [last], count, opposed }
-      prove found is some(longer) and is_sound(similarities, known, against, subset, longer)
     }
 
     openings.push(found)
@@ -100,9 +102,6 @@ fn count_around(similarities: Similarities, ahead: [Item], middle: Item, subset:
 
   var count = 0
   for last in 0..similarities.size() {
-    invariant count == around(similarities, ahead, middle, subset, last)
-    invariant 0 <= count <= last * limit
-
     if not is_in(subset, last) {
       count += violations.count_firsts(similarities, ahead, middle, last)
     }

@@ -190,8 +190,6 @@ fn best_move(
   claim result.change <= 0 and result.change == effect(similarities, lineup.order, from, result.to)
   claim if none_broken(known, lineup.order) {
     none_broken(known, moved(lineup.order, from, result.to))
-  } by {
-    moved_obeys(known, lineup.order, from, result.to)
   }
 
   changes = walk(similarities, known, lineup, from, heading, reach)

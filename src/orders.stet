@@ -104,9 +104,6 @@ pub proof fn positions_compare(order: [Item], position: [Size], earlier: Item, l
   require 0 <= earlier < position.size, 0 <= later < position.size
 
   claim comes_before(order, earlier, later) == (position[earlier] < position[later])
-
-  prove position[earlier] < order.size and order[position[earlier]] == earlier
-  prove position[later] < order.size and order[position[later]] == later
 }
 
 // This is meant for an order that has both items.

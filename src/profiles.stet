@@ -23,6 +23,7 @@ pub fn linked(similarities: Similarities) -> List<Item> {
   var path_of = orders.as_given(size)
   proof singles_hold_each_once(paths)
   for pair in closest_first(similarities) {
+    // Joining only moves items from one path to another.
     invariant paths.size == size and hold_each_once(paths, size)
     invariant path_of.size == size and every path in path_of { 0 <= path < size }
 
@@ -87,8 +88,6 @@ simd fn difference(row: [Rank], other: [Rank]) -> Int {
 
   var sum = 0
   for at in 0..row.size {
-    invariant 0 <= sum <= at * max_items
-
     sum += Int(max(row[at], other[at]) - min(row[at], other[at]))
   }
 

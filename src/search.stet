@@ -68,7 +68,6 @@ pub fn propose(similarities: Similarities, known: Precedences, exact_limit: exac
 
   // Numbering can hide a rival that's easy to reach from the order as it was.
   unnumbered = copy proposal.best
-  prove proposal.is_of(similarities.size())
   proof orders.still_each_once(unnumbered, unnumbered.reversed(), similarities.size())
   number_runs(similarities, known, edit proposal.best)
   if proposal.best != unnumbered { proposal.others += [unnumbered.reversed(), unnumbered] }
@@ -88,7 +87,6 @@ fn better_from_rows(similarities: Similarities, known: Precedences, found: [Item
 
   if sweeps.is_perfect(similarities, found) { return none }
   var own = orders.as_given(found.size)
-  prove own == range_list(0, found.size)
   proof violations.mirrored_total(similarities, own)
   if not precedences.all_rise(known) {
     if not precedences.all_fall(known) { return none }

@@ -56,9 +56,10 @@ simd fn count_breaks(to_middle: [F64], to_last: [F64], inner: F64) -> Int {
 
   var found = 0
   for first in 0..to_middle.size {
+    // Each term is 0 or 1, so nothing wraps.
     invariant 0 <= found <= first and found == breaks_among(to_middle, to_last, inner, first)
 
-    // Nothing wraps, and an overflow guard would stop this being vectorized.
+    // An overflow guard would stop this being vectorized.
     found = found +% Int(breaks_pattern(to_last[first], to_middle[first], inner))
   }
 

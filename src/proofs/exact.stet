@@ -103,17 +103,11 @@ proof fn empty_is_best(
 
   claim is_best(similarities, known, against, 0, similarities.size(), found)
 
-  prove every item in 0..limit { not is_in(0, item) }
   prove every other: List<Item> {
     if holds(other, 0, similarities.size()) {
       other.size == 0 and decided(similarities, other) == 0
     }
-  } by {
-    prove if other.size > 0 { other.has(other[0]) }
-    none_pending(similarities, other, similarities.size())
   }
-
-  if found is some(empty) { none_pending(similarities, empty.items, similarities.size()) }
 }
 
 proof fn none_pending(similarities: Similarities, items: [Item], end: Int) {
@@ -136,8 +130,6 @@ proof fn none_end_below_zero(
   require subset > 0
 
   claim is_best(similarities, known, against, subset, 0, none)
-
-  prove any item in 0..limit { is_in(subset, item) } by bits
 }
 
 proof fn none_end_with_outsider(
@@ -189,14 +181,11 @@ proof fn ending_with(
   } by {
     if other.size > 0 and other[other.size - 1] == last {
       ahead = other[..other.size - 1]
-      prove other == ahead + [last]
       prove is_entrant(known, size, without(subset, last), size, ahead)
       prove beats(similarities, against, start, ahead)
       if start is some(opening) {
         same_ending(similarities, known, against, subset, opening.items, ahead, last)
       }
-    } else {
-      prove is_entrant(known, size, subset, last, other)
     }
   }
 
@@ -238,19 +227,11 @@ proof fn same_ending(
   pigeonhole_in_range(items, item => item, 0, limit)
   prove every item in items + other { items.count_of(item) == other.count_of(item) } by {
     orders.counted_once(items, item)
-    orders.counted_once(other, item)
-  }
-
-  prove is_permutation(items, other)
-  prove every item in other + [last] { not must_precede(known, last, item) } by {
-    prove (other + [last])[other.size] == last
   }
 
   same_around(similarities, items, other, last, subset, similarities.size())
   decided_with(similarities, subset, items, last)
   decided_with(similarities, subset, other, last)
-  prove items.count(item => orders.comes_before(against, last, item))
-    == other.count(item => orders.comes_before(against, last, item))
 }
 
 proof fn same_around(
@@ -326,9 +307,7 @@ proof fn whole_is_best(
     none_pending(similarities, other, size)
   }
 
-  prove every item in 0..limit { is_in(all, item) == (item < size) }
   if found is some(whole) {
-    prove holds(whole.items, all, size)
     pigeonhole_in_range(whole.items, item => item, 0, size)
     pigeonhole(range_list(0, size), item => item, whole.items)
     none_pending(similarities, whole.items, size)

@@ -27,13 +27,9 @@ proof fn flattened_has_each_once(paths: [List<Item>], size: Int) {
   (items, all) = (paths.flat_map(path => path), range_list(0, size))
   prove every item in items + all { items.count_of(item) == all.count_of(item) } by {
     flattened_count(paths, item)
-    orders.counted_once(all, item)
     prove if 0 <= item < size { all[item] == item }
-    prove all.has(item) == (0 <= item < size)
-    prove times_held(paths, item) == Int(0 <= item < size)
   }
 
-  prove every item in 0..size { all[item] == item }
   orders.still_each_once(all, items, size)
 }
 

@@ -324,9 +324,4 @@ proof fn turned_obeys(known: Precedences, order: [Item], earlier: [Item], start:
   require is_permitted(known, earlier, start, end), order[start..end] == earlier[start..end]
 
   claim if none_broken(known, order) { none_broken(known, turned(order, start, end)) }
-
-  prove every at in start..end { order[at] == earlier[at] }
-  prove every at, item in turned(order, start, end) {
-    item == order[if start <= at < end { start + end - 1 - at } else { at }]
-  }
 }
