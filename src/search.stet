@@ -1,37 +1,22 @@
 // The search for a good order. With more than a few items, it's only proved to do as well as the
 // rows' own order.
 
-import parallel
 import ./blocks
+import ./descent { Counted }
 import ./exact
-import ./insertions
 import ./orders { has_each_once }
 import ./precedences { Cycle, Precedences, none_broken }
 import ./profiles
-import ./reversals
 import ./similarities { Item, Similarities }
 import ./swaps
 import ./sweeps
 import ./violations
 
-// Most insertions are short, and a pass that looks only this far costs much less than a full one.
-const short_reach = 16
-
 // Improving a start takes most of the time, so only this many are tried for the table alone.
 const start_limit = 3
 
-// How much effort goes into a start while it's behind. That's one full pass on a large table, and
-// on a small one it's as many as it's likely to need.
-const patience = 512
-
 // The best order that was found, and those that other starts led to.
 pub data Proposal { best: List<Item>, others: List<List<Item>> = [] }
-
-// An order, and how many violations it has.
-data Counted { order: List<Item>, count: Int }
-
-// What a pass of local moves added to the count, and about how many places it tried for each item.
-data Pass { change: Int, effort: Size }
 
 // allow(slow-guard): the work outweighs the check.
 pub fn propose(similarities: Similarities, known: Precedences, exact_limit: exact.Limit) -> Proposal
@@ -95,7 +80,7 @@ fn better_from_rows(similarities: Similarities, known: Precedences, found: [Item
 
   count = violations.count(similarities, own)
   if count >= violations.count(similarities, found) { return none }
-  improved(similarities, known, Counted { order: own, count }, count).order
+  descent.descend(similarities, known, Counted { order: own, count }).order
 }
 
 // Changes an order of a few items to the nearest of those that have the fewest violations.
@@ -131,7 +116,7 @@ fn number_runs(similarities: Similarities, known: Precedences, edit order: List<
   before = copy order
   swaps.settle(similarities, known, edit order)
   if order == before { return }
-  while improve(similarities, known, edit order).change < 0 {
+  while descent.make_pass(similarities, known, edit order).change < 0 {
     decreases violations.total(similarities, order)
 
     swaps.settle(similarities, known, edit order)
@@ -191,7 +176,7 @@ fn guided(similarities: Similarities, known: Precedences, unguided: [Item]) -> P
   ])
 
   // If the precedences go against the table, no start is a good one, so none is given up.
-  lead = if pulled_forward == aligned { starts[0].count } else { Int.max_value() }
+  lead: Int? = if pulled_forward == aligned { starts[0].count } else { none }
   best_from(similarities, known, starts, lead)
 }
 
@@ -214,7 +199,7 @@ fn best_from(
   similarities: Similarities,
   known: Precedences,
   starts: [Counted],
-  lead: Int,
+  lead: Int?,
 ) -> Proposal {
   require starts.size > 0
   require every start in starts { orders.is_order(start.order, similarities.size()) }
@@ -224,82 +209,10 @@ fn best_from(
     none_broken(known, result.best)
   }
 
-  var results = each_improved(similarities, known, starts, lead)
+  var results = descent.descend_each(similarities, known, starts, lead)
   at = results.find_min_by(end => end.count) else panic("there's always a start")
   best = results.remove(at)
   Proposal { best: best.order, others: results.map(end => end.order) }
-}
-
-// This is apart from `best_from`, since a parallel loop is easier to prove by itself.
-// allow(slow-guard): the work outweighs the check.
-fn each_improved(
-  similarities: Similarities,
-  known: Precedences,
-  starts: [Counted],
-  lead: Int,
-) -> List<Counted> {
-  require every start in starts { orders.is_order(start.order, similarities.size()) }
-
-  claim result.size == starts.size
-  claim every end in result { has_each_once(end.order, similarities.size()) }
-  claim every at, end in result {
-    if none_broken(known, starts[at].order) { none_broken(known, end.order) }
-  }
-
-  // This is what each pass requires.
-  prove every at in 0..starts.size { orders.is_order(starts[at].order, similarities.size()) }
-  parallel.map(starts, start => improved(similarities, known, start, lead))
-}
-
-// Makes permitted local moves until none lowers the count. It gives up if it's slow to get down to
-// `lead`, a count that another start already has. A sparse table that's folded can take a pass for
-// each item, as the fold creeps along one place at a time.
-// allow(slow-guard): the work outweighs the check.
-fn improved(similarities: Similarities, known: Precedences, start: Counted, lead: Int) -> Counted {
-  require orders.is_order(start.order, similarities.size())
-
-  claim has_each_once(result.order, similarities.size())
-  claim if none_broken(known, start.order) { none_broken(known, result.order) }
-  claim violations.total(similarities, result.order) <= violations.total(similarities, start.order)
-  claim terminates
-
-  var order = copy start.order, count = start.count, effort = 0
-  while count > 0 and (count <= lead or effort < patience) {
-    // The moves only rearrange the items, and each pass but the last lowers the count.
-    invariant has_each_once(order, similarities.size())
-    decreases count
-
-    pass = improve(similarities, known, edit order)
-    if pass.change == 0 { break }
-    count += pass.change
-    if count > lead { effort += pass.effort }
-  }
-
-  Counted { order, count }
-}
-
-// Makes a pass of the cheapest kind of move that lowers the count. The change is 0 if there's none.
-// allow(slow-guard): the work outweighs the check.
-fn improve(similarities: Similarities, known: Precedences, edit order: List<Item>) -> Pass {
-  require orders.is_order(order, similarities.size())
-
-  claim has_each_once(order, similarities.size())
-  claim if none_broken(known, old order) { none_broken(known, order) }
-  claim result.change <= 0
-  claim violations.total(similarities, order)
-    == violations.total(similarities, old order) + result.change
-
-  if sweeps.is_perfect(similarities, order) { return Pass { change: 0, effort: 0 } }
-
-  // On a small table, a short pass costs nearly as much as a full one.
-  if order.size > 3 * short_reach {
-    near = insertions.improve(similarities, known, edit order, short_reach)
-    if near < 0 { return Pass { change: near, effort: 2 * short_reach } }
-  }
-
-  far = insertions.improve(similarities, known, edit order, order.size)
-  if far < 0 { return Pass { change: far, effort: order.size } }
-  Pass { change: reversals.improve(similarities, known, edit order), effort: 2 * order.size }
 }
 
 // If the rows' own order or its reverse obeys the precedences, this one has no more violations.
