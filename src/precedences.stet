@@ -50,6 +50,16 @@ pub fn must_precede(known: Precedences, earlier: Item, later: Item) -> Bool {
   known.has(Precedence { earlier, later })
 }
 
+// allow(slow-guard): the work outweighs the check.
+pub fn are_obeyed(known: Precedences, order: [Item]) -> Bool {
+  require orders.is_order(order, order.size), are_known_in_range(known, order.size)
+
+  claim result == none_broken(known, order)
+
+  position = orders.positions(order)
+  known.all(fact => position[fact.earlier] < position[fact.later])
+}
+
 // Whether the rows' own order obeys them.
 pub fn all_rise(known: Precedences) -> Bool { known.all(fact => fact.earlier < fact.later) }
 

@@ -26,6 +26,18 @@ test "an order that obeys the precedences is kept" (size: samples.SmallSize, see
   expect enforced(samples.true_pairs(edit rng, order), order) == order
 }
 
+test "an order is said to obey them just when the model says so" (
+  size: samples.TinySize,
+  seed: u32,
+) {
+  var rng = random.new(seed)
+  told = samples.shuffled(edit rng, size)
+  pairs = samples.true_pairs(edit rng, told)
+  for order in model.every_order(size) {
+    expect are_obeyed(Set.of(samples.facts(pairs)), order) == model.obeys(order, pairs)
+  }
+}
+
 type OneOfEight = Int where 0 <= it < 8
 
 test "any precedences are obeyed or have a cycle" (

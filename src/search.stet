@@ -6,14 +6,11 @@ import ./descent { Counted }
 import ./exact
 import ./orders { has_each_once }
 import ./precedences { Cycle, Precedences, none_broken }
-import ./profiles
 import ./similarities { Item, Similarities }
+import ./starts
 import ./swaps
 import ./sweeps
 import ./violations
-
-// Improving a start takes most of the time, so only this many are tried for the table alone.
-const start_limit = 3
 
 // The best order that was found, and those that other starts led to.
 pub data Proposal { best: List<Item>, others: List<List<Item>> = [] }
@@ -71,16 +68,9 @@ fn better_from_rows(similarities: Similarities, known: Precedences, found: [Item
   }
 
   if sweeps.is_perfect(similarities, found) { return none }
-  var own = orders.as_given(found.size)
-  proof violations.mirrored_total(similarities, own)
-  if not precedences.all_rise(known) {
-    if not precedences.all_fall(known) { return none }
-    own.reverse()
-  }
-
-  count = violations.count(similarities, own)
-  if count >= violations.count(similarities, found) { return none }
-  descent.descend(similarities, known, Counted { order: own, count }).order
+  own = try starts.from_rows(similarities, known)
+  if own.count >= violations.count(similarities, found) { return none }
+  descent.descend(similarities, known, own).order
 }
 
 // Changes an order of a few items to the nearest of those that have the fewest violations.
@@ -128,14 +118,8 @@ fn best_for_table(similarities: Similarities) -> List<Item> {
 
   swept = sweeps.repeat(similarities)
   if sweeps.is_perfect(similarities, swept) { return swept }
-
-  chained = sweeps.chain(similarities, swept)
-  rechained = sweeps.chain(similarities, chained.reversed())
-  proof orders.still_each_once(swept, chained, similarities.size())
-  proof orders.still_each_once(chained, rechained, similarities.size())
-  starts = counted(similarities, [swept, chained, rechained, profiles.linked(similarities)])
-    .sorted_by(start => start.count)
-  best_from(similarities, Set(), starts.first_items(start_limit), starts[0].count).best
+  chosen = starts.for_table(similarities, swept)
+  best_from(similarities, Set(), chosen, chosen[0].count).best
 }
 
 // Either direction fits the table as well, so this picks the one that a caller can predict.
@@ -160,37 +144,12 @@ fn guided(similarities: Similarities, known: Precedences, unguided: [Item]) -> P
   claim if fails cycle { precedences.is_cycle(known, cycle.items) }
 
   aligned = blocks.align(similarities, known, unguided)
-  pulled_forward = precedences.enforce(known, aligned)
-  if pulled_forward == aligned and sweeps.is_perfect(similarities, aligned) {
-    return Proposal { best: aligned }
-  }
-
-  // Either item of a broken precedence may be the misplaced one. And the other direction may fit as
-  // well or better, even if all of the precedences favor this one.
-  mirrored = aligned.reversed()
-  starts = counted(similarities, [
-    pulled_forward,
-    precedences.enforce_by_delay(known, aligned),
-    precedences.enforce(known, mirrored),
-    precedences.enforce_by_delay(known, mirrored),
-  ])
+  is_obeyed = precedences.are_obeyed(known, aligned)
+  if is_obeyed and sweeps.is_perfect(similarities, aligned) { return Proposal { best: aligned } }
 
   // If the precedences go against the table, no start is a good one, so none is given up.
-  lead: Int? = if pulled_forward == aligned { starts[0].count } else { none }
-  best_from(similarities, known, starts, lead)
-}
-
-// Each different order, with its count.
-// allow(slow-guard): the work outweighs the check.
-fn counted(similarities: Similarities, starts: [List<Item>]) -> List<Counted> {
-  require every start in starts { orders.is_order(start, similarities.size()) }
-
-  claim result.is_empty() == starts.is_empty()
-  claim every start in result { starts.has(start.order) }
-
-  Set.of(starts)
-    .keys()
-    .map(order => Counted { order, count: violations.count(similarities, order) })
+  chosen = starts.mended(similarities, known, aligned)
+  best_from(similarities, known, chosen, if is_obeyed { chosen[0].count } else { none })
 }
 
 // Improves each starting order. The best result is the first that has the fewest violations.
@@ -198,18 +157,18 @@ fn counted(similarities: Similarities, starts: [List<Item>]) -> List<Counted> {
 fn best_from(
   similarities: Similarities,
   known: Precedences,
-  starts: [Counted],
+  chosen: [Counted],
   lead: Int?,
 ) -> Proposal {
-  require starts.size > 0
-  require every start in starts { orders.is_order(start.order, similarities.size()) }
+  require chosen.size > 0
+  require every start in chosen { orders.is_order(start.order, similarities.size()) }
 
   claim result.is_of(similarities.size())
-  claim if every start in starts { none_broken(known, start.order) } {
+  claim if every start in chosen { none_broken(known, start.order) } {
     none_broken(known, result.best)
   }
 
-  var results = descent.descend_each(similarities, known, starts, lead)
+  var results = descent.descend_each(similarities, known, chosen, lead)
   at = results.find_min_by(end => end.count) else panic("there's always a start")
   best = results.remove(at)
   Proposal { best: best.order, others: results.map(end => end.order) }
