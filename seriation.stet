@@ -12,6 +12,7 @@ import ./src/exact
 import ./src/exchanges
 import ./src/groups
 import ./src/joints
+import ./src/numbering
 import ./src/orders
 import ./src/precedences
 import ./src/ranges
@@ -232,8 +233,9 @@ internal inline fn seriate_with(
 ) -> Seriation fails UnknownItem | Cycle {
   known = precedences.checked(facts, similarities.size())
   proposal = search.propose(similarities, known, exact_limit)
-  var order = copy proposal.best
-  swaps.settle(similarities, known, edit order)
+  unnumbered = copy proposal.best
+  var order = copy unnumbered
+  numbering.number_runs(similarities, known, edit order)
   runs = swaps.free_runs(similarities, known, order)
   violation_count = if sweeps.is_perfect(similarities, order) {
     0
@@ -251,7 +253,11 @@ internal inline fn seriate_with(
   found_direction = if order.size <= exact_limit {
     direction.exactly(similarities, known, order)
   } else {
-    candidates = direction.rivals_among(order, reversible, free) + proposal.others
+    var candidates = direction.rivals_among(order, reversible, free) + proposal.others
+
+    // Numbering can hide a rival that's easy to reach from the order as it was.
+    proof orders.still_each_once(unnumbered, unnumbered.reversed(), order.size)
+    if order != unnumbered { candidates += [unnumbered.reversed(), unnumbered] }
     direction.of(similarities, known, order, violation_count, changes, candidates)
   }
 

@@ -82,7 +82,7 @@ pub fn make_pass(similarities: Similarities, known: Precedences, edit order: Lis
 
   claim has_each_once(order, similarities.size())
   claim if none_broken(known, old order) { none_broken(known, order) }
-  claim result.change <= 0
+  claim result.change < 0 or (result.change == 0 and order == old order)
   claim total(similarities, order) == total(similarities, old order) + result.change
 
   if sweeps.is_perfect(similarities, order) { return Pass { change: 0, effort: 0 } }

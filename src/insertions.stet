@@ -40,6 +40,7 @@ pub fn improve(
   claim has_each_once(order, similarities.size())
   claim if none_broken(known, old order) { none_broken(known, order) }
   claim result <= 0 and total(similarities, order) == total(similarities, old order) + result
+  claim if result == 0 { order == old order }
 
   first = first_to_move(similarities, known, Lineup { order }, reach) else return 0
   var change = 0
@@ -47,6 +48,7 @@ pub fn improve(
     invariant is_permutation(order, old order)
     invariant if none_broken(known, old order) { none_broken(known, order) }
     invariant change <= 0 and total(similarities, order) == total(similarities, old order) + change
+    invariant if change == 0 { order == old order }
 
     proof orders.still_each_once(old order, order, similarities.size())
     from = order.find(item) else panic("a move only rearranges the items")
@@ -188,6 +190,7 @@ fn best_move(
 
   claim 0 <= result.to < similarities.size()
   claim result.change <= 0 and result.change == effect(similarities, lineup.order, from, result.to)
+  claim if result.change == 0 { result.to == from }
   claim if none_broken(known, lineup.order) {
     none_broken(known, moved(lineup.order, from, result.to))
   }

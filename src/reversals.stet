@@ -225,6 +225,7 @@ pub fn improve(similarities: Similarities, known: Precedences, edit order: List<
   claim if orders.has_each_once(old order, order.size) { orders.has_each_once(order, order.size) }
   claim if none_broken(known, old order) { none_broken(known, order) }
   claim result <= 0 and total(similarities, order) == total(similarities, old order) + result
+  claim if result == 0 { order == old order }
 
   reversals = Reversals.of(similarities, order)
   helpful = permitted(known, order)
@@ -242,6 +243,7 @@ pub fn improve(similarities: Similarities, known: Precedences, edit order: List<
   for stretch in helpful {
     invariant order.size == (old order).size and is_permutation(order, old order)
     invariant change <= 0 and total(similarities, order) == total(similarities, old order) + change
+    invariant if change == 0 { order == old order }
     invariant every later in helpful {
       (any other in done { other.start < later.end and later.start < other.end })
         or effect(similarities, order, later.start, later.end)

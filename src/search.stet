@@ -8,7 +8,6 @@ import ./orders { has_each_once }
 import ./precedences { Cycle, Precedences, none_broken }
 import ./similarities { Item, Similarities }
 import ./starts
-import ./swaps
 import ./sweeps
 import ./violations
 
@@ -47,12 +46,6 @@ pub fn propose(similarities: Similarities, known: Precedences, exact_limit: exac
   }
 
   if similarities.size() <= exact_limit { make_exact(similarities, known, edit proposal.best) }
-
-  // Numbering can hide a rival that's easy to reach from the order as it was.
-  unnumbered = copy proposal.best
-  proof orders.still_each_once(unnumbered, unnumbered.reversed(), similarities.size())
-  number_runs(similarities, known, edit proposal.best)
-  if proposal.best != unnumbered { proposal.others += [unnumbered.reversed(), unnumbered] }
   proposal
 }
 
@@ -89,27 +82,6 @@ fn make_exact(similarities: Similarities, known: Precedences, edit order: List<I
   if exact.best(similarities, known, order.reversed()) is some(best) {
     proof violations.mirrored_total(similarities, best)
     order = if known.is_empty() { lower_end_first(best) } else { best }
-  }
-}
-
-// Puts the items of each run in number order. With violations, that can open the way for a local
-// move, so the search goes on from there.
-// allow(slow-guard): the work outweighs the check.
-fn number_runs(similarities: Similarities, known: Precedences, edit order: List<Item>) {
-  require orders.is_order(order, similarities.size())
-
-  claim has_each_once(order, similarities.size())
-  claim if none_broken(known, old order) { none_broken(known, order) }
-  claim violations.total(similarities, order) <= violations.total(similarities, old order)
-  claim terminates
-
-  before = copy order
-  swaps.settle(similarities, known, edit order)
-  if order == before { return }
-  while descent.make_pass(similarities, known, edit order).change < 0 {
-    decreases violations.total(similarities, order)
-
-    swaps.settle(similarities, known, edit order)
   }
 }
 
