@@ -9,6 +9,7 @@ part proofs/exact
 import ./orders { has_each_once, opposed_pairs }
 import ./precedences { Precedences, must_precede, none_broken }
 import ./similarities { Item, Similarities }
+import ./sweeps
 import ./violations { total, total_ending_in, violates }
 
 // Each further item takes over twice as long.
@@ -23,6 +24,29 @@ type Subset = Int where 0 <= it < 1 << limit
 // The first few items of an order. The count is of the violations whose middle item is one of them.
 // `opposed` is how many of their pairs are the other way round in the order that's being opposed.
 data Opening { items: List<Item>, count: Int, opposed: Int }
+
+// Changes an order to the nearest of those that have the fewest violations, so that the search
+// still decides among equally good ones.
+// allow(slow-guard): the work outweighs the check.
+pub fn make_best(similarities: Similarities, known: Precedences, edit order: List<Item>) {
+  require orders.is_order(order, similarities.size()), order.size <= limit
+
+  claim has_each_once(order, similarities.size())
+  claim if none_broken(known, old order) {
+    none_broken(known, order)
+      and has_fewest(similarities, known, order)
+      and total(similarities, order) <= total(similarities, old order)
+  }
+
+  if sweeps.is_perfect(similarities, order) { return }
+
+  // A pair is the other way round from the reverse just when it's the same way round as here. So
+  // the order that's most opposed to the reverse is the one that keeps the most pairs as they are.
+  if best(similarities, known, order.reversed()) is some(nearest) {
+    proof violations.mirrored_total(similarities, nearest)
+    order = if known.is_empty() { orders.lower_end_first(nearest) } else { nearest }
+  }
+}
 
 // Of the orders that obey the precedences and have the fewest violations, the one with the most
 // pairs the other way round from `against`. Returns none if the precedences form a cycle.

@@ -24,6 +24,16 @@ pub fn as_given(size: Size) -> List<Item> {
   List.filled_by(size, item => item)
 }
 
+// Either direction fits the table as well, so this breaks the tie by a fixed rule. A caller can't
+// rely on it, since later steps can leave the higher end first.
+pub fn lower_end_first(take order: List<Item>) -> List<Item> {
+  claim is_permutation(result, old order)
+  claim result == old order or result == (old order).reversed()
+
+  if order.size > 1 and order[0] > order[order.size - 1] { order.reverse() }
+  order
+}
+
 // For each item, where it is in the order.
 // allow(slow-guard): the work outweighs the check.
 pub fn positions(order: [Item]) -> List<Size> {
