@@ -1,6 +1,7 @@
 import random
 import system { FakeLog, FakeStdout }
 import /tests/model
+import /tests/results { ordered }
 import /tests/samples
 
 test "the graves come out in order, and the heirloom shows in the violations and the blame" {
@@ -47,7 +48,7 @@ fn promised_trades(found: Seriation) -> List<List<Int>> {
 
 test "a run of three is shown as two trades of neighbors, since its ends can't trade" {
   rows = samples.rows_of_digits(["0120", "1011", "2102", "0120"])
-  expect promised_trades(seriate(Similarities.from_rows(rows))) == [[0, 1], [1, 2]]
+  expect promised_trades(ordered(rows)) == [[0, 1], [1, 2]]
 }
 
 test "any two items that are said to be able to trade places can" (seed: u32) {
@@ -56,7 +57,7 @@ test "any two items that are said to be able to trade places can" (seed: u32) {
   told = samples.shuffled(edit rng, graves.size)
   pairs = samples.true_pairs(edit rng, told)
 
-  found = seriate(Similarities.from_rows(rows), samples.facts(pairs))
+  found = ordered(rows, pairs)
   for items in promised_trades(found) {
     for at, a in items {
       for b in items[..at] {

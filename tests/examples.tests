@@ -1,40 +1,38 @@
-// Small cases, worked out by hand, that use the package as a caller would.
+// Small cases, worked out by hand. Each runs with the exact answer and without it.
 
 import random
-import seriation { Cycle, Direction, Seriation, Similarities, Stretch, UnknownItem, Violation }
+import seriation { Cycle, Direction, Stretch, UnknownItem, Violation }
 import ./model { Pairs }
-import ./samples { seriate_each_way }
+import ./results { exchanged, ordered_each_way }
+import ./samples { rows_by, rows_of_digits, rows_on_line }
 
-fn on_line(points: [Int], pairs: Pairs = []) -> Seriation {
-  seriate_each_way(Similarities.from_rows(samples.rows_on_line(points)), samples.facts(pairs))
+expect ordered_each_way(rows_on_line([])).order == []
+expect ordered_each_way(rows_on_line([7])).order == [0]
+expect ordered_each_way(rows_on_line([30, 0, 50, 10, 20, 40])).order == [1, 3, 4, 0, 5, 2]
+expect ordered_each_way(rows_on_line([7, 9])).direction == :unknown
+expect ordered_each_way(rows_on_line([7, 9]), [(1, 0)]).order == [1, 0]
+expect ordered_each_way(rows_on_line([7, 9]), [(1, 0)]).direction == :known
+expect ordered_each_way(rows_on_line([7, 9]), [(1, 2)]) fails UnknownItem { item: 2 }
+
+test "precedences that form a cycle leave no order" {
+  rows = rows_on_line([1, 2, 3])
+  expect ordered_each_way(rows, [(0, 1), (1, 2), (2, 0)]) fails Cycle { items: [1, 2, 0] }
 }
-
-fn alternatives(found: Seriation) -> List<List<Int>> {
-  found.exchanges.map(exchange => exchange.applied_to(found.order))
-}
-
-expect on_line([]).order == []
-expect on_line([7]).order == [0]
-expect on_line([30, 0, 50, 10, 20, 40]).order == [1, 3, 4, 0, 5, 2]
-expect on_line([7, 9]).direction == :unknown
-expect on_line([7, 9], [(1, 0)]).order == [1, 0]
-expect on_line([7, 9], [(1, 0)]).direction == :known
-expect on_line([7, 9], [(1, 2)]) fails UnknownItem { item: 2 }
-expect on_line([1, 2, 3], [(0, 1), (1, 2), (2, 0)]) fails Cycle { items: [1, 2, 0] }
 
 test "precedences win over the table, and the triples show what that costs" {
-  found = on_line([0, 1, 2], [(0, 2), (2, 1)])
+  found = ordered_each_way(rows_on_line([0, 1, 2]), [(0, 2), (2, 1)])
   expect found.order == [0, 2, 1] and found.violation_count == 1
   expect found.violations() == [Violation { first: 0, middle: 2, last: 1 }]
   expect found.violations_ending_at(1) == [] and found.violations_ending_at(2) == found.violations()
 }
 
 test "one precedence turns the whole order round" {
-  expect on_line([30, 0, 50, 10, 20, 40], [(0, 4)]).order == [2, 5, 0, 4, 3, 1]
+  rows = rows_on_line([30, 0, 50, 10, 20, 40])
+  expect ordered_each_way(rows, [(0, 4)]).order == [2, 5, 0, 4, 3, 1]
 }
 
 test "a fact about far items outweighs two about neighbors" {
-  found = on_line([0, 1, 2, 3, 4, 5, 6, 7], [(0, 7), (3, 2), (5, 4)])
+  found = ordered_each_way(rows_on_line([0, 1, 2, 3, 4, 5, 6, 7]), [(0, 7), (3, 2), (5, 4)])
   expect found.order == [0, 1, 3, 2, 5, 4, 6, 7]
 }
 
@@ -42,7 +40,7 @@ test "a fact about far items outweighs two about neighbors" {
 test "noisy tables get an order that fits as well as the true one" {
   var rng = random.new(each(0..20))
   points = samples.shuffled(edit rng, 40)
-  var rows = samples.rows_on_line(points)
+  var rows = rows_on_line(points)
   for b in 0..40 {
     for a in 0..b {
       // Beyond ten places apart there's only noise.
@@ -53,140 +51,120 @@ test "noisy tables get an order that fits as well as the true one" {
 
   hidden = points.sorted_indexes((a, b) => a < b)
   pairs: Pairs = [(hidden[5], hidden[30]), (hidden[11], hidden[12])]
-  found = seriate_each_way(Similarities.from_rows(rows), samples.facts(pairs[..each(0, 2)]))
+  found = ordered_each_way(rows, pairs[..each(0, 2)])
   expect found.violation_count <= model.count(rows, hidden)
 }
 
 test "items that the table can't tell apart form a run" {
-  found = on_line([0, 5, 5, 5, 9, 12])
+  rows = rows_on_line([0, 5, 5, 5, 9, 12])
+  found = ordered_each_way(rows)
   expect found.runs == [Stretch { start: 1, end: 4 }] and found.reversible == []
-  expect on_line([0, 5, 5, 5, 9, 12], [(1, 2)]).runs == [Stretch { start: 2, end: 4 }]
+  expect ordered_each_way(rows, [(1, 2)]).runs == [Stretch { start: 2, end: 4 }]
 }
 
 test "groups with nothing in common are reversible, until a precedence orients one" {
-  similarities =
-    Similarities.from_measure(6, (a, b) => if a / 3 == b / 3 { F64(3 - (b - a)) } else { 0.0 })
-  found = seriate_each_way(similarities)
+  rows = rows_by(6, (a, b) => if a / 3 == b / 3 { 3 - (b - a) } else { 0 })
+  found = ordered_each_way(rows)
   expect found.runs == []
   expect found.reversible == [Stretch { start: 0, end: 3 }, Stretch { start: 3, end: 6 }]
 
-  guided = seriate_each_way(similarities, samples.facts([(5, 3)]))
+  guided = ordered_each_way(rows, [(5, 3)])
   expect guided.order == [0, 1, 2, 5, 4, 3] and guided.reversible == [Stretch { start: 0, end: 3 }]
 }
 
 test "groups with nothing in common could trade places, though a precedence orients each" {
-  similarities =
-    Similarities.from_measure(10, (a, b) => if (a < 3) == (b < 3) { F64(a - b) } else { -99.0 })
-  found = seriate_each_way(similarities, samples.facts([(0, 2), (3, 9)]))
+  rows = rows_by(10, (a, b) => if (a < 3) == (b < 3) { a - b } else { -99 })
+  found = ordered_each_way(rows, [(0, 2), (3, 9)])
   expect found.order == [0, 1, 2, 3, 4, 5, 6, 7, 8, 9] and found.direction == :known
   expect found.runs == [] and found.reversible == []
-  expect alternatives(found) == [[3, 4, 5, 6, 7, 8, 9, 0, 1, 2]]
+  expect exchanged(found) == [[3, 4, 5, 6, 7, 8, 9, 0, 1, 2]]
 }
 
 test "a line of groups could run the other way, though a precedence orients one" {
-  expect alternatives(on_line([0, 5, 5, 9], [(1, 2)])) == [[3, 1, 2, 0]]
+  expect exchanged(ordered_each_way(rows_on_line([0, 5, 5, 9]), [(1, 2)])) == [[3, 1, 2, 0]]
 }
 
 test "items that are chained by precedences could still be passed by a twin" {
-  found = on_line([0, 5, 5, 5, 5, 9], [(0, 1), (1, 2), (2, 3)])
+  found = ordered_each_way(rows_on_line([0, 5, 5, 5, 5, 9]), [(0, 1), (1, 2), (2, 3)])
   expect found.runs == [Stretch { start: 3, end: 5 }]
-  expect alternatives(found) == [[0, 4, 1, 2, 3, 5]]
+  expect exchanged(found) == [[0, 4, 1, 2, 3, 5]]
 }
 
 test "a precedence between twins doesn't settle the direction" {
-  expect on_line([0, 5, 5, 9, 12], [(1, 2)]).direction == :ambiguous
-  expect on_line([0, 5, 5, 9, 12], [(1, 2), (2, 3)]).direction == :known
+  expect ordered_each_way(rows_on_line([0, 5, 5, 9, 12]), [(1, 2)]).direction == :ambiguous
+  expect ordered_each_way(rows_on_line([0, 5, 5, 9, 12]), [(1, 2), (2, 3)]).direction == :known
 }
 
 test "a precedence among items that are all alike doesn't settle the direction" {
-  similarities = Similarities.from_measure(each(6, 40), (_, _) => 1.0)
-  expect seriate_each_way(similarities, samples.facts([(1, 2)])).direction == :ambiguous
+  rows = rows_by(each(6, 40), (_, _) => 1)
+  expect ordered_each_way(rows, [(1, 2)]).direction == :ambiguous
 }
 
 test "among tied items, the direction can hang on the numbering" {
-  similarities = Similarities.from_measure(3, (_, _) => 0.0)
+  rows = rows_by(3, (_, _) => 0)
   (later, expected) = each((2, Direction.known), (1, Direction.ambiguous))
-  found = seriate_each_way(similarities, samples.facts([(0, later)]))
+  found = ordered_each_way(rows, [(0, later)])
   expect found.order == [0, 1, 2] and found.direction == expected
 }
 
 test "a chain of precedences settles the direction once it holds half of the pairs" {
   // Of 21 items' 210 pairs, a chain of 14 holds 91, and one of 15 holds 105.
-  similarities = Similarities.from_measure(21, (_, _) => 1.0)
-  chain = samples.facts(List.filled_by(14, item => (item, item + 1)))
-  expect seriate_each_way(similarities, chain[..13]).direction == :ambiguous
-  expect seriate_each_way(similarities, chain).direction == :known
+  rows = rows_by(21, (_, _) => 1)
+  chain = List.filled_by(14, item => (item, item + 1))
+  expect ordered_each_way(rows, chain[..13]).direction == :ambiguous
+  expect ordered_each_way(rows, chain).direction == :known
 }
 
 test "precedences that disagree settle the direction only if one side costs more" {
   // Either way round, one pair of neighbors has to be out of place.
-  expect on_line([0, 1, 2, 3, 4], [(0, 1), (4, 3)]).direction == :ambiguous
-  expect on_line([0, 1, 2, 3, 4], [(0, 2), (4, 3)]).direction == :known
-}
-
-fn direction_of(rows: [List<Int>], pairs: Pairs) -> Direction {
-  seriate_each_way(
-    Similarities.from_measure(rows.size, (a, b) => F64(rows[a][b])),
-    samples.facts(pairs),
-  ).direction
+  expect ordered_each_way(rows_on_line([0, 1, 2, 3, 4]), [(0, 1), (4, 3)]).direction == :ambiguous
+  expect ordered_each_way(rows_on_line([0, 1, 2, 3, 4]), [(0, 2), (4, 3)]).direction == :known
 }
 
 test "on a noisy table, the search from the other direction can end in a rival" {
-  five: List<List<Int>> = [
-    [0, 0, 0, 0, 1],
-    [0, 0, 1, 2, 2],
-    [0, 1, 0, 3, 2],
-    [0, 2, 3, 0, 2],
-    [1, 2, 2, 2, 0],
-  ]
-  four: List<List<Int>> = [[0, 0, 1, 4], [0, 0, 5, 1], [1, 5, 0, 0], [4, 1, 0, 0]]
-  expect direction_of(five, [(1, 3)]) == :ambiguous
-  expect direction_of(four, [(3, 1)]) == :ambiguous
+  five = rows_of_digits(["00001", "00122", "01032", "02302", "12220"])
+  four = rows_of_digits(["0014", "0051", "1500", "4100"])
+  expect ordered_each_way(five, [(1, 3)]).direction == :ambiguous
+  expect ordered_each_way(four, [(3, 1)]).direction == :ambiguous
 }
 
 test "on a noisy table, the mended reverse can be a rival" {
   // The first is only found by aligning the reverse's blocks, and the second only by not doing so.
-  aligned: List<List<Int>> = [
-    [0, 3, 1, 1, 0],
-    [3, 0, 3, 3, 4],
-    [1, 3, 0, 1, 0],
-    [1, 3, 1, 0, 0],
-    [0, 4, 0, 0, 0],
-  ]
-  plain: List<List<Int>> = [[0, 1, 3, 2], [1, 0, 5, 1], [3, 5, 0, 3], [2, 1, 3, 0]]
-  expect direction_of(aligned, [(2, 1)]) == :ambiguous
-  expect direction_of(plain, [(3, 2)]) == :ambiguous
+  aligned = rows_of_digits(["03110", "30334", "13010", "13100", "04000"])
+  plain = rows_of_digits(["0132", "1051", "3503", "2130"])
+  expect ordered_each_way(aligned, [(2, 1)]).direction == :ambiguous
+  expect ordered_each_way(plain, [(3, 2)]).direction == :ambiguous
 }
 
 test "numbering the runs doesn't hide a rival" {
-  first: List<List<Int>> = [[0, 3, 3, 3], [3, 0, 0, 0], [3, 0, 0, 1], [3, 0, 1, 0]]
-  second: List<List<Int>> = [[0, 2, 1, 2], [2, 0, 0, 0], [1, 0, 0, 0], [2, 0, 0, 0]]
-  expect direction_of(first, [(3, 2)]) == :ambiguous
-  expect direction_of(second, [(3, 1)]) == :ambiguous
+  first = rows_of_digits(["0333", "3000", "3001", "3010"])
+  second = rows_of_digits(["0212", "2000", "1000", "2000"])
+  expect ordered_each_way(first, [(3, 2)]).direction == :ambiguous
+  expect ordered_each_way(second, [(3, 1)]).direction == :ambiguous
 }
 
 test "a precedence about an item that's like all the others doesn't settle the direction" {
   // Item 3 belongs in the middle, and the others can go on either side of it.
-  similarities = Similarities.from_measure(7, (a, b) => if a == 3 or b == 3 { 1.0 } else { 0.0 })
-  expect seriate_each_way(similarities, samples.facts([(0, 3)])).direction == :ambiguous
+  rows = rows_by(7, (a, b) => if a == 3 or b == 3 { 1 } else { 0 })
+  expect ordered_each_way(rows, [(0, 3)]).direction == :ambiguous
 }
 
 test "the direction isn't known if most of the order is listed as reversible" {
   // All of the items are alike, apart from two pairs.
   unlike: Pairs = [(1, 6), (4, 5)]
-  similarities = Similarities.from_measure(8, (a, b) => if unlike.has((a, b)) { -1.0 } else { 0.0 })
-  found = seriate_each_way(similarities, samples.facts([(0, 6)]))
+  rows = rows_by(8, (a, b) => if unlike.has((a, b)) { -1 } else { 0 })
+  found = ordered_each_way(rows, [(0, 6)])
   expect found.reversible == [Stretch { start: 1, end: 7 }]
   expect found.direction == :ambiguous
 }
 
 test "a stray item that could go at either end doesn't unsettle the direction" {
-  similarities = Similarities.from_measure(6, (a, b) => if b == 5 { -99.0 } else { F64(a - b) })
-  expect seriate_each_way(similarities, samples.facts([(0, 4)])).direction == :known
+  rows = rows_by(6, (a, b) => if b == 5 { -99 } else { a - b })
+  expect ordered_each_way(rows, [(0, 4)]).direction == :known
 }
 
 // README.md warns of this. If the search learns to find the rival, the warning needs a new example.
 test "above 8 items, precedences that conflict can still give a known direction" {
-  similarities = Similarities.from_measure(20, (a, b) => if b == a + 1 { 1.0 } else { 0.0 })
-  expect seriate_each_way(similarities, samples.facts([(2, 15), (17, 4)])).direction == :known
+  rows = rows_by(20, (a, b) => if b == a + 1 { 1 } else { 0 })
+  expect ordered_each_way(rows, [(2, 15), (17, 4)]).direction == :known
 }

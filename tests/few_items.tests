@@ -1,24 +1,22 @@
 // With up to 8 items, the order is the best there is, and the direction is exact.
 
 import random
-import seriation { Seriation, Similarities, Stretch, seriate }
-import ./model { Pairs }
-import ./samples { TinySize }
-
-fn ordered(digits: [Str], pairs: Pairs = []) -> Seriation {
-  seriate(Similarities.from_rows(samples.rows_of_digits(digits)), samples.facts(pairs))
-}
+import seriation { Stretch }
+import ./model
+import ./results { ordered }
+import ./samples { TinySize, rows_of_digits }
 
 test "six drafts come back the right way round" {
-  found = ordered(["011100", "101111", "110100", "111001", "010000", "010100"], [(5, 2)])
+  rows = rows_of_digits(["011100", "101111", "110100", "111001", "010000", "010100"])
+  found = ordered(rows, [(5, 2)])
   expect found.order == [4, 5, 1, 3, 0, 2] and found.violation_count == 1
   expect found.direction == :known and found.runs == [Stretch { start: 4, end: 6 }]
 }
 
 test "eight items get the best order, though no local move leads to it" {
-  found = ordered([
+  found = ordered(rows_of_digits([
     "01101011", "10001100", "10010111", "00101011", "11010001", "01100010", "10110100", "10111000",
-  ])
+  ]))
 
   best: List<Int> = [1, 4, 0, 7, 3, 2, 6, 5]
   expect found.violation_count == 10 and (found.order == best or found.order == best.reversed())
@@ -26,11 +24,12 @@ test "eight items get the best order, though no local move leads to it" {
 }
 
 test "a rival is found, though no local move leads to it" {
-  expect ordered(["00532", "00553", "55012", "35103", "23230"], [(1, 0)]).direction == :ambiguous
+  rows = rows_of_digits(["00532", "00553", "55012", "35103", "23230"])
+  expect ordered(rows, [(1, 0)]).direction == :ambiguous
 }
 
 test "the direction is ambiguous if each of the best orders has a rival" {
-  found = ordered(["00322", "00332", "33003", "23001", "22310"], [(1, 0)])
+  found = ordered(rows_of_digits(["00322", "00332", "33003", "23001", "22310"]), [(1, 0)])
   expect found.violation_count == 4 and found.direction == :ambiguous
 }
 
@@ -40,7 +39,7 @@ fn expect_exact(size: Size, seed: Int) {
   told = samples.shuffled(edit rng, size)
   pairs = samples.true_pairs(edit rng, told)
 
-  found = seriate(Similarities.from_rows(rows), samples.facts(pairs))
+  found = ordered(rows, pairs)
   expect found.violation_count == model.fewest(rows, pairs)
   if pairs.is_empty() { return }
   expect (found.direction is :ambiguous) == model.has_rival(rows, found.order, pairs)

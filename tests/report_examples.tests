@@ -1,40 +1,11 @@
 // Reports on small cases, worked out by hand.
 
-import /seriation {
-  NegativeAllowance, Report, Seriation, Similarities, WeakJoint, seriate, seriate_with,
-}
-import ./model { Pairs }
-import ./samples
-
-// Each entry is two items, the lower first, and their similarity. Every other pair has `rest`.
-fn from_entries(
-  size: Size,
-  entries: [(Int, Int, Int)],
-  pairs: Pairs = [],
-  rest: Int = 0,
-) -> Seriation {
-  similarities = Similarities.from_measure(size, (a, b) => {
-    F64(entries.first_where(entry => entry.0 == a and entry.1 == b).map(entry => entry.2) else rest)
-  })
-
-  seriate(similarities, samples.facts(pairs))
-}
-
-fn five_in_line(pairs: Pairs = []) -> Seriation {
-  seriate(Similarities.from_measure(5, (a, b) => F64(5 - (b - a))), samples.facts(pairs))
-}
-
-fn ranges(report: Report) -> Text {
-  report.ranges.map(range => "{range.lowest}-{range.highest}").join(", ")
-}
-
-fn joints(report: Report) -> Text {
-  report.weak_joints.map(joint => "{joint.gap} {joint.kind.name} at {joint.cost}").join(", ")
-}
+import seriation { NegativeAllowance, WeakJoint }
+import ./results { joints, ordered, ordered_with, ranges }
+import ./samples { rows_by, rows_of_digits, rows_on_line }
 
 test "twins can each take the other's place" {
-  found =
-    from_entries(4, [(0, 1, 5), (0, 2, 4), (0, 3, 8), (1, 2, 1), (1, 3, 5), (2, 3, 4)], [(2, 1)])
+  found = ordered(rows_of_digits(["0548", "5015", "4104", "8540"]), [(2, 1)])
   report = found.report(0)
   expect found.order == [2, 0, 3, 1]
   expect ranges(report) == "1-2, 3-3, 0-0, 1-2"
@@ -44,7 +15,7 @@ test "twins can each take the other's place" {
 }
 
 test "a line is firm until the allowance pays for a swap" {
-  found = five_in_line()
+  found = ordered(rows_on_line([0, 1, 2, 3, 4]))
   expect found.order == [0, 1, 2, 3, 4]
   expect ranges(found.report(2)) == "0-0, 1-1, 2-2, 3-3, 4-4"
   expect found.report(2).weak_joints == []
@@ -54,14 +25,14 @@ test "a line is firm until the allowance pays for a swap" {
 
 test "a negative allowance is refused" {
   allowance = each(-1, Int.min_value())
-  expect five_in_line().report(allowance) fails NegativeAllowance { allowance }
-  expect from_entries(0, []).report(allowance) fails NegativeAllowance { allowance }
+  found = ordered(rows_on_line(each([0, 1, 2, 3, 4], [])))
+  expect found.report(allowance) fails NegativeAllowance { allowance }
 }
 
 expect "{NegativeAllowance { allowance: -1 }}" == "the allowance is -1, but it can't be negative"
 
 test "no allowance pays for breaking a precedence" {
-  found = five_in_line([(0, 1), (1, 2)])
+  found = ordered(rows_on_line([0, 1, 2, 3, 4]), [(0, 1), (1, 2)])
   report = found.report(Int.max_value())
   expect found.order == [0, 1, 2, 3, 4]
   expect ranges(report) == "0-0, 1-1, 2-4, 0-4, 0-4"
@@ -70,7 +41,7 @@ test "no allowance pays for breaking a precedence" {
 }
 
 test "an item that resembles none could go at either end" {
-  found = from_entries(5, [(0, 1, 2), (1, 2, 2), (2, 3, 2), (0, 2, 1), (1, 3, 1)], [(0, 3)])
+  found = ordered(rows_of_digits(["02100", "20210", "12020", "01200", "00000"]), [(0, 3)])
   report = found.report(0)
   expect found.order == [0, 1, 2, 3, 4]
   expect ranges(report) == "0-0, 1-1, 2-2, 3-3, 0-4"
@@ -79,8 +50,7 @@ test "an item that resembles none could go at either end" {
 }
 
 test "two halves hang on one thin link" {
-  found =
-    from_entries(6, [(0, 1, 3), (1, 2, 3), (3, 4, 3), (4, 5, 3), (0, 2, 2), (3, 5, 2), (2, 3, 1)])
+  found = ordered(rows_of_digits(["032000", "303000", "230100", "001032", "000303", "000230"]))
   report = found.report(2)
   expect found.order == [0, 1, 2, 3, 4, 5]
   expect ranges(report) == "0-2, 0-2, 1-2, 3-4, 3-5, 3-5"
@@ -90,15 +60,16 @@ test "two halves hang on one thin link" {
 }
 
 test "a stray value's two items get most of the blame" {
-  similarities =
-    Similarities.from_measure(6, (a, b) => if (a, b) == (1, 5) { 5.0 } else { F64(6 - (b - a)) })
-  found = seriate(similarities, samples.facts([(0, 5)]))
+  rows = rows_by(6, (a, b) => if (a, b) == (1, 5) { 5 } else { 6 - (b - a) })
+  found = ordered(rows, [(0, 5)])
   expect found.order == [0, 1, 2, 3, 4, 5] and found.violation_count == 3
   expect found.report(each(0, Int.max_value())).blame == [0, 3, 1, 1, 1, 3]
 }
 
 test "precedences interleave two pairs that share nothing" {
-  found = from_entries(4, [(0, 1, -1), (2, 3, -2)], [(0, 2), (2, 1)], -9)
+  rows =
+    rows_by(4, (a, b) => if (a, b) == (0, 1) { -1 } else if (a, b) == (2, 3) { -2 } else { -9 })
+  found = ordered(rows, [(0, 2), (2, 1)])
   report = found.report(0)
   expect found.order == [0, 2, 1, 3] and found.violation_count == 2
   expect ranges(report) == "0-0, 2-3, 1-1, 0-3"
@@ -108,7 +79,7 @@ test "precedences interleave two pairs that share nothing" {
 }
 
 test "nothing is firm if every pair is as alike as the rest" {
-  found = from_entries(3, [], rest: 7)
+  found = ordered(rows_by(3, (_, _) => 7))
   report = found.report(0)
   expect found.order == [0, 1, 2]
   expect ranges(report) == "0-2, 0-2, 0-2"
@@ -117,28 +88,20 @@ test "nothing is firm if every pair is as alike as the rest" {
 }
 
 test "a trade can find a better order than the search did" {
-  rows: List<List<Int>> = [
-    [0, 0, 2, 2, 1, 0],
-    [0, 0, 2, 1, 1, 2],
-    [2, 2, 0, 0, 0, 1],
-    [2, 1, 0, 0, 2, 1],
-    [1, 1, 0, 2, 0, 2],
-    [0, 2, 1, 1, 2, 0],
-  ]
-  similarities = Similarities.from_measure(6, (a, b) => F64(rows[a][b]))
+  rows = rows_of_digits(["002210", "002112", "220001", "210021", "110202", "021120"])
 
   // Only a larger table could really get this result.
-  found = seriate_with(similarities, samples.facts([(1, 3), (3, 4), (4, 5)]), 0)
+  found = ordered_with(rows, [(1, 3), (3, 4), (4, 5)], 0)
   expect found.order == [1, 3, 4, 5, 0, 2]
   expect found.report(0).weak_joints.has(WeakJoint { gap: 4, kind: :trade, cost: -2 })
 }
 
 test "two items can only be traded" {
-  expect joints(from_entries(2, []).report(0)) == "1 trade at 0"
+  expect joints(ordered(rows_by(2, (_, _) => 0)).report(0)) == "1 trade at 0"
 }
 
 test "a table may have one item" {
-  report = from_entries(1, []).report(0)
+  report = ordered(rows_by(1, (_, _) => 0)).report(0)
   expect ranges(report) == "0-0"
   expect report.weak_joints == []
   expect report.groups == [[0]]
@@ -146,7 +109,7 @@ test "a table may have one item" {
 }
 
 test "a table may have no items" {
-  report = from_entries(0, []).report(0)
+  report = ordered(rows_by(0, (_, _) => 0)).report(0)
   expect report.ranges == []
   expect report.weak_joints == []
   expect report.groups == []

@@ -1,9 +1,10 @@
 // The report's rules, on generated input.
 
 import random
-import seriation { Seriation, Similarities }
+import seriation { Seriation }
 import ./model { Pairs, Rows }
-import ./samples { SmallSize, seriate_each_way }
+import ./results { ordered_each_way }
+import ./samples { SmallSize }
 
 data Sample { rows: Rows, pairs: Pairs, found: Seriation, allowance: Int }
 
@@ -20,7 +21,7 @@ fn sample(size: SmallSize, seed: u32) -> Sample {
   told = if rng.chance(0.5) { hidden } else { samples.shuffled(edit rng, size) }
   pairs = samples.true_pairs(edit rng, told)
   allowance = [0, rng.below(size + 1), rng.below(size * size + 1), Int.max_value()][rng.below(4)]
-  found = seriate_each_way(Similarities.from_rows(rows), samples.facts(pairs))
+  found = ordered_each_way(rows, pairs)
   Sample { rows, pairs, found, allowance }
 }
 
@@ -58,10 +59,7 @@ test "a few scattered links make the model's groups" (size: SmallSize, seed: u32
   })
 
   told = samples.shuffled(edit rng, size)
-  found = seriate_each_way(
-    Similarities.from_rows(rows),
-    samples.facts(samples.true_pairs(edit rng, told)),
-  )
+  found = ordered_each_way(rows, samples.true_pairs(edit rng, told))
   expect found.report(0).groups == model.groups(rows, found.order)
 }
 

@@ -1,9 +1,10 @@
 // The rules of NOTES.md, on generated input.
 
 import random
-import /seriation { Seriation, Similarities, Stretch, seriate_with }
+import seriation { Seriation, Stretch }
 import ./model
-import ./samples { MediumSize, SmallSize, TinySize, seriate_each_way }
+import ./results { each_limit, exchanged, ordered_each_way, ordered_with }
+import ./samples { MediumSize, SmallSize, TinySize, rows_by }
 
 test "the result agrees with the model on any table" (size: SmallSize, seed: u32) {
   var rng = random.new(seed)
@@ -11,7 +12,7 @@ test "the result agrees with the model on any table" (size: SmallSize, seed: u32
   hidden = samples.shuffled(edit rng, size)
   pairs = samples.true_pairs(edit rng, hidden)
 
-  found = seriate_each_way(Similarities.from_rows(rows), samples.facts(pairs))
+  found = ordered_each_way(rows, pairs)
   expect model.has_each_once(found.order, size) and model.obeys(found.order, pairs)
   expect found.violation_count == model.count(rows, found.order)
   expect found.violations().map(triple => (triple.first, triple.middle, triple.last)).sorted()
@@ -29,10 +30,9 @@ test "a perfect order is found if the precedences allow one" (size: MediumSize, 
   pairs = samples.true_pairs(edit rng, hidden)
   expect model.count(rows, hidden) == 0
 
-  similarities = Similarities.from_rows(rows)
-  limit = samples.each_limit()
-  expect model.count(rows, seriate_with(similarities, [], limit).order) == 0
-  guided = seriate_with(similarities, samples.facts(pairs), limit)
+  limit = each_limit()
+  expect model.count(rows, ordered_with(rows, [], limit).order) == 0
+  guided = ordered_with(rows, pairs, limit)
   expect model.count(rows, guided.order) == 0 and model.obeys(guided.order, pairs)
 }
 
@@ -47,7 +47,7 @@ test "the undetermined stretches are the model's" (size: SmallSize, seed: u32) {
 
   pairs = samples.true_pairs(edit rng, hidden)
 
-  found = seriate_each_way(Similarities.from_rows(rows), samples.facts(pairs))
+  found = ordered_each_way(rows, pairs)
   var reversible = List<Stretch>()
   for start in 0..size {
     for end in start + 2..=size {
@@ -69,7 +69,7 @@ test "each exchange gives another order that's as good" (size: SmallSize, seed: 
   rows = each(samples.perfect_rows(edit rng, hidden), samples.arbitrary_rows(edit rng, size))
   pairs = samples.true_pairs(edit rng, hidden)
 
-  found = seriate_each_way(Similarities.from_rows(rows), samples.facts(pairs))
+  found = ordered_each_way(rows, pairs)
   for exchange in found.exchanges {
     Stretch { start, end } = exchange.stretch
     groups = exchange.parts.map(part => copy found.order[part.start..part.end])
@@ -91,7 +91,7 @@ test "a perfect order looks determined only if its reverse is its one rival" (
   hidden = samples.shuffled(edit rng, size)
   rows = samples.perfect_rows(edit rng, hidden)
 
-  found = seriate_each_way(Similarities.from_rows(rows))
+  found = ordered_each_way(rows)
   perfect_count = model.every_order(size).count(order => model.count(rows, order) == 0)
   expect (found.runs.is_empty() and found.reversible.is_empty())
     == (size < 2 or (size > 2 and perfect_count == 2))
@@ -107,7 +107,7 @@ test "each item that could be elsewhere in a perfect order is in a reported stre
   pairs = samples.true_pairs(edit rng, hidden)
   if pairs.is_empty() { return }
 
-  found = seriate_each_way(Similarities.from_rows(rows), samples.facts(pairs))
+  found = ordered_each_way(rows, pairs)
   others = model.every_order(size).filter(other => {
     other != found.order and model.obeys(other, pairs) and model.count(rows, other) == 0
   })
@@ -131,7 +131,7 @@ test "a perfect order's direction is ambiguous just when it has a rival" (
   pairs = samples.true_pairs(edit rng, hidden)
   if pairs.is_empty() { return }
 
-  found = seriate_each_way(Similarities.from_rows(rows), samples.facts(pairs))
+  found = ordered_each_way(rows, pairs)
   expect (found.direction is :ambiguous) == model.has_rival(rows, found.order, pairs)
 }
 
@@ -139,11 +139,10 @@ test "four items with no ties and one fact are ambiguous just when they have a r
   (earlier, later) = (each(0..4), each(0..4))
   if earlier == later { return }
 
-  limit = samples.each_limit()
+  limit = each_limit()
   for ranks in model.every_order(6) {
-    similarities = Similarities.from_measure(4, (a, b) => F64(ranks[b * (b - 1) / 2 + a]))
-    rows = List.filled_by(4, item => copy similarities.row(item))
-    found = seriate_with(similarities, samples.facts([(earlier, later)]), limit)
+    rows = rows_by(4, (a, b) => ranks[b * (b - 1) / 2 + a])
+    found = ordered_with(rows, [(earlier, later)], limit)
     expect (found.direction is :ambiguous) == model.has_rival(rows, found.order, [(earlier, later)])
   }
 }
@@ -156,28 +155,25 @@ test "a few facts don't settle the direction of many items that only resemble on
   pairs = copy samples.true_pairs(edit rng, hidden).first_items(3)
 
   // Only the hub's place affects the count, so the items that no fact names can all change sides.
-  similarities =
-    Similarities.from_measure(hidden.size, (a, b) => if a == hub or b == hub { 1.0 } else { 0.0 })
-  expect seriate_each_way(similarities, samples.facts(pairs)).direction != :known
+  rows = rows_by(hidden.size, (a, b) => if a == hub or b == hub { 1 } else { 0 })
+  expect ordered_each_way(rows, pairs).direction != :known
 }
 
 test "a known direction has no rival among the orders that the result lists" (seed: u32) {
   var rng = random.new(seed)
-  limit = samples.each_limit()
+  limit = each_limit()
   for _ in 0..10 {
     // A table that's nearly all ties has long stretches that can move, despite its violations.
     size = 5 + rng.below(6)
     unlike = List.filled_by(2 + rng.below(3), _ => (rng.below(size), rng.below(size)))
-    similarities = Similarities.from_measure(size, (a, b) => {
-      -F64(unlike.count(pair => pair == (a, b) or pair == (b, a)))
-    })
+    rows = rows_by(size, (a, b) => { -unlike.count(pair => pair == (a, b) or pair == (b, a)) })
 
     hidden = samples.shuffled(edit rng, size)
-    found = seriate_with(similarities, samples.facts(samples.true_pairs(edit rng, hidden)), limit)
+    found = ordered_with(rows, samples.true_pairs(edit rng, hidden), limit)
     if found.direction is not :known { continue }
 
     listed = found.reversible.map(stretch => model.turned(found.order, stretch.start, stretch.end))
-      + found.exchanges.map(exchange => exchange.applied_to(found.order))
+      + exchanged(found)
     for other in listed {
       expect 4 * model.opposed(found.order, other) <= size * (size - 1)
     }
@@ -190,7 +186,7 @@ test "on any table, an ambiguous direction has a rival" (size: TinySize, seed: u
   hidden = samples.shuffled(edit rng, size)
   pairs = samples.true_pairs(edit rng, hidden)
 
-  found = seriate_each_way(Similarities.from_rows(rows), samples.facts(pairs))
+  found = ordered_each_way(rows, pairs)
   if found.direction is :ambiguous { expect model.has_rival(rows, found.order, pairs) }
 }
 
@@ -216,7 +212,7 @@ test "only comparisons and the set of facts decide the result" (size: SmallSize,
     row[at] = [0.0 / 0.0, F64.infinity(), -F64.infinity()][rng.below(3)]
   }
 
-  (limit, repeated) = (samples.each_limit(), pairs.reversed() + pairs)
-  expect summary(seriate_with(Similarities.from_rows(rescaled), samples.facts(repeated), limit))
-    == summary(seriate_with(Similarities.from_rows(rows), samples.facts(pairs), limit))
+  (limit, repeated) = (each_limit(), pairs.reversed() + pairs)
+  expect summary(ordered_with(rescaled, repeated, limit))
+    == summary(ordered_with(rows, pairs, limit))
 }

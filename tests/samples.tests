@@ -2,8 +2,6 @@
 
 import random { Rng }
 import ./model { Pairs, Rows }
-import /seriation { Seriation, Similarities, seriate_with }
-import /src/exact
 import /src/precedences { Precedence }
 
 pub type TinySize = Int where 0 <= it <= 6
@@ -33,9 +31,22 @@ pub fn arbitrary_rows(edit rng: Rng, size: Size) -> Rows {
 // The table of items that stand at these points on a line.
 pub fn rows_on_line(points: [Int]) -> Rows { points.map(a => points.map(b => -F64((a - b).abs()))) }
 
-// Each digit is one value.
+// A table that's written out, with one digit for each value.
 pub fn rows_of_digits(rows: [Str]) -> Rows {
   rows.map(row => row.bytes.map(digit => F64(digit - '0')))
+}
+
+// A table that follows a rule, which is asked about each pair once, with the lower item first.
+pub fn rows_by(size: Size, similarity: fn(Int, Int) -> Int) -> Rows {
+  var rows = List.filled(size, List.filled(size, 0.0))
+  for b in 0..size {
+    for a in 0..b {
+      rows[a][b] = F64(similarity(a, b))
+      rows[b][a] = rows[a][b]
+    }
+  }
+
+  rows
 }
 
 // A pair's similarity is the width less the difference of their dates, and at least 0. But the
@@ -59,14 +70,6 @@ pub fn true_pairs(edit rng: Rng, order: [Int]) -> Pairs {
 
 pub fn facts(pairs: Pairs) -> List<Precedence> {
   pairs.map(((earlier, later)) => Precedence { earlier, later })
-}
-
-// A small table gets an exact answer, which would hide a fault in the search that a larger one
-// relies on. So a test runs once with the real limit for that, and once with none.
-pub fn each_limit() -> exact.Limit { each(exact.limit, 0) }
-
-pub fn seriate_each_way(similarities: Similarities, given: [Precedence] = []) -> Seriation {
-  seriate_with(similarities, given, each_limit())
 }
 
 // The kinds of table that have a perfect order.

@@ -1,14 +1,14 @@
 // One stray value mustn't fold the order.
 
 import random
-import seriation { Similarities, seriate }
 import ./model { Pairs }
+import ./results { ordered }
 import ./samples
 
 // Item i is dated `step` × i, modulo the size.
 fn count(size: Size, step: Int, width: Int, stray: (Int, Int), pairs: Pairs = []) -> Int {
   rows = samples.chain_with_stray(List.filled_by(size, item => step * item % size), width, stray)
-  seriate(Similarities.from_rows(rows), samples.facts(pairs)).violation_count
+  ordered(rows, pairs).violation_count
 }
 
 test "a chain whose rows are in order fits as well as they do, either way round" {
@@ -38,6 +38,6 @@ test "no result fits worse than the rows' own order, if that obeys the facts" (s
   }
 
   pairs = each([], samples.true_pairs(edit rng, own), samples.true_pairs(edit rng, own.reversed()))
-  found = seriate(Similarities.from_rows(rows), samples.facts(pairs))
+  found = ordered(rows, pairs)
   expect found.violation_count <= model.count(rows, own)
 }
