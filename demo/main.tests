@@ -1,8 +1,7 @@
-import random
 import system { FakeLog, FakeStdout }
 import /tests/model
 import /tests/results { ordered }
-import /tests/samples
+import /tests/samples { Drawn }
 
 test "the graves come out in order, and the heirloom shows in the violations and the blame" {
   var stdout = FakeStdout.new()
@@ -52,11 +51,7 @@ test "a run of three is shown as two trades of neighbors, since its ends can't t
 }
 
 test "any two items that are said to be able to trade places can" (seed: u32) {
-  var rng = random.new(seed)
-  rows = samples.arbitrary_rows(edit rng, graves.size)
-  told = samples.shuffled(edit rng, graves.size)
-  pairs = samples.true_pairs(edit rng, told)
-
+  Drawn { rows, pairs, .. } = samples.draw_arbitrary(graves.size, seed)
   found = ordered(rows, pairs)
   for items in promised_trades(found) {
     for at, a in items {

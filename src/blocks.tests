@@ -1,4 +1,3 @@
-import random
 import /tests/model
 import /tests/samples
 
@@ -12,12 +11,11 @@ test "blocks are listed from the outside in" {
 }
 
 test "a perfect order is aligned with any other one's facts" (size: samples.SmallSize, seed: u32) {
-  var rng = random.new(seed)
-  hidden = samples.shuffled(edit rng, size)
-  rows = samples.perfect_rows(edit rng, hidden)
+  var drawn = samples.draw_perfect(size, seed)
+  (rows, hidden) = (drawn.rows, drawn.order)
   var other = copy hidden
   for _ in 0..size * size {
-    (i, j) = (rng.below(size + 1), rng.below(size + 1))
+    (i, j) = (drawn.rng.below(size + 1), drawn.rng.below(size + 1))
     if model.is_free(rows, other, [], min(i, j), max(i, j)) {
       other = model.turned(other, min(i, j), max(i, j))
     }
@@ -25,5 +23,5 @@ test "a perfect order is aligned with any other one's facts" (size: samples.Smal
 
   // These facts leave only the other order.
   pairs = List.filled_by(max(size - 1, 0), at => (other[at], other[at + 1]))
-  expect align(Similarities.from_rows(rows), Set.of(samples.facts(pairs)), hidden) == other
+  expect align(Similarities.from_rows(rows), samples.known(pairs), hidden) == other
 }

@@ -1,6 +1,5 @@
-import random
 import /tests/model
-import /tests/samples
+import /tests/samples { Drawn }
 
 test "a stray item goes all the way home" {
   similarities = Similarities.from_rows(samples.rows_on_line([0, 1, 2, 3, 4, 5]))
@@ -10,13 +9,11 @@ test "a stray item goes all the way home" {
 }
 
 test "insertions gain what they report, until none helps" (size: samples.SmallSize, seed: u32) {
-  var rng = random.new(seed)
-  rows = samples.arbitrary_rows(edit rng, size)
-  var order = samples.shuffled(edit rng, size)
-  pairs = samples.true_pairs(edit rng, order)
+  Drawn { rows, order: start, pairs, .. } = samples.draw_arbitrary(size, seed)
+  var order = copy start
   loop {
     before = model.count(rows, order)
-    change = improve(Similarities.from_rows(rows), Set.of(samples.facts(pairs)), edit order, size)
+    change = improve(Similarities.from_rows(rows), samples.known(pairs), edit order, size)
     expect change <= 0 and model.count(rows, order) == before + change
     expect model.has_each_once(order, size) and model.obeys(order, pairs)
     if change == 0 { break }
@@ -38,6 +35,6 @@ test "a walk gives the change at each step, until a precedence or its reach stop
   lineup = Lineup { order }
   expect walk(similarities, Set(), lineup, 0, :later, 5) == [0, 3, 5, 6, 6]
   expect walk(similarities, Set(), lineup, 4, :earlier, 2) == [0, 3, 5]
-  expect walk(similarities, Set.of(samples.facts([(0, 2)])), lineup, 0, :later, 5) == [0, 3]
+  expect walk(similarities, samples.known([(0, 2)]), lineup, 0, :later, 5) == [0, 3]
   expect walk(similarities, Set(), lineup, 0, :earlier, 5) == [0]
 }

@@ -15,7 +15,7 @@ test "a few groups get the best sequence of all" (count: samples.TinySize, seed:
   sizes = List.filled_by(count, _ => Size(1 + rng.below(3)))
   pairs = samples.true_pairs(edit rng, orders.as_given(count))
 
-  found = farthest(Set.of(samples.facts(pairs)), sizes)
+  found = farthest(samples.known(pairs), sizes)
   permitted = model.every_order(count).filter(sequence => model.obeys(sequence, pairs))
   expect permitted.has(found)
   expect permitted.map(sequence => opposed(sequence, sizes)).max() == opposed(found, sizes)
@@ -26,7 +26,7 @@ test "moves end where no permitted move helps" (count: samples.SmallSize, seed: 
   sizes = List.filled_by(count, _ => Size(1 + rng.below(2)))
   pairs = samples.true_pairs(edit rng, orders.as_given(count))
 
-  found = by_moves(Set.of(samples.facts(pairs)), sizes)
+  found = by_moves(samples.known(pairs), sizes)
   expect model.has_each_once(found, count) and model.obeys(found, pairs)
   most = opposed(found, sizes)
   for from in 0..count {

@@ -1,6 +1,6 @@
 import random
 import /tests/model { Pairs }
-import /tests/samples
+import /tests/samples { Drawn }
 
 fn enforced(pairs: Pairs, preferred: [Item]) -> List<Item> {
   enforce(checked(samples.facts(pairs), preferred.size), preferred)
@@ -8,7 +8,7 @@ fn enforced(pairs: Pairs, preferred: [Item]) -> List<Item> {
 
 expect enforced([], []) == []
 expect enforced([(3, 1)], [0, 1, 2, 3]) == [0, 3, 1, 2]
-expect enforce_by_delay(Set.of(samples.facts([(3, 1)])), [0, 1, 2, 3]) == [0, 2, 3, 1]
+expect enforce_by_delay(samples.known([(3, 1)]), [0, 1, 2, 3]) == [0, 2, 3, 1]
 expect enforced([(1, 0), (2, 0)], [0, 2, 1]) == [2, 1, 0]
 expect enforced([(0, 2)], [0, 1]) fails UnknownItem { item: 2 }
 expect enforced([(-1, 0)], [0, 1]) fails UnknownItem { item: -1 }
@@ -21,20 +21,17 @@ test "a cycle leaves out the items that only wait for it" {
 }
 
 test "an order that obeys the precedences is kept" (size: samples.SmallSize, seed: u32) {
-  var rng = random.new(seed)
-  order = samples.shuffled(edit rng, size)
-  expect enforced(samples.true_pairs(edit rng, order), order) == order
+  Drawn { order, pairs, .. } = samples.draw_arbitrary(size, seed)
+  expect enforced(pairs, order) == order
 }
 
 test "an order is said to obey them just when the model says so" (
   size: samples.TinySize,
   seed: u32,
 ) {
-  var rng = random.new(seed)
-  told = samples.shuffled(edit rng, size)
-  pairs = samples.true_pairs(edit rng, told)
+  pairs = samples.draw_arbitrary(size, seed).pairs
   for order in model.every_order(size) {
-    expect are_obeyed(Set.of(samples.facts(pairs)), order) == model.obeys(order, pairs)
+    expect are_obeyed(samples.known(pairs), order) == model.obeys(order, pairs)
   }
 }
 

@@ -1,12 +1,10 @@
-import random
 import /tests/model
 import /tests/samples
 
 expect ranks([5.0, -1.0, 2.0, 5.0, 7.0], 1) == [1, 4, 0, 1, 3]
 
 test "any table gives an order" (size: samples.SmallSize, seed: u32) {
-  var rng = random.new(seed)
-  order = linked(Similarities.from_rows(samples.arbitrary_rows(edit rng, size)))
+  order = linked(Similarities.from_rows(samples.draw_arbitrary(size, seed).rows))
   expect model.has_each_once(order, size)
 }
 

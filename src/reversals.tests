@@ -1,22 +1,17 @@
-import random
 import /tests/model
-import /tests/samples
+import /tests/samples { Drawn }
 
 test "an order that doubles back is unfolded" {
   similarities = Similarities.from_rows(samples.rows_on_line([0, 1, 2, 3, 4, 5, 6, 7]))
   var order: List<Item> = [0, 1, 2, 7, 6, 5, 4, 3]
-  expect improve(similarities, Set.of(samples.facts([(0, 1)])), edit order) < 0
+  expect improve(similarities, samples.known([(0, 1)]), edit order) < 0
   expect order == [0, 1, 2, 3, 4, 5, 6, 7]
 }
 
 test "each reversal's change and permission are the model's" (size: samples.SmallSize, seed: u32) {
-  var rng = random.new(seed)
-  rows = samples.arbitrary_rows(edit rng, size)
-  order = samples.shuffled(edit rng, size)
-  pairs = samples.true_pairs(edit rng, order)
-
+  Drawn { rows, order, pairs, .. } = samples.draw_arbitrary(size, seed)
   reversals = Reversals.of(Similarities.from_rows(rows), order)
-  stretches = permitted(Set.of(samples.facts(pairs)), order)
+  stretches = permitted(samples.known(pairs), order)
   before = model.count(rows, order)
   for start in 0..size {
     for end in start + 2..=size {
@@ -28,13 +23,10 @@ test "each reversal's change and permission are the model's" (size: samples.Smal
 }
 
 test "reversals gain what they report" (size: samples.SmallSize, seed: u32) {
-  var rng = random.new(seed)
-  rows = samples.arbitrary_rows(edit rng, size)
-  var order = samples.shuffled(edit rng, size)
-  pairs = samples.true_pairs(edit rng, order)
-
+  Drawn { rows, order: start, pairs, .. } = samples.draw_arbitrary(size, seed)
+  var order = copy start
   before = model.count(rows, order)
-  change = improve(Similarities.from_rows(rows), Set.of(samples.facts(pairs)), edit order)
+  change = improve(Similarities.from_rows(rows), samples.known(pairs), edit order)
   expect change <= 0 and model.count(rows, order) == before + change
   expect model.has_each_once(order, size) and model.obeys(order, pairs)
 }

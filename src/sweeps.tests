@@ -1,6 +1,5 @@
-import random
 import /tests/model
-import /tests/samples
+import /tests/samples { Drawn }
 
 test "a sweep goes nearest first, and later items break the ties" {
   similarities = Similarities.from_rows(samples.rows_on_line([0, -5, 5, 1, 5]))
@@ -8,17 +7,13 @@ test "a sweep goes nearest first, and later items break the ties" {
 }
 
 test "the sweeps find a perfect order if one exists" (size: samples.MediumSize, seed: u32) {
-  var rng = random.new(seed)
-  hidden = samples.shuffled(edit rng, size)
-  rows = samples.perfect_rows(edit rng, hidden)
+  rows = samples.draw_perfect(size, seed).rows
   order = repeat(Similarities.from_rows(rows))
   expect model.has_each_once(order, size) and model.count(rows, order) == 0
 }
 
 test "an order is perfect just when it has no violations" (size: samples.SmallSize, seed: u32) {
-  var rng = random.new(seed)
-  rows = samples.arbitrary_rows(edit rng, size)
-  order = samples.shuffled(edit rng, size)
+  Drawn { rows, order, .. } = samples.draw_arbitrary(size, seed)
   expect is_perfect(Similarities.from_rows(rows), order) == (model.count(rows, order) == 0)
 }
 

@@ -1,6 +1,5 @@
-import random
 import /tests/model
-import /tests/samples
+import /tests/samples { Drawn }
 
 test "a triple counts once, though its outer pair beats both inner pairs" {
   similarities = Similarities.from_rows(samples.rows_on_line([0, 1, 9]))
@@ -14,9 +13,7 @@ test "a tie is no violation" {
 }
 
 test "the count and the triples are the model's" (size: samples.SmallSize, seed: u32) {
-  var rng = random.new(seed)
-  rows = samples.arbitrary_rows(edit rng, size)
-  order = samples.shuffled(edit rng, size)
+  Drawn { rows, order, .. } = samples.draw_arbitrary(size, seed)
   similarities = Similarities.from_rows(rows)
 
   found = List.filled_by(size, end => ending_at(similarities, order, end)).flatten()

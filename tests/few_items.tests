@@ -1,10 +1,9 @@
 // With up to 8 items, the order is the best there is, and the direction is exact.
 
-import random
 import seriation { Stretch }
 import ./model
 import ./results { ordered }
-import ./samples { TinySize, rows_of_digits }
+import ./samples { Drawn, TinySize, rows_of_digits }
 
 test "six drafts come back the right way round" {
   rows = rows_of_digits(["011100", "101111", "110100", "111001", "010000", "010100"])
@@ -34,11 +33,7 @@ test "the direction is ambiguous if each of the best orders has a rival" {
 }
 
 fn expect_exact(size: Size, seed: Int) {
-  var rng = random.new(seed)
-  rows = samples.arbitrary_rows(edit rng, size)
-  told = samples.shuffled(edit rng, size)
-  pairs = samples.true_pairs(edit rng, told)
-
+  Drawn { rows, pairs, .. } = samples.draw_arbitrary(size, seed)
   found = ordered(rows, pairs)
   expect found.violation_count == model.fewest(rows, pairs)
   if pairs.is_empty() { return }

@@ -26,10 +26,8 @@ test "a table with two faults is refused for the first" {
 }
 
 test "an outer exchange is listed before an inner one" {
-  found = ordered(rows_of_digits(["055100", "509500", "590500", "155000", "000003", "000030"]), [
-    (1, 2),
-    (4, 5),
-  ])
+  rows = rows_of_digits(["055100", "509500", "590500", "155000", "000003", "000030"])
+  found = ordered(rows, [(1, 2), (4, 5)])
   expect found.order == [0, 1, 2, 3, 4, 5] and found.violation_count == 0
   expect found.runs == [] and found.reversible == [] and found.direction == :ambiguous
   expect bounds(found.exchanges.map(exchange => exchange.stretch)) == "0..6, 0..4"

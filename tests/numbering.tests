@@ -1,6 +1,5 @@
 // The items of each run rise by number.
 
-import random
 import ./model
 import ./results { ordered_each_way, runs }
 import ./samples { MediumSize, rows_by, rows_of_digits, rows_on_line }
@@ -73,11 +72,8 @@ test "the search goes on if numbering a run opens the way for a shift or a rever
 }
 
 test "every run rises, whatever the table and the facts" (size: MediumSize, seed: u32) {
-  var rng = random.new(seed)
-  (hidden, told) = (samples.shuffled(edit rng, size), samples.shuffled(edit rng, size))
-  rows = each(samples.perfect_rows(edit rng, hidden), samples.arbitrary_rows(edit rng, size))
-  pairs = each([], samples.true_pairs(edit rng, hidden), samples.true_pairs(edit rng, told))
-
-  found = ordered_each_way(rows, pairs)
+  var drawn = samples.draw_each(size, seed)
+  pairs = each([], drawn.pairs, samples.unrelated_pairs(edit drawn.rng, size))
+  found = ordered_each_way(drawn.rows, pairs)
   expect model.obeys(found.order, pairs) and runs(found).all(items => items.is_sorted())
 }

@@ -10,19 +10,12 @@ data Sample { rows: Rows, pairs: Pairs, found: Seriation, allowance: Int }
 
 // The facts needn't agree with the table, and the allowance is often near the cost of some move.
 fn sample(size: SmallSize, seed: u32) -> Sample {
-  var rng = random.new(seed)
-  hidden = samples.shuffled(edit rng, size)
-  rows = if rng.chance(0.5) {
-    samples.perfect_rows(edit rng, hidden)
-  } else {
-    samples.arbitrary_rows(edit rng, size)
-  }
-
-  told = if rng.chance(0.5) { hidden } else { samples.shuffled(edit rng, size) }
-  pairs = samples.true_pairs(edit rng, told)
+  var drawn = samples.draw_each(size, seed)
+  edit rng = drawn.rng
+  pairs = if rng.chance(0.5) { drawn.pairs } else { samples.unrelated_pairs(edit rng, size) }
   allowance = [0, rng.below(size + 1), rng.below(size * size + 1), Int.max_value()][rng.below(4)]
-  found = ordered_each_way(rows, pairs)
-  Sample { rows, pairs, found, allowance }
+  found = ordered_each_way(drawn.rows, pairs)
+  Sample { rows: drawn.rows, pairs, found, allowance }
 }
 
 test "the ranges are the model's" (size: SmallSize, seed: u32) {
@@ -58,8 +51,7 @@ test "a few scattered links make the model's groups" (size: SmallSize, seed: u32
     List.filled_by(size, b => F64(links.count(link => link == (a, b) or link == (b, a))))
   })
 
-  told = samples.shuffled(edit rng, size)
-  found = ordered_each_way(rows, samples.true_pairs(edit rng, told))
+  found = ordered_each_way(rows, samples.unrelated_pairs(edit rng, size))
   expect found.report(0).groups == model.groups(rows, found.order)
 }
 

@@ -4,14 +4,10 @@ import random
 import seriation { Seriation, Stretch }
 import ./model
 import ./results { each_limit, exchanged, ordered_each_way, ordered_with }
-import ./samples { MediumSize, SmallSize, TinySize, rows_by }
+import ./samples { Drawn, MediumSize, SmallSize, TinySize, rows_by }
 
 test "the result agrees with the model on any table" (size: SmallSize, seed: u32) {
-  var rng = random.new(seed)
-  rows = samples.arbitrary_rows(edit rng, size)
-  hidden = samples.shuffled(edit rng, size)
-  pairs = samples.true_pairs(edit rng, hidden)
-
+  Drawn { rows, pairs, .. } = samples.draw_arbitrary(size, seed)
   found = ordered_each_way(rows, pairs)
   expect model.has_each_once(found.order, size) and model.obeys(found.order, pairs)
   expect found.violation_count == model.count(rows, found.order)
@@ -24,11 +20,8 @@ test "the result agrees with the model on any table" (size: SmallSize, seed: u32
 }
 
 test "a perfect order is found if the precedences allow one" (size: MediumSize, seed: u32) {
-  var rng = random.new(seed)
-  hidden = samples.shuffled(edit rng, size)
-  rows = samples.relabeled(samples.rows_in_order(edit rng, each(samples.Kind.all), size), hidden)
-  pairs = samples.true_pairs(edit rng, hidden)
-  expect model.count(rows, hidden) == 0
+  Drawn { rows, order, pairs, .. } = samples.draw_perfect(size, seed, each(samples.Kind.all))
+  expect model.count(rows, order) == 0
 
   limit = each_limit()
   expect model.count(rows, ordered_with(rows, [], limit).order) == 0
@@ -37,16 +30,7 @@ test "a perfect order is found if the precedences allow one" (size: MediumSize, 
 }
 
 test "the undetermined stretches are the model's" (size: SmallSize, seed: u32) {
-  var rng = random.new(seed)
-  hidden = samples.shuffled(edit rng, size)
-  rows = if rng.chance(0.5) {
-    samples.perfect_rows(edit rng, hidden)
-  } else {
-    samples.arbitrary_rows(edit rng, size)
-  }
-
-  pairs = samples.true_pairs(edit rng, hidden)
-
+  Drawn { rows, pairs, .. } = samples.draw_each(size, seed)
   found = ordered_each_way(rows, pairs)
   var reversible = List<Stretch>()
   for start in 0..size {
@@ -64,11 +48,7 @@ test "the undetermined stretches are the model's" (size: SmallSize, seed: u32) {
 }
 
 test "each exchange gives another order that's as good" (size: SmallSize, seed: u32) {
-  var rng = random.new(seed)
-  hidden = samples.shuffled(edit rng, size)
-  rows = each(samples.perfect_rows(edit rng, hidden), samples.arbitrary_rows(edit rng, size))
-  pairs = samples.true_pairs(edit rng, hidden)
-
+  Drawn { rows, pairs, .. } = samples.draw_each(size, seed)
   found = ordered_each_way(rows, pairs)
   for exchange in found.exchanges {
     Stretch { start, end } = exchange.stretch
@@ -87,10 +67,7 @@ test "a perfect order looks determined only if its reverse is its one rival" (
   size: TinySize,
   seed: u32,
 ) {
-  var rng = random.new(seed)
-  hidden = samples.shuffled(edit rng, size)
-  rows = samples.perfect_rows(edit rng, hidden)
-
+  rows = samples.draw_perfect(size, seed).rows
   found = ordered_each_way(rows)
   perfect_count = model.every_order(size).count(order => model.count(rows, order) == 0)
   expect (found.runs.is_empty() and found.reversible.is_empty())
@@ -101,10 +78,7 @@ test "each item that could be elsewhere in a perfect order is in a reported stre
   size: TinySize,
   seed: u32,
 ) {
-  var rng = random.new(seed)
-  hidden = samples.shuffled(edit rng, size)
-  rows = samples.relabeled(samples.rows_in_order(edit rng, each(samples.Kind.all), size), hidden)
-  pairs = samples.true_pairs(edit rng, hidden)
+  Drawn { rows, pairs, .. } = samples.draw_perfect(size, seed, each(samples.Kind.all))
   if pairs.is_empty() { return }
 
   found = ordered_each_way(rows, pairs)
@@ -125,10 +99,7 @@ test "a perfect order's direction is ambiguous just when it has a rival" (
   size: TinySize,
   seed: u32,
 ) {
-  var rng = random.new(seed)
-  hidden = samples.shuffled(edit rng, size)
-  rows = samples.perfect_rows(edit rng, hidden)
-  pairs = samples.true_pairs(edit rng, hidden)
+  Drawn { rows, pairs, .. } = samples.draw_perfect(size, seed)
   if pairs.is_empty() { return }
 
   found = ordered_each_way(rows, pairs)
@@ -166,10 +137,9 @@ test "a known direction has no rival among the orders that the result lists" (se
     // A table that's nearly all ties has long stretches that can move, despite its violations.
     size = 5 + rng.below(6)
     unlike = List.filled_by(2 + rng.below(3), _ => (rng.below(size), rng.below(size)))
-    rows = rows_by(size, (a, b) => { -unlike.count(pair => pair == (a, b) or pair == (b, a)) })
+    rows = rows_by(size, (a, b) => -unlike.count(pair => pair == (a, b) or pair == (b, a)))
 
-    hidden = samples.shuffled(edit rng, size)
-    found = ordered_with(rows, samples.true_pairs(edit rng, hidden), limit)
+    found = ordered_with(rows, samples.unrelated_pairs(edit rng, size), limit)
     if found.direction is not :known { continue }
 
     listed = found.reversible.map(stretch => model.turned(found.order, stretch.start, stretch.end))
@@ -181,11 +151,7 @@ test "a known direction has no rival among the orders that the result lists" (se
 }
 
 test "on any table, an ambiguous direction has a rival" (size: TinySize, seed: u32) {
-  var rng = random.new(seed)
-  rows = samples.arbitrary_rows(edit rng, size)
-  hidden = samples.shuffled(edit rng, size)
-  pairs = samples.true_pairs(edit rng, hidden)
-
+  Drawn { rows, pairs, .. } = samples.draw_arbitrary(size, seed)
   found = ordered_each_way(rows, pairs)
   if found.direction is :ambiguous { expect model.has_rival(rows, found.order, pairs) }
 }
@@ -196,20 +162,18 @@ fn summary(found: Seriation) -> Text {
 }
 
 test "only comparisons and the set of facts decide the result" (size: SmallSize, seed: u32) {
-  var rng = random.new(seed)
-  rows = samples.arbitrary_rows(edit rng, size)
-  hidden = samples.shuffled(edit rng, size)
-  pairs = samples.true_pairs(edit rng, hidden)
+  var drawn = samples.draw_arbitrary(size, seed)
+  (rows, pairs) = (drawn.rows, drawn.pairs)
 
   // The values keep their ranks, each zero gets either sign, and the diagonal holds anything.
   scale = [-F64.infinity(), -1e-300, 0.0, 1e-300, F64.max_value(), F64.infinity()]
   var rescaled = rows.map(row => row.map(value => scale[value.to_int_clamped(-2, 3) + 2]))
   for at, edit row in rescaled {
     for edit value in row {
-      if value == 0.0 and rng.chance(0.5) { value = -0.0 }
+      if value == 0.0 and drawn.rng.chance(0.5) { value = -0.0 }
     }
 
-    row[at] = [0.0 / 0.0, F64.infinity(), -F64.infinity()][rng.below(3)]
+    row[at] = [0.0 / 0.0, F64.infinity(), -F64.infinity()][drawn.rng.below(3)]
   }
 
   (limit, repeated) = (each_limit(), pairs.reversed() + pairs)

@@ -2,11 +2,45 @@
 
 import random { Rng }
 import ./model { Pairs, Rows }
-import /src/precedences { Precedence }
+import /src/precedences { Precedence, Precedences }
 
 pub type TinySize = Int where 0 <= it <= 6
 pub type SmallSize = Int where 0 <= it <= 12
 pub type MediumSize = Int where 0 <= it <= 30
+
+// A table, a shuffled order of its items, and some facts that are true of that order. A test that
+// needs more goes on drawing from `rng`.
+pub data Drawn { rows: Rows, order: List<Int>, pairs: Pairs, rng: Rng }
+
+// The table has nothing to do with the order.
+pub fn draw_arbitrary(size: Size, seed: Int) -> Drawn {
+  var rng = random.new(seed)
+  rows = arbitrary_rows(edit rng, size)
+  order = shuffled(edit rng, size)
+  pairs = true_pairs(edit rng, order)
+  Drawn { rows, order, pairs, rng }
+}
+
+// The order has no violations. The kind of table is drawn too, unless it's given.
+pub fn draw_perfect(size: Size, seed: Int, kind: Kind? = none) -> Drawn {
+  var rng = random.new(seed)
+  order = shuffled(edit rng, size)
+  chosen = kind else Kind.all[rng.below(Kind.all.size)]
+  rows = relabeled(rows_in_order(edit rng, chosen, size), order)
+  pairs = true_pairs(edit rng, order)
+  Drawn { rows, order, pairs, rng }
+}
+
+// The test runs once with each of those two.
+pub fn draw_each(size: Size, seed: Int) -> Drawn {
+  each(draw_perfect(size, seed), draw_arbitrary(size, seed))
+}
+
+// Facts that are true of some other order, and so needn't agree with the table.
+pub fn unrelated_pairs(edit rng: Rng, size: Size) -> Pairs {
+  told = shuffled(edit rng, size)
+  true_pairs(edit rng, told)
+}
 
 pub fn shuffled(edit rng: Rng, size: Size) -> List<Int> {
   var order = List.filled_by(size, item => item)
@@ -15,7 +49,7 @@ pub fn shuffled(edit rng: Rng, size: Size) -> List<Int> {
 }
 
 // A table with no order behind it. It has few different values, so there are many ties.
-pub fn arbitrary_rows(edit rng: Rng, size: Size) -> Rows {
+fn arbitrary_rows(edit rng: Rng, size: Size) -> Rows {
   levels = 1 + rng.below(6)
   var rows = List.filled(size, List.filled(size, 0.0))
   for b in 0..size {
@@ -72,14 +106,10 @@ pub fn facts(pairs: Pairs) -> List<Precedence> {
   pairs.map(((earlier, later)) => Precedence { earlier, later })
 }
 
+pub fn known(pairs: Pairs) -> Precedences { Set.of(facts(pairs)) }
+
 // The kinds of table that have a perfect order.
 pub type Kind = styles | any_slope | steps | band | nested
-
-// A table of any kind, in which the hidden order has no violations.
-pub fn perfect_rows(edit rng: Rng, hidden: [Int]) -> Rows {
-  kind = Kind.all[rng.below(Kind.all.size)]
-  relabeled(rows_in_order(edit rng, kind, hidden.size), hidden)
-}
 
 // The same table, with row `at` given to the item `order[at]`.
 pub fn relabeled(rows: Rows, order: [Int]) -> Rows {
