@@ -5,6 +5,7 @@ import cores
 import parallel
 import random
 import seriation { Precedence, Similarities, seriate }
+import /tests/summaries { summary }
 
 data Input { similarities: Similarities, facts: List<Precedence> }
 
@@ -18,11 +19,7 @@ fn input(seed: Int) -> Input {
   Input { similarities, facts }
 }
 
-fn answer(given: Input) -> Text {
-  found = seriate(given.similarities, given.facts)
-  "{found.order} {found.direction} {found.violation_count} {found.runs} {found.reversible}"
-    + " {found.exchanges} {found.report(2)}"
-}
+fn answer(given: Input) -> Text { summary(seriate(given.similarities, given.facts), 2) }
 
 fn main() {
   inputs = List.filled_by(600, seed => input(seed))

@@ -1,10 +1,11 @@
 // The rules of NOTES.md, on generated input.
 
 import random
-import seriation { Seriation, Stretch }
+import seriation { Stretch }
 import ./model
 import ./results { each_limit, exchanged, ordered_each_way, ordered_with }
 import ./samples { Drawn, MediumSize, SmallSize, TinySize, rows_by }
+import ./summaries { summary }
 
 test "the result agrees with the model on any table" (size: SmallSize, seed: u32) {
   Drawn { rows, pairs, .. } = samples.draw_arbitrary(size, seed)
@@ -156,11 +157,6 @@ test "on any table, an ambiguous direction has a rival" (size: TinySize, seed: u
   if found.direction is :ambiguous { expect model.has_rival(rows, found.order, pairs) }
 }
 
-fn summary(found: Seriation) -> Text {
-  "{found.order} {found.direction} {found.violations()} {found.runs} {found.reversible}"
-    + " {found.exchanges} {found.report(3)}"
-}
-
 test "only comparisons and the set of facts decide the result" (size: SmallSize, seed: u32) {
   var drawn = samples.draw_arbitrary(size, seed)
   (rows, pairs) = (drawn.rows, drawn.pairs)
@@ -177,6 +173,6 @@ test "only comparisons and the set of facts decide the result" (size: SmallSize,
   }
 
   (limit, repeated) = (each_limit(), pairs.reversed() + pairs)
-  expect summary(ordered_with(rescaled, repeated, limit))
-    == summary(ordered_with(rows, pairs, limit))
+  expect summary(ordered_with(rescaled, repeated, limit), 3)
+    == summary(ordered_with(rows, pairs, limit), 3)
 }
