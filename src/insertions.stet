@@ -1,25 +1,33 @@
-// The local move that takes one item out of the order and puts it back somewhere better.
+// Moving one item, while the others keep their sequence. `walk` gives the cost of each place that
+// it could go to, and `improve` is the search's local move, which takes it to the best of them.
 
 part proofs/insertions
 
 import parallel
-import ./allowances { is_affordable }
 import ./orders { has_each_once }
 import ./precedences { Precedences, must_precede, none_broken }
 import ./similarities { Item, Similarities }
-import ./swaps
 import ./violations { flip, middle_change, total, violates }
 
 // A position that an item could go to, and what going there would add to the count.
 data Move { to: Int, change: Int }
 
 // An order that's known to hold each item once. Checking that for every move would slow the search.
-type Lineup { order: [Item] }
+pub type Lineup { pub readonly order: [Item] }
   claim has_each_once(@order, @order.size)
+
+// allow(slow-guard): the work outweighs the check.
+pub fn Lineup.of(order: [Item]) -> Lineup {
+  require orders.is_order(order, order.size)
+
+  claim result.order == order
+
+  Lineup { order }
+}
 
 // Where an item is, as seen from one that's moving: 1 if it's behind, -1 if it's still to come, and
 // 0 if it's the moving item or the one that's being passed.
-type Side = Int where -1 <= it <= 1
+pub type Side = Int where -1 <= it <= 1
 
 pub table Heading | step: Int {
   earlier         | -1
@@ -85,98 +93,6 @@ fn first_to_move(
   })
 }
 
-// Moves one item earlier, for as long as each swap is permitted, and either lowers the count or
-// keeps it and passes a higher item.
-// allow(slow-guard): the work outweighs the check.
-pub fn advance(similarities: Similarities, known: Precedences, edit order: List<Item>, from: Int) {
-  require orders.is_order(order, similarities.size()), 0 < from < order.size
-
-  claim has_each_once(order, similarities.size())
-  claim if none_broken(known, old order) { none_broken(known, order) }
-  claim swaps.is_better(similarities, order, old order)
-    or (order == old order and swaps.is_settled(similarities, known, old order, from - 1))
-
-  item = order[from]
-  var sides = sides_from(Lineup { order }, from, :earlier)
-  for at in reverse 0..from {
-    invariant has_each_once(order, similarities.size()) and sides.size == order.size
-    invariant order[at] == item
-    invariant every position, other in order { sides[other] == side_of(position, at, :earlier) }
-    invariant if at == from {
-      order == old order
-    } else {
-      swaps.is_better(similarities, order, old order)
-    }
-
-    passed = order[at]
-    if must_precede(known, passed, item) { return }
-    sides[passed] = 0
-    proof passing_is_swap(similarities, order, sides, at + 1, at, :earlier)
-    change = passing_change(
-      similarities.row(item),
-      similarities.row(passed),
-      similarities.between(item, passed),
-      sides,
-    )
-    if change > 0 or (change == 0 and passed < item) { return }
-    prove if passed > item {
-      swaps.inversions(order.swapped(at, at + 1)) < swaps.inversions(order)
-    } by {
-      swaps.inversions_after_swap(order, at)
-    }
-
-    sides[passed] = 1
-    order.swap(at, at + 1)
-  }
-}
-
-// The farthest position that one item can move to, without breaking a precedence or adding more
-// than the allowance to the count. The positions on the way may add more.
-// allow(slow-guard): the work outweighs the check.
-pub fn farthest(
-  similarities: Similarities,
-  known: Precedences,
-  order: [Item],
-  from: Int,
-  heading: Heading,
-  allowance: Int,
-) -> Size {
-  require orders.is_order(order, similarities.size()), 0 <= from < order.size, allowance >= 0
-
-  claim result < order.size and if heading is :later { result >= from } else { result <= from }
-  claim if none_broken(known, order) {
-    is_affordable(similarities, known, order, allowance, moved(order, from, result))
-  }
-
-  claim if none_broken(known, order) {
-    every to in 0..order.size {
-      if is_affordable(similarities, known, order, allowance, moved(order, from, to)) {
-        if heading is :later { to <= result } else { to >= result }
-      }
-    }
-  }
-
-  changes = walk(similarities, known, Lineup { order }, from, heading, order.size)
-  steps = changes.find_last_where(change => change <= allowance) else panic("staying adds nothing")
-
-  // On its side of the item, the walk reaches just the positions that the precedences permit.
-  prove every to in 0..order.size {
-    if none_broken(known, order) and (to == from or (to > from) == (heading is :later)) {
-      none_broken(known, moved(order, from, to)) == ((to - from).abs() < changes.size)
-    }
-  } by {
-    moved_obeys(known, order, from, to)
-  }
-
-  prove every to in 0..order.size {
-    if (to > from) == (heading is :later) and (to - from).abs() < changes.size {
-      changes[(to - from).abs()] == effect(similarities, order, from, to)
-    }
-  }
-
-  from + steps * heading.step
-}
-
 // The nearest of the permitted moves that help most. If none helps, the best move is to stay.
 fn best_move(
   similarities: Similarities,
@@ -202,7 +118,7 @@ fn best_move(
 
 // Walks an item past one neighbor after another, at most `reach` of them, until a precedence stops
 // it. Returns what each number of steps adds to the count, starting with none.
-fn walk(
+pub fn walk(
   similarities: Similarities,
   known: Precedences,
   lineup: Lineup,
@@ -280,7 +196,7 @@ fn walk(
 }
 
 // Where each item is, as seen from the one that's about to move.
-fn sides_from(lineup: Lineup, from: Int, heading: Heading) -> List<Side> {
+pub fn sides_from(lineup: Lineup, from: Int, heading: Heading) -> List<Side> {
   require 0 <= from < lineup.order.size
 
   claim result.size == lineup.order.size
@@ -294,8 +210,9 @@ fn sides_from(lineup: Lineup, from: Int, heading: Heading) -> List<Side> {
 
 // What it adds to the count when one item passes another, given their rows of the table and their
 // similarity. Most of the search's time is spent here, so it reads the rows straight through and
-// not in the order's sequence.
-simd fn passing_change(moving: [F64], passed: [F64], mutual: F64, sides: [Side]) -> Int {
+// not in the order's sequence. That takes `sides`, which is only worth setting up if one item goes
+// on to pass many. For a swap by itself, use `swaps.change`.
+pub simd fn passing_change(moving: [F64], passed: [F64], mutual: F64, sides: [Side]) -> Int {
   require moving.size == sides.size, passed.size == sides.size
 
   claim result == weighed(moving, passed, mutual, sides, sides.size)

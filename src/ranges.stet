@@ -2,7 +2,7 @@
 
 import parallel
 import ./allowances { is_affordable }
-import ./insertions { moved }
+import ./insertions { Heading, Lineup, moved }
 import ./orders
 import ./precedences { Precedences, none_broken }
 import ./similarities { Item, Similarities }
@@ -49,9 +49,56 @@ fn of_position(
   }
 
   Range {
-    lowest: insertions.farthest(similarities, known, order, from, :earlier, allowance),
-    highest: insertions.farthest(similarities, known, order, from, :later, allowance),
+    lowest: farthest(similarities, known, order, from, :earlier, allowance),
+    highest: farthest(similarities, known, order, from, :later, allowance),
   }
+}
+
+// The farthest position that one item can move to, without breaking a precedence or adding more
+// than the allowance to the count. The positions on the way may add more.
+// allow(slow-guard): the work outweighs the check.
+fn farthest(
+  similarities: Similarities,
+  known: Precedences,
+  order: [Item],
+  from: Int,
+  heading: Heading,
+  allowance: Int,
+) -> Size {
+  require orders.is_order(order, similarities.size()), 0 <= from < order.size, allowance >= 0
+
+  claim result < order.size and if heading is :later { result >= from } else { result <= from }
+  claim if none_broken(known, order) {
+    is_affordable(similarities, known, order, allowance, moved(order, from, result))
+  }
+
+  claim if none_broken(known, order) {
+    every to in 0..order.size {
+      if is_affordable(similarities, known, order, allowance, moved(order, from, to)) {
+        if heading is :later { to <= result } else { to >= result }
+      }
+    }
+  }
+
+  changes = insertions.walk(similarities, known, Lineup.of(order), from, heading, order.size)
+  steps = changes.find_last_where(change => change <= allowance) else panic("staying adds nothing")
+
+  // On its side of the item, the walk reaches just the positions that the precedences permit.
+  prove every to in 0..order.size {
+    if none_broken(known, order) and (to == from or (to > from) == (heading is :later)) {
+      none_broken(known, moved(order, from, to)) == ((to - from).abs() < changes.size)
+    }
+  } by {
+    insertions.moved_obeys(known, order, from, to)
+  }
+
+  prove every to in 0..order.size {
+    if (to > from) == (heading is :later) and (to - from).abs() < changes.size {
+      changes[(to - from).abs()] == insertions.effect(similarities, order, from, to)
+    }
+  }
+
+  from + steps * heading.step
 }
 
 // The item at `from` is within the range, can afford both of its ends, and can afford no position

@@ -2,11 +2,11 @@
 
 part proofs/swaps
 
-import ./insertions
+import ./insertions { Lineup }
 import ./orders { Stretch, has_each_once }
 import ./precedences { Precedences, must_precede, none_broken }
 import ./similarities { Item, Similarities }
-import ./violations { count_firsts, total, total_ending_in, violates }
+import ./violations { count_firsts, total, violates }
 
 // Makes permitted swaps for as long as one lowers the count, or keeps it and puts the lower item
 // first. Sorting each run wouldn't do, since a run only promises one swap at a time: the next may
@@ -32,10 +32,56 @@ pub fn settle(similarities: Similarities, known: Precedences, edit order: List<I
         or (order == before
           and every at in 0..from - 1 { is_settled(similarities, known, before, at) })
 
-      insertions.advance(similarities, known, edit order, from)
+      advance(similarities, known, edit order, from)
     }
 
     if order == before { return }
+  }
+}
+
+// Moves one item earlier, for as long as each swap is permitted, and either lowers the count or
+// keeps it and passes a higher item.
+// allow(slow-guard): the work outweighs the check.
+fn advance(similarities: Similarities, known: Precedences, edit order: List<Item>, from: Int) {
+  require orders.is_order(order, similarities.size()), 0 < from < order.size
+
+  claim has_each_once(order, similarities.size())
+  claim if none_broken(known, old order) { none_broken(known, order) }
+  claim is_better(similarities, order, old order)
+    or (order == old order and is_settled(similarities, known, old order, from - 1))
+
+  item = order[from]
+  var sides = insertions.sides_from(Lineup.of(order), from, :earlier)
+  for at in reverse 0..from {
+    invariant has_each_once(order, similarities.size()) and sides.size == order.size
+    invariant order[at] == item
+    invariant every position, other in order {
+      sides[other] == insertions.side_of(position, at, :earlier)
+    }
+
+    invariant if at == from {
+      order == old order
+    } else {
+      is_better(similarities, order, old order)
+    }
+
+    passed = order[at]
+    if must_precede(known, passed, item) { return }
+    sides[passed] = 0
+    proof insertions.passing_is_swap(similarities, order, sides, at + 1, at, :earlier)
+    added = insertions.passing_change(
+      similarities.row(item),
+      similarities.row(passed),
+      similarities.between(item, passed),
+      sides,
+    )
+    if added > 0 or (added == 0 and passed < item) { return }
+    prove if passed > item { inversions(order.swapped(at, at + 1)) < inversions(order) } by {
+      inversions_after_swap(order, at)
+    }
+
+    sides[passed] = 1
+    order.swap(at, at + 1)
   }
 }
 
@@ -113,7 +159,9 @@ fn is_permitted(known: Precedences, order: [Item], at: Int) -> Bool {
   not must_precede(known, order[at], order[at + 1])
 }
 
-// What a swap adds to the count. Only the triples that hold both of its items can change.
+// What a swap adds to the count. Only the triples that hold both of its items can change. This
+// needs nothing set up, so it suits a swap by itself. Where one item passes many others in a row,
+// `insertions.passing_change` gives the same answer faster.
 fn change(similarities: Similarities, order: [Item], at: Int) -> Int {
   require 0 <= at < order.size - 1
 
@@ -126,7 +174,7 @@ fn change(similarities: Similarities, order: [Item], at: Int) -> Int {
 
   // The lemma is about an order that's cut up in this way.
   prove order == ahead + [left, right] + behind
-  proof total_after_swap(similarities, ahead, left, right, behind)
+  proof violations.total_after_swap(similarities, ahead, left, right, behind)
 
   // A triple violates the pattern just when its mirror image does.
   proof mirrored_lasts(similarities, left, right, behind)
@@ -159,14 +207,14 @@ pub spec fn is_settled(
 }
 
 // It has a lower count than the other, or the same count and fewer pairs that are out of sequence.
-pub spec fn is_better(similarities: Similarities, order: [Item], other: [Item]) -> Bool {
+spec fn is_better(similarities: Similarities, order: [Item], other: [Item]) -> Bool {
   total(similarities, order) < total(similarities, other)
     or (total(similarities, order) == total(similarities, other)
       and inversions(order) < inversions(other))
 }
 
 // How many pairs have the higher item first.
-pub spec fn inversions(order: [Item]) -> Int {
+spec fn inversions(order: [Item]) -> Int {
   claim result >= 0
 
   last = order.last() else return 0

@@ -2,14 +2,14 @@
 
 part of insertions
 
-spec fn effect(similarities: Similarities, order: [Item], from: Int, to: Int) -> Int {
+pub spec fn effect(similarities: Similarities, order: [Item], from: Int, to: Int) -> Int {
   require 0 <= from < order.size, 0 <= to < order.size
 
   total(similarities, moved(order, from, to)) - total(similarities, order)
 }
 
 // Which side of the moving item each position is on, when that item is at `at`.
-spec fn side_of(position: Int, at: Int, heading: Heading) -> Int {
+pub spec fn side_of(position: Int, at: Int, heading: Heading) -> Int {
   if position == at { 0 } else if (position < at) == (heading is :later) { 1 } else { -1 }
 }
 
@@ -52,7 +52,7 @@ spec fn is_barrier(known: Precedences, order: [Item], from: Int, at: Int) -> Boo
 }
 
 // A move only breaks the precedences between its item and those that it passes.
-proof fn moved_obeys(known: Precedences, order: [Item], from: Int, to: Int) {
+pub proof fn moved_obeys(known: Precedences, order: [Item], from: Int, to: Int) {
   require 0 <= from < order.size, 0 <= to < order.size, none_broken(known, order)
 
   claim none_broken(known, moved(order, from, to))
@@ -90,7 +90,7 @@ proof fn weighed_terms(
 }
 
 // One step is a swap of neighbors, whose terms are summed by item and not by position.
-proof fn passing_is_swap(
+pub proof fn passing_is_swap(
   similarities: Similarities,
   order: [Item],
   sides: [Side],
@@ -125,7 +125,7 @@ proof fn passing_is_swap(
   (ahead, left, right, behind) = (order[..low], order[low], order[low + 1], order[low + 2..])
   prove order == ahead + [left, right] + behind
   prove order.swapped(at, to) == ahead + [right, left] + behind
-  swaps.total_after_swap(similarities, ahead, left, right, behind)
+  violations.total_after_swap(similarities, ahead, left, right, behind)
   prove every other in ahead {
     term(similarities, sides, other, item, passed)
       == Int(violates(similarities, other, right, left))

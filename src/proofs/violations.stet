@@ -1,4 +1,5 @@
-// Why it doesn't matter which triangle of the table is read, or which way round an order runs.
+// Facts about the count, such as why it doesn't matter which triangle of the table is read, or
+// which way round an order runs.
 
 part of violations
 
@@ -170,5 +171,60 @@ proof fn breaks_are_violations(
 
   if end > 0 {
     breaks_are_violations(similarities, firsts, middle, last, to_middle, to_last, end - 1)
+  }
+}
+
+// A swap of neighbors only changes the triples that hold both of them.
+pub proof fn total_after_swap(
+  similarities: Similarities,
+  ahead: [Item],
+  left: Item,
+  right: Item,
+  behind: [Item],
+) {
+  decreases behind.size
+
+  claim total(similarities, ahead + [right, left] + behind)
+      - total(similarities, ahead + [left, right] + behind)
+    == ahead.count(other => violates(similarities, other, right, left))
+      - ahead.count(other => violates(similarities, other, left, right))
+      + behind.count(other => violates(similarities, right, left, other))
+      - behind.count(other => violates(similarities, left, right, other))
+
+  if behind.last() is some(last) {
+    rest = behind[..behind.size - 1]
+    total_after_swap(similarities, ahead, left, right, rest)
+    ending_after_swap(similarities, ahead, left, right, rest, last)
+  } else {
+    total_with_pair(similarities, ahead, left, right)
+    total_with_pair(similarities, ahead, right, left)
+  }
+}
+
+proof fn total_with_pair(similarities: Similarities, ahead: [Item], left: Item, right: Item) {
+  claim total(similarities, ahead + [left, right])
+    == total(similarities, ahead)
+      + total_ending_in(similarities, ahead, left)
+      + total_ending_in(similarities, ahead, right)
+      + ahead.count(other => violates(similarities, other, left, right))
+}
+
+proof fn ending_after_swap(
+  similarities: Similarities,
+  ahead: [Item],
+  left: Item,
+  right: Item,
+  behind: [Item],
+  last: Item,
+) {
+  decreases behind.size
+
+  claim total_ending_in(similarities, ahead + [right, left] + behind, last)
+      - total_ending_in(similarities, ahead + [left, right] + behind, last)
+    == Int(violates(similarities, right, left, last))
+      - Int(violates(similarities, left, right, last))
+
+  if behind.size > 0 {
+    ending_after_swap(similarities, ahead, left, right, behind[..behind.size - 1], last)
   }
 }
