@@ -6,7 +6,6 @@ pub module
 must not panic
 
 import ./src/blame
-import ./src/blocks
 import ./src/direction
 import ./src/exact
 import ./src/exchanges
@@ -21,6 +20,7 @@ import ./src/search
 import ./src/similarities as tables
 import ./src/swaps
 import ./src/sweeps
+import ./src/ties
 import ./src/violations
 
 pub type Item = tables.Item
@@ -94,10 +94,7 @@ pub fn seriate(similarities: Similarities, facts: [Precedence] = []) -> Seriatio
   claim if succeeds { orders.has_each_once(result.order, similarities.size()) }
 
   // The order obeys every fact, unless one names an unknown item or they really form a cycle.
-  claim if succeeds {
-    every fact in facts { orders.comes_before(result.order, fact.earlier, fact.later) }
-  }
-
+  claim if succeeds { obeys(facts, result.order) }
   claim if fails Cycle(cycle) { precedences.is_cycle_among(facts, cycle.items) }
   claim (fails UnknownItem) == not precedences.are_in_range(facts, similarities.size())
   claim if fails UnknownItem(unknown) {
@@ -252,8 +249,8 @@ internal inline fn seriate_with(
 
   changes = Reversals.of(similarities, order)
   runs = swaps.free_runs(similarities, known, order)
-  reversible = reversible_stretches(similarities, known, order, changes, runs)
-  free = free_exchanges(similarities, known, order, changes, runs, reversible)
+  reversible = ties.reversible_stretches(similarities, known, order, changes, runs)
+  free = ties.free_exchanges(similarities, known, order, changes, runs, reversible)
 
   // Judge its direction, by looking for a rival.
   found_direction = if is_exact {
@@ -281,78 +278,6 @@ internal inline fn seriate_with(
     similarities,
     known,
   }
-}
-
-// Leaves out the reversals that the direction or a run already reports.
-fn reversible_stretches(
-  similarities: Similarities,
-  known: precedences.Precedences,
-  order: [Item],
-  changes: Reversals,
-  runs: [Stretch],
-) -> List<Stretch> {
-  require changes.size() == order.size
-
-  spec is_exact = changes.is_for(similarities, order)
-  claim reversals.are_in_sequence(result)
-  claim if is_exact {
-    every stretch in result {
-      stretch.start + 2 <= stretch.end <= order.size
-        and reversals.is_neutral(similarities, known, order, stretch.start, stretch.end)
-        and not is_reported(order.size, runs, stretch.start, stretch.end)
-    }
-  }
-
-  claim if is_exact {
-    every start in 0..order.size {
-      every end in start + 2..order.size + 1 {
-        if reversals.is_neutral(similarities, known, order, start, end) {
-          is_reported(order.size, runs, start, end) or result.has(Stretch { start, end })
-        }
-      }
-    }
-  }
-
-  reversals.neutral(similarities, known, order, changes).filter(stretch => {
-    is_whole = stretch.spans(0, order.size - 1)
-    not is_whole and not runs.any(run => run.spans(stretch.start, stretch.end - 1))
-  })
-}
-
-// Leaves out the exchanges that the direction, a run or a reversible stretch already reports.
-// allow(slow-guard): the work outweighs the check.
-fn free_exchanges(
-  similarities: Similarities,
-  known: precedences.Precedences,
-  order: [Item],
-  changes: Reversals,
-  runs: [Stretch],
-  reversible: [Stretch],
-) -> List<Exchange> {
-  require orders.is_order(order, similarities.size()) and changes.size() == order.size
-  require precedences.are_known_in_range(known, order.size)
-
-  claim every exchange in result {
-    exchange.is_within(order.size)
-      and violations.total(similarities, exchange.applied_to(order))
-        == violations.total(similarities, order)
-      and orders.has_each_once(exchange.applied_to(order), order.size)
-      and if precedences.none_broken(known, order) {
-        precedences.none_broken(known, exchange.applied_to(order))
-      }
-  }
-
-  if known.is_empty() { return [] }
-  var found = List<Exchange>()
-  for exchange in blocks.suggest_exchanges(changes, known, order) {
-    Stretch { start, end } = exchange.stretch
-    if runs.any(run => run.spans(start, end - 1)) or reversible.has(exchange.stretch) { continue }
-    if swaps.is_as_good(similarities, known, order, exchange.applied_to(order)) {
-      found.push(exchange)
-    }
-  }
-
-  found
 }
 
 // Lists every violation. A noisy table of n items may have n³/10 or so, which is why they aren't
@@ -485,7 +410,7 @@ spec fn is_equally_good(
 ) -> Bool {
   orders.has_each_once(other, order.size)
     and violations.total(similarities, other) == violations.total(similarities, order)
-    and every fact in facts { orders.comes_before(other, fact.earlier, fact.later) }
+    and obeys(facts, other)
 }
 
 // The stretch is the whole order, or lies within one run.
