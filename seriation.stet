@@ -5,22 +5,20 @@ pub module
 
 must not panic
 
+part src/steps, src/proofs/seriation
+
 import ./src/blame
 import ./src/direction
 import ./src/exact
 import ./src/exchanges
 import ./src/groups
 import ./src/joints
-import ./src/numbering
 import ./src/orders
 import ./src/precedences
 import ./src/ranges
-import ./src/reversals { Reversals }
-import ./src/search
+import ./src/reversals
 import ./src/similarities as tables
 import ./src/swaps
-import ./src/sweeps
-import ./src/ties
 import ./src/violations
 
 pub type Item = tables.Item
@@ -221,65 +219,6 @@ pub fn seriate(similarities: Similarities, facts: [Precedence] = []) -> Seriatio
   seriate_with(similarities, facts, exact.limit)
 }
 
-// The steps from a table to a result. A table of up to `exact_limit` items gets an exact answer.
-// The tests lower that, so that they can compare what a larger table gets with every other order.
-internal inline fn seriate_with(
-  similarities: Similarities,
-  facts: [Precedence],
-  exact_limit: exact.Limit,
-) -> Seriation fails UnknownItem | Cycle {
-  known = precedences.checked(facts, similarities.size())
-  is_exact = similarities.size() <= exact_limit
-
-  // Find a good order, or for a few items the best.
-  outcome = search.run(similarities, known)
-  var order = copy outcome.best
-  if is_exact { exact.make_best(similarities, known, edit order) }
-
-  // Put tied neighbors in number order. Nothing changes the order after this.
-  unnumbered = copy order
-  numbering.number_runs(similarities, known, edit order)
-
-  // Say how well it fits, and what it leaves undetermined.
-  violation_count = if sweeps.is_perfect(similarities, order) {
-    0
-  } else {
-    violations.count(similarities, order)
-  }
-
-  changes = Reversals.of(similarities, order)
-  runs = swaps.free_runs(similarities, known, order)
-  reversible = ties.reversible_stretches(similarities, known, order, changes, runs)
-  free = ties.free_exchanges(similarities, known, order, changes, runs, reversible)
-
-  // Judge its direction, by looking for a rival.
-  found_direction = if is_exact {
-    direction.exactly(similarities, known, order)
-  } else {
-    var candidates = direction.rivals_among(order, reversible, free) + outcome.runners_up
-
-    // Numbering can hide a rival that's easy to reach from the order as it was.
-    proof orders.still_each_once(unnumbered, unnumbered.reversed(), order.size)
-    if order != unnumbered { candidates += [unnumbered.reversed(), unnumbered] }
-    direction.of(similarities, known, order, violation_count, changes, candidates)
-  }
-
-  proof violations.mirrored_total(similarities, order)
-  proof violations.mirrored_total(similarities, range_list(0, order.size))
-  proof reversible_is_neutral(similarities, facts, known, order)
-  proof obeying_breaks_none(facts, known, order.size)
-  Seriation {
-    order,
-    direction: found_direction,
-    violation_count,
-    runs,
-    reversible,
-    exchanges: free,
-    similarities,
-    known,
-  }
-}
-
 // Lists every violation. A noisy table of n items may have n³/10 or so, which is why they aren't
 // stored. If `violation_count` is too many to hold, use `violations_ending_at`.
 pub fn Seriation.violations(self) -> List<Violation> {
@@ -371,6 +310,8 @@ pub fn Seriation.report(self, allowance: Int) -> Report fails NegativeAllowance 
   }
 }
 
+// What the claims mean by their terms.
+
 spec fn obeys(facts: [Precedence], order: [Item]) -> Bool {
   every fact in facts { orders.comes_before(order, fact.earlier, fact.later) }
 }
@@ -416,31 +357,4 @@ spec fn is_equally_good(
 // The stretch is the whole order, or lies within one run.
 spec fn is_reported(size: Int, runs: [Stretch], start: Int, end: Int) -> Bool {
   (start == 0 and end == size) or any run in runs { run.start <= start and end <= run.end }
-}
-
-proof fn reversible_is_neutral(
-  similarities: Similarities,
-  facts: [Precedence],
-  known: precedences.Precedences,
-  order: [Item],
-) {
-  require every fact: Precedence { known.has(fact) == facts.has(fact) }
-
-  claim every start in 0..order.size {
-    every end in start..order.size + 1 {
-      is_reversible(similarities, facts, order, start, end)
-        == reversals.is_neutral(similarities, known, order, start, end)
-    }
-  }
-}
-
-// This ties other orders to the facts as the caller gave them.
-proof fn obeying_breaks_none(facts: [Precedence], known: precedences.Precedences, size: Int) {
-  require every fact: Precedence { known.has(fact) == facts.has(fact) }
-
-  claim every order: List<Item> {
-    if orders.has_each_once(order, size) {
-      obeys(facts, order) == precedences.none_broken(known, order)
-    }
-  }
 }
