@@ -60,7 +60,7 @@ pub fn best(similarities: Similarities, known: Precedences, against: [Item]) -> 
 
   claim every other: List<Item> {
     if has_each_once(other, against.size) and none_broken(known, other) {
-      result is some(order) and is_as_good(similarities, against, order, other)
+      result is some(order) and fits_no_worse(similarities, against, order, other)
     }
   }
 
@@ -152,7 +152,7 @@ fn without(subset: Subset, item: Item) -> Subset {
 }
 
 // The order has fewer violations than the other, or as many and no fewer opposed pairs.
-pub spec fn is_as_good(
+pub spec fn fits_no_worse(
   similarities: Similarities,
   against: [Item],
   order: [Item],

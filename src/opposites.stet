@@ -9,7 +9,7 @@ import ./precedences { Precedences, must_precede }
 import ./similarities { max_items }
 
 // The exact search takes twice as long for each further group.
-const exact_limit = 12
+const max_exact_groups = 12
 
 // The first few groups of a sequence, and how many pairs they oppose, among themselves and with the
 // groups that are still to come.
@@ -21,14 +21,17 @@ pub fn farthest(between: Precedences, sizes: [Size]) -> List<Int> {
 
   claim is_sequence(result, sizes.size)
 
-  if sizes.size <= exact_limit and by_search(between, sizes) is some(sequence) { return sequence }
+  if sizes.size <= max_exact_groups and by_search(between, sizes) is some(sequence) {
+    return sequence
+  }
+
   by_moves(between, sizes)
 }
 
 // What can follow an opening only depends on which groups it holds, so it's enough to keep the best
 // one for each set of groups. Returns none if the precedences form a cycle.
 fn by_search(between: Precedences, sizes: [Size]) -> List<Int>? {
-  require are_small(sizes) and sizes.size <= exact_limit
+  require are_small(sizes) and sizes.size <= max_exact_groups
 
   claim if result is some(sequence) { is_sequence(sequence, sizes.size) }
 
@@ -127,6 +130,6 @@ spec fn are_openings(openings: Map<List<Bool>, Opening>, count: Int, length: Int
     is_placed.size == count
       and opening.sequence.size == length
       and (every group in opening.sequence { 0 <= group < count })
-      and 0 <= opening.opposed <= length * exact_limit * max_items * max_items
+      and 0 <= opening.opposed <= length * max_exact_groups * max_items * max_items
   }
 }

@@ -7,15 +7,15 @@ import ./search
 import ./sweeps
 import ./ties
 
-// A table of up to `exact_limit` items gets an exact answer. The tests lower that, so that they can
-// compare what a larger table gets with every other order.
+// A table of up to `max_exact_items` items gets an exact answer. The tests lower that, so that they
+// can compare what a larger table gets with every other order.
 internal inline fn seriate_with(
   similarities: Similarities,
   facts: [Precedence],
-  exact_limit: exact.Limit,
+  max_exact_items: exact.Limit,
 ) -> Seriation fails UnknownItem | Cycle {
   known = precedences.checked(facts, similarities.size())
-  is_exact = similarities.size() <= exact_limit
+  is_exact = similarities.size() <= max_exact_items
 
   // Find a good order, or for a few items the best.
   outcome = search.run(similarities, known)

@@ -117,7 +117,7 @@ pub fn free_runs(similarities: Similarities, known: Precedences, order: [Item]) 
 // Whether another order of the same items obeys the precedences as this one does, and has the same
 // count. It gets there by swaps, which is much quicker than counting again if few items have moved.
 // allow(slow-guard): the work outweighs the check.
-pub fn is_as_good(
+pub fn fits_equally(
   similarities: Similarities,
   known: Precedences,
   order: [Item],

@@ -37,10 +37,10 @@ test "a run isn't sorted past a precedence between two items that weren't neighb
   expect order == [1, 2, 0]
 }
 
-test "another order is as good just when the model says so" (size: samples.TinySize, seed: u32) {
+test "another order fits equally just when the model says so" (size: samples.TinySize, seed: u32) {
   var drawn = samples.draw_arbitrary(size, seed)
   other = samples.shuffled(edit drawn.rng, size)
   Drawn { rows, order, pairs, .. } = drawn
-  expect is_as_good(Similarities.from_rows(rows), samples.known(pairs), order, other)
+  expect fits_equally(Similarities.from_rows(rows), samples.known(pairs), order, other)
     == (model.obeys(other, pairs) and model.count(rows, other) == model.count(rows, order))
 }

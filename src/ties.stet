@@ -53,7 +53,7 @@ pub fn free_exchanges(
   for exchange in blocks.suggest_exchanges(changes, known, order) {
     Stretch { start, end } = exchange.stretch
     if runs.any(run => run.spans(start, end - 1)) or reversible.has(exchange.stretch) { continue }
-    if swaps.is_as_good(similarities, known, order, exchange.applied_to(order)) {
+    if swaps.fits_equally(similarities, known, order, exchange.applied_to(order)) {
       found.push(exchange)
     }
   }

@@ -300,7 +300,7 @@ proof fn whole_is_best(
 
   claim every other: List<Item> {
     if has_each_once(other, size) and none_broken(known, other) {
-      found is some(whole) and is_as_good(similarities, against, whole.items, other)
+      found is some(whole) and fits_no_worse(similarities, against, whole.items, other)
     }
   } by {
     prove is_entrant(known, size, all, size, other)
