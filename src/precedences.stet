@@ -72,22 +72,16 @@ pub fn all_fall(known: Precedences) -> Bool { known.all(fact => fact.earlier > f
 pub fn enforce(known: Precedences, preferred: [Item]) -> List<Item> fails Cycle {
   require every item in preferred { 0 <= item < preferred.size }
 
-  arrange(known, preferred.size, preferred)
-}
-
-// `enforce`, for a given number of items. It builds the order anew, and only asks `preferred` which
-// item to take next, so its claims need no proof about where that came from.
-// allow(slow-guard): the work outweighs the check.
-pub fn arrange(known: Precedences, size: Size, preferred: [Item]) -> List<Item> fails Cycle {
-  require preferred.size == size and every item in preferred { 0 <= item < size }
-
   claim if succeeds {
-    orders.has_each_once(result, size) and none_broken(known, result)
+    orders.has_each_once(result, preferred.size) and none_broken(known, result)
   }
 
   claim if fails cycle { is_cycle(known, cycle.items) }
   claim terminates
 
+  // It builds the order anew, and only asks `preferred` which item to take next, so its claims need
+  // no proof about where that came from.
+  size = preferred.size
   position = orders.positions(preferred)
   var order = List<Item>(), is_placed = List.filled(size, false)
 
