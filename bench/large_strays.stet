@@ -4,6 +4,7 @@
 
 import random
 import seriation { Precedence, Similarities, seriate }
+import /tests/chains
 
 const size = 1000
 
@@ -25,12 +26,8 @@ fn noisy_time(facts: [Precedence]) -> Duration {
 }
 
 fn check(early: Int, late: Int, facts: [Precedence], limit: Duration) {
-  similarities = Similarities.from_measure(size, (a, b) => {
-    (from, to) = (min(date_of(a), date_of(b)), max(date_of(a), date_of(b)))
-    F64(if (from, to) == (early, late) { 2 } else { max(3 - (to - from), 0) })
-  })
-
-  (count, elapsed) = timed(similarities, facts)
+  rows = chains.with_stray(List.filled_by(size, date_of), 3, (early, late))
+  (count, elapsed) = timed(Similarities.from_rows(rows), facts)
   Console.print("{early} and {late}, {facts.size} facts: {count} violations, {elapsed.ms()} ms")
   if count >= late - early { panic("that's worse than the true order") }
   if elapsed > limit { panic("that took too long") }

@@ -4,18 +4,17 @@
 import parallel
 import random
 import seriation { Precedence, Similarities, seriate }
+import /tests/chains
 
 type Width = Int where 2 <= it <= 3
 
 // One chain in three has a true precedence.
 fn is_folded(width: Width, size: Size, seed: Int) -> Bool {
-  var rng = random.new(seed), dates = List.filled_by(size, item => Size(item))
+  var rng = random.new(seed), dates = List.filled_by(size, item => item)
   rng.shuffle(edit dates)
 
   // The dates are shuffled, so items 0 and 1 are a random pair.
-  similarities = Similarities.from_measure(size, (a, b) => {
-    F64(if (a, b) == (0, 1) { width - 1 } else { max(width - (dates[a] - dates[b]).abs(), 0) })
-  })
+  similarities = Similarities.from_rows(chains.with_stray(dates, width, (dates[0], dates[1])))
 
   var facts = List<Precedence>()
   if seed % 3 == 0 {

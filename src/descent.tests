@@ -1,8 +1,8 @@
+import /tests/chains
 import /tests/model
-import /tests/samples
 
 test "a start that creeps is only followed to the end if none is better" {
-  rows = samples.chain_with_stray(List.filled_by(100, item => 87 * item % 100), 3, (20, 75))
+  rows = chains.with_stray(List.filled_by(100, item => 87 * item % 100), 3, (20, 75))
   similarities = Similarities.from_rows(rows)
   swept = sweeps.repeat(similarities)
   folded = Counted { order: swept, count: violations.count(similarities, swept) }

@@ -1,3 +1,4 @@
+import /tests/chains
 import /tests/model
 import /tests/samples
 
@@ -10,7 +11,7 @@ test "any table gives an order" (size: samples.SmallSize, seed: u32) {
 
 test "a chain is linked in its true order, even if a stray value makes it a ring" {
   dates = List.filled_by(30, item => 7 * item % 30)
-  rows = samples.chain_with_stray(dates, each(3, 4), each((0, 29), (0, 15), (6, 21)))
+  rows = chains.with_stray(dates, each(3, 4), each((0, 29), (0, 15), (6, 21)))
   found = linked(Similarities.from_rows(rows)).map(item => dates[item])
   expect found.is_sorted() or found.reversed().is_sorted()
 }

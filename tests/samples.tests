@@ -83,14 +83,6 @@ pub fn rows_by(size: Size, similarity: fn(Int, Int) -> Int) -> Rows {
   rows
 }
 
-// A pair's similarity is the width less the difference of their dates, and at least 0. But the
-// pair with the stray dates, the lower first, is as alike as neighbors are.
-pub fn chain_with_stray(dates: [Int], width: Int, stray: (Int, Int)) -> Rows {
-  dates.map(a => dates.map(b => {
-    F64(if (min(a, b), max(a, b)) == stray { width - 1 } else { max(width - (a - b).abs(), 0) })
-  }))
-}
-
 // Some facts that are true of this order. They may repeat.
 pub fn true_pairs(edit rng: Rng, order: [Int]) -> Pairs {
   var pairs: Pairs = []

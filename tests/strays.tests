@@ -1,13 +1,14 @@
 // One stray value mustn't fold the order.
 
 import random
+import ./chains
 import ./model { Pairs }
 import ./results { ordered }
 import ./samples
 
 // Item i is dated `step` × i, modulo the size.
 fn count(size: Size, step: Int, width: Int, stray: (Int, Int), pairs: Pairs = []) -> Int {
-  rows = samples.chain_with_stray(List.filled_by(size, item => step * item % size), width, stray)
+  rows = chains.with_stray(List.filled_by(size, item => step * item % size), width, stray)
   ordered(rows, pairs).violation_count
 }
 
