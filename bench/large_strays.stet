@@ -1,6 +1,6 @@
 // Orders chains of 1,000 items that have one stray value, and compares each time with that of an
 // ordinary noisy table. Its arguments are how many times as long a chain may take, and how many
-// stray pairs to try. test/large_strays.sh and slow/strays.sh run it.
+// stray pairs to try. test/optimized.sh and slow/strays.sh run it.
 
 import random
 import seriation { Precedence, Similarities, seriate }

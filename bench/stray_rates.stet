@@ -1,5 +1,5 @@
 // Counts the shuffled chains with one stray value that come back worse than their true order. Its
-// argument is the number of chains of each width and size. test/stray_rates.sh runs it.
+// argument is the number of chains of each width and size. test/optimized.sh runs it.
 
 import parallel
 import random

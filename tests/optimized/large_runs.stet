@@ -1,5 +1,5 @@
 // Orders 1,000 items that have runs of hundreds, and checks that each run rises.
-// test/large_runs.sh runs it.
+// test/optimized.sh runs it.
 
 import random
 import seriation { Precedence, Seriation, Similarities, seriate }

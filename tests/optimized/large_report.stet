@@ -1,5 +1,5 @@
 // Reports on 1,000 noisy items, and checks some of the answers by counting whole orders again.
-// test/large_report.sh runs it.
+// test/optimized.sh runs it.
 
 import random
 import seriation { Precedence, Similarities, seriate }
