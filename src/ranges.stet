@@ -48,25 +48,26 @@ fn of_position(
     is_exact(similarities, known, order, allowance, from, result)
   }
 
+  lineup = Lineup.of(order)
   Range {
-    lowest: farthest(similarities, known, order, from, :earlier, allowance),
-    highest: farthest(similarities, known, order, from, :later, allowance),
+    lowest: farthest(similarities, known, lineup, from, :earlier, allowance),
+    highest: farthest(similarities, known, lineup, from, :later, allowance),
   }
 }
 
 // The farthest position that one item can move to, without breaking a precedence or adding more
 // than the allowance to the count. The positions on the way may add more.
-// allow(slow-guard): the work outweighs the check.
 fn farthest(
   similarities: Similarities,
   known: Precedences,
-  order: [Item],
+  lineup: Lineup,
   from: Int,
   heading: Heading,
   allowance: Int,
 ) -> Size {
-  require orders.is_order(order, similarities.size()), 0 <= from < order.size, allowance >= 0
+  require lineup.order.size == similarities.size(), 0 <= from < similarities.size(), allowance >= 0
 
+  spec order = lineup.order
   claim result < order.size and if heading is :later { result >= from } else { result <= from }
   claim if none_broken(known, order) {
     is_affordable(similarities, known, order, allowance, moved(order, from, result))
@@ -80,7 +81,7 @@ fn farthest(
     }
   }
 
-  changes = insertions.walk(similarities, known, Lineup.of(order), from, heading, order.size)
+  changes = insertions.walk(similarities, known, lineup, from, heading, similarities.size())
   steps = changes.find_last_where(change => change <= allowance) else panic("staying adds nothing")
 
   // On its side of the item, the walk reaches just the positions that the precedences permit.
