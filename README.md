@@ -1,8 +1,12 @@
 # seriation
-A Stet package that recovers a hidden linear order from pairwise similarities, such as the order of undated graves or manuscript drafts. It looks for an arrangement in which likeness fades with separation, obeys the before-and-after facts that you know, and says where the order is undetermined.
+This Stet package recovers a hidden linear order from pairwise similarities, such as the order of undated graves or manuscript drafts. You say how alike each two items are. It looks for an order in which likeness fades with separation, and tells you where that order is undetermined.
 
-## Using it
-Add it to your project with `stet add PATH_TO_THIS_FOLDER local/seriation`. That takes a minute or two the first time, as it proves that the package can't panic. Items are the table's row numbers, from 0.
+Three items make a **violation** if, as they stand in the order, the outer two are more alike than the middle one is to one or both of them. A tie is no violation. The fewer violations an order has, the better it fits.
+
+A **precedence** is a fact that you already know: one item comes somewhere before another. The order obeys all of your precedences, even if that costs violations. They're optional, but an order and its reverse fit equally well, so only a precedence can tell which way it runs.
+
+## Ordering a table
+Add the package to your project with `stet add PATH_TO_THIS_FOLDER local/seriation`, which takes a minute or two the first time. Items are the table's row numbers, from 0. This program orders four items, knowing that item 2 comes before item 1.
 
 ```stet
 import local/seriation { Precedence, Similarities, seriate }
@@ -29,34 +33,21 @@ fn main() {
 neighbors [0, 3] could trade places, if no others do
 ```
 
-The table has to be square and symmetric, with no NaN, or it's refused with a `TableError`. Larger means more alike, so negate distances. Only comparisons matter, and the diagonal is ignored. `Similarities.from_measure(size, (a, b) => …)` builds a table by asking about each pair once.
+A larger value means more alike, so negate distances. Only comparisons between the values matter, and the diagonal is ignored. A table that isn't square and symmetric, or that has a NaN, is refused with a `TableError`. You can also build one with `Similarities.from_measure(size, (a, b) => …)`, which asks about each pair once.
 
-The precedences are optional. `seriate` fails with a `Cycle`, which lists its `items`, if they contradict each other, and with `UnknownItem` if one names an item that isn't in the table.
+`seriate` fails with a `Cycle`, which lists its `items`, if the precedences contradict each other, and with `UnknownItem` if one names an item that isn't in the table. Otherwise it gives this result:
 
-| The result's | Is |
-|-|-|
-| `order` | Every item, once. |
-| `direction` | `:unknown` without a precedence, since the reverse fits as well. With any, it's `:known`, or `:ambiguous` if a rival was found: an order that obeys them, fits as well, and has more than half of the pairs the other way round. |
-| `violation_count` | How many triples have an outer pair that's more alike than one of their inner pairs. |
-| `violations()` | Those triples, as `first`, `middle` and `last`. A large, noisy table has many millions, so `violations_ending_at(position)` gives them in parts. |
-| `runs` | The stretches in which any two neighbors could trade places, without changing the count or breaking a precedence. That's only true of one trade at a time. Each run's items rise by number. |
-| `reversible` | The other stretches that could be turned round on those terms, apart from the whole order. |
-| `exchanges` | Groups that could trade places on those terms, where a precedence inside one rules out a reversal. Each has a `stretch`, whose `parts` could go in the opposite sequence, and `applied_to(order)` gives that order. |
+- `order` holds every item once.
+- `violation_count` is the number of violations, and `violations()` lists them, each as `first`, `middle` and `last`. A large, noisy table has many millions, so `violations_ending_at(position)` gives them in parts.
+- `direction` is `:unknown` if you gave no precedence. It's `:ambiguous` if a *rival* was found, which is an order that obeys the precedences, has no more violations, and has more than half of the pairs the other way round. Otherwise it's `:known`.
+- `runs` are the stretches in which any two neighbors could trade places, without changing the count or breaking a precedence. A stretch's items are `order[start..end]`, and those of a run rise by number.
+- `reversible` has the other stretches that could be turned round on those terms, apart from the whole order.
+- `exchanges` has the groups that could trade places on those terms, where a precedence inside one rules out a reversal. Each has a `stretch`, whose `parts` could go in the opposite sequence, and `applied_to(order)` gives that order.
 
-Ties go by catalog number: in every run, the item numbers rise from its first position to its last, whichever way round the order lies. A reversible stretch or an exchange needn't go by number. The rest of the result, and any report on it, describes the order as it's returned.
+## Asking for a report
+The result only shows exact ties, and a noisy table has few. `found.report(allowance)` shows the near misses too. The allowance is the number of extra violations that you'd put up with, and a negative one fails with `NegativeAllowance`. Another order's *cost* is its count minus the result's. It's *affordable* if it obeys your precedences and costs no more than the allowance.
 
-**A run only promises that two neighbors could trade places, one trade at a time.** Its items needn't be free to go in any sequence. The rows `0120`, `1011`, `2102` and `0120`, with one digit for each value, give the run 0, 1, 2 and 1 violation, but turning that run round gives 4. A run can even hold pairs that your precedences order: four tied items, with 0 before 2, 0 before 3 and 1 before 3, are one run.
-
-**`:known` only says that no rival to this order was found.** It can say less about the evidence than it seems to:
-- Among tied items, the direction can hang on the numbering, since a rival is measured against the order that's returned. Three items with every pair at 0 are `:known` with 0 before 2, but `:ambiguous` with 0 before 1.
-- Above 8 items, a rival can be missed, so conflicting precedences can still give `:known`. Take items 0 to 19, where only consecutive ones are alike, with 2 before 15 and 17 before 4. That's `:known`, though nothing favors either direction.
-
-A stretch is a `start` and an `end`, and its items are `order[start..end]`. If there are no violations, an item that's in no run, reversible stretch or exchange can't be anywhere else, except by reversing the whole order. With violations, there may be other orders that fit as well: among random tables of 5 to 7 items with precedences, whose results report nothing, 13 to 19% have one. A precedence between two neighbors splits a run, though items on either side of the split may still be able to pass each other.
-
-## How firm the order is
-Runs, reversals and exchanges only show exact ties, and a noisy table has few. `found.report(allowance)` shows the near misses too. The allowance is the number of extra violations that you'd put up with. Another order is *affordable* if it obeys the precedences that the result was made with, and its *cost*, which is its count minus the result's, is no more than the allowance. You can ask one result for many reports. A negative allowance fails with `NegativeAllowance`.
-
-In this table, items 0 to 2 and items 3 to 5 are only held together by one thin link, between 2 and 3, and item 6 shares nothing.
+In this table, one thin link holds items 0 to 2 to items 3 to 5, and item 6 shares nothing.
 
 ```stet
 import local/seriation { Precedence, Similarities, seriate }
@@ -95,42 +86,45 @@ gap 5, back, cost 2: [0, 1, 2, 3, 4, 6, 5]
 gap 6, trade, cost 0: [6, 0, 1, 2, 3, 4, 5]
 ```
 
-| The report's | Is |
-|-|-|
-| `ranges` | For each item, the `lowest` and `highest` position, from 0, that it can have in an affordable order where only it has moved. Its own position always counts. Those between the two needn't be affordable. |
-| `weak_joints` | The affordable moves at each gap, where gap g lies between positions g − 1 and g. Each has a `gap`, a `kind` and a `cost`, and `applied_to(order)` gives its order. `:front` turns round all that's before the gap, `:back` all that's after it, and `:trade` swaps the two sides without turning them. Turning one item is no move. They're listed by gap, and then in that sequence. |
-| `groups` | The items that are related, directly or through others. Two are related if their similarity is above the lowest in the table, leaving out the diagonal. Each group is listed by position, and the groups by their first positions. Precedences may interleave groups, but don't join them. |
-| `blame` | For each item, how many of the violating triples it's in. Look again at the items with the most. |
+- `ranges` gives each item the `lowest` and `highest` position, from 0, that it can have in an affordable order where only it has moved. The positions between those needn't be affordable.
+- `weak_joints` are the affordable moves at each gap, where gap g lies between positions g − 1 and g. `:front` turns round all that's before the gap, `:back` all that's after it, and `:trade` swaps the two sides without turning them.
+- `groups` are the items that are related, directly or through others. Two items are related if their similarity is above the lowest in the table.
+- `blame` gives each item the number of violations that it's in. Look again at the items with the most.
 
-Groups and blame don't depend on the allowance.
+A twentieth of `violation_count` is a fair first allowance. On simulated cemeteries that were well linked and had no heirlooms, those ranges held the true position for over nine graves in ten.
 
-**A range isn't a confidence interval.** It only moves one item, so it must be read with the joints and groups. Above, item 2's range starts at position 1, but turning the front at gap 3 takes it to position 0 within the same allowance.
+For a fuller example, run `stet run demo/main.stet` in this folder.
 
-A twentieth of `violation_count` is a fair first allowance. On drawn cemeteries that were well linked and had no heirlooms, those ranges held the true position for over nine graves in ten.
+## Reading the answers with care
+**A run only promises one trade of neighbors at a time.** Its items needn't be free to go in any sequence. The rows `0120`, `1011`, `2102` and `0120`, with one digit for each value, give the run 0, 1, 2 and 1 violation, but turning that run round gives 4. A run can even hold pairs that your precedences order: four tied items, with 0 before 2, 0 before 3 and 1 before 3, are one run. And a precedence between two neighbors splits a run, though items on either side may still be able to pass each other.
 
-Above 8 items, the search doesn't try every trade, so once in a while a weak joint has a negative cost, and gives a better order. As rarely, one gives a rival that the search missed, though the direction is `:known`. A weak joint isn't counted as a rival, and asking for a report never changes the direction.
+**With violations, an order may be less determined than it looks.** Among random tables of 5 to 7 items with precedences, 13 to 19% of the results that list no stretch have another order that fits as well.
 
-demo/main.stet is a fuller example. Build it with `stet build demo/main.stet -o tmp/demo`, and run `tmp/demo`.
+**A range isn't a confidence interval.** It only moves one item, so read it with the joints and groups. Above, item 2's range starts at position 1, but turning the front at gap 3 takes it to position 0 within the same allowance.
 
-## How it searches
-Repeated nearest-first sweeps give starting orders. Another start links the items whose whole rows are most alike, which one stray value hardly affects. Local moves then shift single items and reverse stretches for as long as that lowers the count, and a start that's slow to catch up with a better one is given up. The precedences first decide what the table leaves open, and then override it where they must. If that leaves violations, both directions are tried. If the rows' own order or its reverse obeys the precedences and fits better, the search goes on from there, so the result is never worse than that. Last, neighbors that could trade places are put in number order, one trade at a time. With violations, that can change which items share a run, or open the way for another move, and then the search goes on.
+**`:known` only says that no rival to this order was found.**
+- A margin of one violation is enough.
+- Among tied items, it can hang on the numbering. Three items with every pair at 0 are `:known` with 0 before 2, but `:ambiguous` with 0 before 1.
+- Above 8 items, a rival can be missed, even one that fits better or that a weak joint gives. Take items 0 to 19, where only consecutive ones are alike, with 2 before 15 and 17 before 4. That's `:known`, though nothing favors either direction.
 
-**With up to 8 items, the answer is exact.** No order that obeys the precedences has fewer violations, and given any precedence, the direction is `:ambiguous` exactly when a rival exists.
+## How well it does, and how fast
+Repeated nearest-first sweeps, and a comparison of whole rows, give some starting orders. Local moves then shift single items and reverse stretches for as long as that lowers the count. With up to 8 items, an exact step follows. With more, an order that has violations needn't be the best, so a weak joint can have a negative cost. These rates are for random tables with 2 to 6 different values and up to 3 precedences:
 
-**Above 8 items, it has these limits.** The rates are for random tables with 2 to 6 different values and up to 3 precedences, unless they say otherwise.
-- A result with violations is a local optimum. A better order existed for 6% of tables with 9 items, 9% with 10 and 17% with 12.
-- If there are violations, a rival can be missed, and it may even fit better than the result. Where the result was a best order and had a rival, that was missed 21% of the time with 9 items, 27% with 10 and 34% with 12.
-- If there are none, the search for a rival is complete, unless more than 12 items or groups are free to go in any order and have precedences among them. It missed 6 to 10% of the rivals among 13 to 16 tied items with many precedences.
-- Stray values can fold the order of a sparse table, though that's rare. In a *chain of width w*, a pair's similarity is w less the difference of their dates, and at least 0. These are the shuffled chains that came back worse than their true order, when pairs drawn at random were made as alike as neighbors:
+| Items | 9 | 10 | 12 |
+|-|-|-|-|
+| A better order existed | 6% | 9% | 17% |
+| A best order's rival was missed | 21% | 27% | 34% |
+
+An order with no violations only has a rival missed if more than 12 items or groups are free to go in any sequence and have precedences among them. With 13 to 16 tied items and many precedences, 6 to 10% were missed.
+
+Stray values can fold the order of a sparse table, though that's rare. In a *chain of width w*, a pair's similarity is w less the difference of their dates, and at least 0. When pairs drawn at random were made as alike as neighbors, this many shuffled chains came back worse than their true order:
 
 | Stray pairs | Items | Width 3 | Width 2 |
 |-|-|-|-|
 | 1 | 10, 30 and 100 | 0 of 30,000 | 0 of 30,000 |
 | 5 | 100 | 0 of 1,000 | 4 of 1,000 |
 
-At any size, a margin of one violation is enough for `:known`.
-
-Time grows at least as the cube of the number of items, and memory as its square. On four cores, 1,000 items take about 70 MB, and this many seconds:
+Time grows at least as the cube of the number of items, and memory as its square. On four cores, 1,000 items take about 70 MB. A report on them takes about 2 seconds, and ordering them takes this many:
 
 | The table | No precedences | Some true ones | 3 random ones | 500 random ones |
 |-|-|-|-|-|
@@ -139,58 +133,30 @@ Time grows at least as the cube of the number of items, and memory as its square
 | Noisy | 4 to 6 | 9 | 9 | 25 to 40 |
 | Pure noise | 40 | 70 | 70 | 90 |
 
-Random precedences mostly contradict the table. On a sparse table, such as a chain, even a few of those will now and then take minutes. A report takes about 2 seconds on any table of that size. bench/ has the programs that measure the times, and the rates for one stray pair.
+Random precedences mostly contradict the table. On a sparse table, such as a chain, even a few of those will now and then take minutes. The programs in bench/ measure the times, and the rates for one stray pair.
 
-## What's proved, and what's tested
-Above 8 items, the proofs only say that the search does as well as the rows' own order. That it finds a perfect order, the exchanges or a rival is only tested, and "How it searches" says when it can miss. So `:ambiguous` is proved to be right at any size, and `:known` only for up to 8 items.
+## What's proved, and what's only tested
+These are proved for every input:
+- `from_rows` refuses just the faulty tables, names a real fault, and otherwise keeps your values.
+- Ordering and reporting always end, and only fail for the reasons above. A cycle or an unknown item that's reported is a real one.
+- The order holds every item once, and obeys every precedence. Its count and its list of violations are exact, and its reverse has the same count.
+- No permitted swap of neighbors lowers the count. Nor does the rows' own order or its reverse fit better, if it obeys the precedences.
+- The runs and the reversible stretches are just those described, and each run rises. Each exchange obeys the precedences and keeps the count.
+- The direction is `:unknown` just when there's no precedence, and is only `:ambiguous` if a rival exists.
+- With up to 8 items, no order that obeys the precedences fits better, and no rival is missed.
+- A report's ranges, weak joints, groups and blame are exact.
+- Nothing panics, unless you ask about an item or a position that doesn't exist, apply a move to an order that's too short for it, or build a table of over 1,000,000 items.
 
-Proved of the table:
-- `from_rows` refuses just the tables that aren't square, or that have a NaN or two different values for a pair. Its error names a real fault. Otherwise the table holds the values that you gave.
-- Every `Similarities` is symmetric, with no NaN off its diagonal. So an order and its reverse have the same count.
-- `from_measure` holds what the measure gave, both ways round, and only refuses a NaN. That isn't proved for every measure, but just for those in the demo and the scripts that have no side effects.
+The proofs don't cover running out of memory, and they take Stet's own library on trust. `stet add` mentions a few loops that may not end, since it doesn't run the proofs that they do.
 
-Proved of `seriate`, for every table and every list of precedences:
-- It ends, and doesn't panic or recurse. Running out of memory isn't covered.
-- It only fails if a precedence names an item that isn't in the table, or if the precedences form a cycle. The item or the cycle that it reports is a real one.
-- The order holds every item once, and obeys every precedence.
-- The violation count is exact. `violations()` has that many triples: every violating one, and no other. `violations_ending_at` has just those that end at its position.
-- It has no more violations than the rows' own order, or than their reverse, if that order obeys the precedences.
-- With up to 8 items, no order that obeys the precedences has fewer violations.
-- No swap of neighbors that the precedences permit lowers the count.
-- Two neighbors share a run exactly when their swap is permitted and leaves the count as it is. Runs lie within the order, have two items or more, don't overlap, and are listed by position.
-- In every run, the item numbers rise from its first position to its last.
-- A stretch is in `reversible` exactly when reversing it breaks no precedence and keeps the count, and it's neither the whole order nor within one run. They're listed by start and then by end.
-- Each exchange, applied to the order, gives one that holds every item once, obeys every precedence and has the same count.
-- The direction is `:unknown` exactly when there are no precedences. It's only `:ambiguous` if a rival exists. With up to 8 items, it's only `:known` if none does.
+The rest is only tested. The exact step would hide the search's faults, so the tests of the search also run with it turned off. That lets them try it on tables that are small enough to compare with every possible order.
+- If some order obeys the precedences and has no violations, the result has none. That's tried on over 700,000 small tables, on drawn ones of up to 30 items, and on a few of 400.
+- In such a result, an item that's in no run, reversible stretch or exchange can't be anywhere else, except by reversing the whole order. That's tried for up to 6 items, and with no precedences, the test only asks that some stretch is listed.
+- The search finds the rival of such a result, on tables of up to 6 items, and any rival that a listed reversal or exchange gives. With violations, it's right for every table of 4 items with no ties and one precedence.
+- No permitted shift of one item, or reversal of a stretch, lowers the count.
+- Fewer than 1 in 500 shuffled chains with one stray value come back worse than their true order, and a large one takes no longer than a noisy table of its size.
+- The same input gives the same result and report, on any number of cores. Only comparisons between the values affect them.
+- An exchange's parts make up its stretch, nothing is listed twice, and groups are listed by position.
+- `from_measure` keeps what your measure gave. That's only proved for a few measures of our own.
 
-Proved of `report`, for every result and every allowance:
-- It ends, doesn't panic, and fails just when the allowance is negative.
-- It goes by the table and the precedences that you gave `seriate`.
-- Each item's range holds its position. Both ends are affordable, and no position outside it is.
-- The weak joints are just the affordable moves, each listed once with its exact cost, by gap and then by kind. `applied_to` gives the order that was costed.
-- Every item is in exactly one group, once. No item is related to one outside its group, and no group could be split without parting two related items.
-- Each item's blame is the number of violations that it's in.
-
-Checked at run time, with a panic if your call is wrong:
-- The items that you give `between` and `row` are in the table, and the position that you give `violations_ending_at` is in the order.
-- An exchange or a weak joint fits in the order that you apply it to.
-- A table has at most 1,000,000 items.
-
-Nothing else in the package can panic. `stet add` still mentions a few loops that may not end, since it doesn't run the proofs that they do. The proofs take Stet's own library on trust, including that a parallel loop gives a plain loop's result.
-
-Only tested, and where a test uses small tables to check the search, it also runs with the exact answer turned off:
-- Above 8 items, if some order obeys the precedences and has no violations, the result has none. The tests try every such table of 4 items with 6 values, 5 with 4 and 6 with 2, with its rows in every order. They also draw five kinds of table of up to 30 items, and have a few of 400.
-- If the order has no violations, every item that could be somewhere else is in a reported stretch. That's compared with every other order, for up to 6 items. With no precedences, the test only asks that something is reported.
-- Above 8 items, if an order with no violations is `:known`, it has no rival. That's compared with every other order, for up to 6 items. It can be false if more than 12 items or groups are free to go in any order.
-- With violations, the search for a rival is right for every table of 4 items with no ties and one precedence, and for some fixed examples. On other tables it's sometimes wrong.
-- Fewer than 1 in 500 shuffled chains with one stray value come back worse than their true order. That's 1,000 chains of each width and size in the table above.
-- A chain of 1,000 items with one stray value takes no longer than a noisy table. That's slow/strays.sh, which the gate doesn't run. The gate tries one stray pair, and allows four times as long.
-- No permitted shift of one item, or reversal of a stretch, lowers the count. That's compared with every such move, on drawn tables of up to 12 items.
-- Numbering leaves the order that the search found alone, if its runs already rise.
-- The direction isn't `:known` if a listed reversal or exchange gives a rival.
-- An exchange's parts make up its stretch, and `applied_to` puts them in the opposite sequence. No stretch or exchange is listed twice.
-- A group's items are listed by position, and the groups by their first positions.
-- The same input gives the same result and the same report, on any number of cores and with other calls running.
-- Only comparisons between the values matter, to a result or a report. The diagonal doesn't, and nor does the order in which the precedences are listed.
-- A project that adds the package can run the examples above, and has nothing of the package's to prove again. That's slow/importer.sh, which the gate doesn't run.
-- On fixed examples: how well noisy tables are ordered, and that `from_measure` asks about each pair once.
+The scripts in slow/, which are run by hand, check the two examples above and the stray chain's time. NOTES.md has the finer rules, and AGENTS.md says where the code and the tests are.
