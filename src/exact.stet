@@ -77,11 +77,9 @@ pub fn best(similarities: Similarities, known: Precedences, against: [Item]) -> 
 
     // Each of the subset's items is tried as the last, after the best opening for the rest.
     var found: Opening? = none
-    proof none_end_below_zero(similarities, known, against, subset)
     for last in 0..size {
       invariant is_best(similarities, known, against, subset, last, found)
 
-      proof none_end_with_outsider(similarities, known, against, subset, last, found)
       if not is_in(subset, last) { continue }
       rest = without(subset, last)
       proof ending_with(similarities, known, against, subset, last, openings[rest], found)

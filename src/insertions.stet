@@ -151,7 +151,6 @@ pub fn walk(
   var changes: List<Int> = [0], change = 0
   changes.reserve(reach)
   spec var current = order[..], here = from
-  prove current == moved(order, from, here)
   for distance in 1..=reach {
     invariant here == if heading is :later { from + distance - 1 } else { from - distance + 1 }
     invariant 0 <= here < order.size and current == moved(order, from, here)

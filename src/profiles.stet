@@ -25,7 +25,6 @@ pub fn linked(similarities: Similarities) -> List<Item> {
   for pair in closest_first(similarities) {
     // Joining only moves items from one path to another.
     invariant paths.size == size and hold_each_once(paths, size)
-    invariant path_of.size == size and every path in path_of { 0 <= path < size }
 
     (front, back) = (path_of[pair.a], path_of[pair.b])
     if front != back and is_end(paths[front], pair.a) and is_end(paths[back], pair.b) {

@@ -121,30 +121,6 @@ proof fn none_pending(similarities: Similarities, items: [Item], end: Int) {
   if end > 0 { none_pending(similarities, items, end - 1) }
 }
 
-proof fn none_end_below_zero(
-  similarities: Similarities,
-  known: Precedences,
-  against: [Item],
-  subset: Subset,
-) {
-  require subset > 0
-
-  claim is_best(similarities, known, against, subset, 0, none)
-}
-
-proof fn none_end_with_outsider(
-  similarities: Similarities,
-  known: Precedences,
-  against: [Item],
-  subset: Subset,
-  last: Item,
-  found: Opening?,
-) {
-  require 0 <= last < limit, is_best(similarities, known, against, subset, last, found)
-
-  claim is_in(subset, last) or is_best(similarities, known, against, subset, last + 1, found)
-}
-
 // What the search needs to know when it tries one more item as the last. `start` is the best
 // opening for the rest, and `found` is the best so far.
 proof fn ending_with(
@@ -182,7 +158,6 @@ proof fn ending_with(
     if other.size > 0 and other[other.size - 1] == last {
       ahead = other[..other.size - 1]
       prove is_entrant(known, size, without(subset, last), size, ahead)
-      prove beats(similarities, against, start, ahead)
       if start is some(opening) {
         same_ending(similarities, known, against, subset, opening.items, ahead, last)
       }
